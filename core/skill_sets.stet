@@ -1,0 +1,81 @@
+// Sets of skills as bit masks, and the combinations of skills that a student could have.
+
+pub const max_skills = 14
+
+// A skill's position in its course.
+pub type SkillIndex = Int where 0 <= it < max_skills
+
+// Bit i is set if the set has skill i.
+pub type SkillSet = u16
+
+// Item i is the set of skills that must be mastered before skill i.
+pub type Prerequisites = List<SkillSet> where it.size <= max_skills
+
+pub fn only(skill: SkillIndex) -> SkillSet {
+  claim every other in 0..14 { has(result, other) == (other == skill) }
+
+  u16(1) << skill
+}
+
+pub fn has(skills: SkillSet, skill: SkillIndex) -> Bool { ((skills >> skill) & 1) == 1 }
+
+pub fn has_all(skills: SkillSet, needed: SkillSet) -> Bool {
+  claim if result {
+    every skill in 0..14 {
+      if has(needed, skill) { has(skills, skill) }
+    }
+  }
+
+  (skills & needed) == needed
+}
+
+// Returns every set of skills that keeps the prerequisites, in rising order.
+pub fn valid_combinations(prerequisites: Prerequisites) -> List<SkillSet> {
+  claim every combination in result { keeps(combination, prerequisites) }
+  claim every combination: SkillSet {
+    if combination < (1 << prerequisites.size) and keeps(combination, prerequisites) {
+      result.has(combination)
+    }
+  }
+
+  var valid = List<SkillSet>()
+  for number in 0..1 << prerequisites.size {
+    combination = u16(number)
+    if is_valid(combination, prerequisites) { valid.push(combination) }
+  }
+
+  valid
+}
+
+fn is_valid(combination: SkillSet, prerequisites: Prerequisites) -> Bool {
+  claim result == keeps(combination, prerequisites)
+
+  for skill, needed in prerequisites {
+    if has(combination, skill) and not has_all(combination, needed) { return false }
+  }
+
+  true
+}
+
+// Returns a skill that comes before itself, directly or through others, if there is one.
+pub fn find_circular(prerequisites: Prerequisites) -> SkillIndex? {
+  var earlier = prerequisites
+  for middle in 0..earlier.size {
+    for skill in 0..earlier.size {
+      if has(earlier[skill], middle) { earlier[skill] |= earlier[middle] }
+    }
+  }
+
+  for skill, before in earlier {
+    if has(before, skill) { return skill }
+  }
+
+  none
+}
+
+// Whether each skill in the combination comes with all of its prerequisites.
+pub spec fn keeps(combination: SkillSet, prerequisites: Prerequisites) -> Bool {
+  every skill, needed in prerequisites {
+    if has(combination, skill) { (needed & ~combination) == 0 }
+  }
+}
