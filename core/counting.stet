@@ -45,6 +45,16 @@ pub simd fn count_expected(combinations: [SkillSet], questions: [SkillSet]) -> L
   counts
 }
 
+// Returns how many of the questions each combination lacks a skill for.
+pub simd fn count_unexpected(combinations: [SkillSet], questions: [SkillSet]) -> List<u32> {
+  total = u32(questions.size)
+  var counts = count_expected(combinations, questions)
+
+  // This can't wrap, since no count is more than the total.
+  for edit count in counts { count = total -% count }
+  counts
+}
+
 inline fn tables_for(questions: [SkillSet]) -> Group {
   require questions.size <= questions_per_group
 

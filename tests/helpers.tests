@@ -1,0 +1,56 @@
+// Courses and answer sheets that the tests share.
+import random
+import skillgap { Answer, Course, Question, Skill }
+
+// Returns a course whose skills are letters. The skill "c<ab" is c, with a and b as prerequisites,
+// and the question "ab" needs a and b.
+pub fn course_of(skills: Str, questions: Str) -> Course {
+  Course.new(
+    skills.words().map(word => {
+      (name, prerequisites) = word.cut('<')
+      Skill { name, prerequisites: letters(prerequisites else "") }
+    }),
+    questions.words().map(word => Question { text: word, needs: letters(word) }),
+  )
+}
+
+fn letters(word: Str) -> List<Text> { word.char_list().map(letter => "{letter}") }
+
+// Reads + as right, - as wrong, . as unanswered and s as skipped.
+pub fn sheet_of(marks: Str) -> List<Answer> {
+  marks.bytes.map(mark => match mark {
+    '+' => Answer.right
+    '-' => Answer.wrong
+    '.' => Answer.unanswered
+    's' => Answer.skipped
+    else => panic("unknown mark")
+  })
+}
+
+// The skills are shuffled, so a prerequisite may be listed after the skill that needs it. Some
+// questions need nothing, and some skills are in no question.
+pub fn random_course(edit rng: random.Rng, skill_count: Size, question_count: Size) -> Course {
+  names = List.filled_by(skill_count, at => "skill {at}")
+  density = rng.float() / 2.0
+  var skills = List<Skill>()
+  for at, name in names {
+    skills.push(Skill { name, prerequisites: names[..at].filter(_ => rng.chance(density)) })
+  }
+
+  rng.shuffle(edit skills)
+  questions = List.filled_by(question_count, at => {
+    Question { text: "question {at}", needs: names.filter(_ => rng.below(skill_count) < 1) }
+  })
+
+  Course.new(skills, questions)
+}
+
+// Returns the sheet of a student with a random combination, who strays from it now and then.
+pub fn random_sheet(edit rng: random.Rng, course: Course) -> List<Answer> {
+  mastered = course.names_in(course.combinations[rng.below(course.combinations.size)])
+  noise = rng.float()
+  course.questions.map(question => {
+    if rng.chance(noise) { return Answer.all[rng.below(Answer.all.size)] }
+    if question.needs.all(name => mastered.has(name)) { Answer.right } else { Answer.wrong }
+  })
+}
