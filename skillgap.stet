@@ -3,6 +3,7 @@
 
 pub module
 
+import ./core/belief { Belief, Rates }
 import ./core/counting
 import ./core/skill_sets { Prerequisites }
 
@@ -21,11 +22,19 @@ pub type Answer = right | wrong | unanswered | skipped
 // Bit i is set if the combination has the course's skill i.
 pub type Combination = skill_sets.SkillSet
 
+pub data Settings {
+  // How often a student who has a question's skills gets it wrong, and how often one who doesn't
+  // gets it right. Each has to be more than 0, and their sum less than 1.
+  slip: F64 = 0.1,
+  guess: F64 = 0.2,
+}
+
 pub type CourseError =
   | too_many_skills(Int)
   | duplicate_skill(Text)
   | unknown_skill(Text)
   | circular_prerequisite(Text)
+  | bad_rates
 
 CourseError is Shown {
   fn text(self) -> Text {
@@ -34,6 +43,7 @@ CourseError is Shown {
       :duplicate_skill(name) => "the course has two skills named \"{name}\""
       :unknown_skill(name) => "the course has no skill named \"{name}\""
       :circular_prerequisite(name) => "the skill \"{name}\" is among its own prerequisites"
+      :bad_rates => "slip and guess have to be more than 0, and add up to less than 1"
     }
   }
 }
@@ -53,12 +63,21 @@ pub data Comparison {
   guesses: List<u32>,  // Right answers that it lacks a skill for.
 }
 
+// What a sheet says about one skill. `chance` is the probability that the student has mastered it.
+pub data Finding { skill: Text, chance: F64 }
+
+pub data Report {
+  findings: List<Finding>,  // One for each skill, in the course's order.
+}
+
 pub type Course {
   pub readonly skills: List<Skill>,
   pub readonly questions: List<Question>,
   pub readonly combinations: List<Combination>,
   prerequisites: Prerequisites,
   needs: List<Combination>,
+  prior: List<F64>,
+  settings: Settings,
 }
   claim @prerequisites.size == @skills.size and @needs.size == @questions.size
 
@@ -70,7 +89,17 @@ pub type Course {
     }
   }
 
-pub fn Course.new(skills: [Skill], questions: [Question]) -> Course fails CourseError {
+pub fn Course.new(
+  skills: [Skill],
+  questions: [Question],
+  settings: Settings = Settings {},
+) -> Course fails CourseError {
+  // A rate of 0 would leave some sheets with no explanation. At a sum of 1 or more, a right answer
+  // would no longer speak for the student.
+  if not (settings.slip > 0.0 and settings.guess > 0.0 and settings.slip + settings.guess < 1.0) {
+    fail :bad_rates
+  }
+
   if skills.size > max_skills { fail :too_many_skills(skills.size) }
   for at, skill in skills {
     if skills[..at].any(other => other.name == skill.name) { fail :duplicate_skill(skill.name) }
@@ -83,7 +112,8 @@ pub fn Course.new(skills: [Skill], questions: [Question]) -> Course fails Course
 
   needs = questions.map(question => set_of(question.needs, skills))
   combinations = skill_sets.valid_combinations(prerequisites)
-  Course { skills, questions, combinations, prerequisites, needs }
+  prior = belief.prior(combinations)
+  Course { skills, questions, combinations, prerequisites, needs, prior, settings }
 }
 
 fn set_of(names: [Text], skills: [Skill]) -> Combination fails CourseError {
@@ -131,4 +161,19 @@ pub fn Course.compare(self, sheet: [Answer]) -> Comparison fails WrongSheetSize 
   slips = counting.count_expected(@combinations, wrong)
   guesses = counting.count_unexpected(@combinations, right)
   Comparison { slips, guesses }
+}
+
+// Works out what a sheet says about each skill.
+pub fn Course.diagnose(self, sheet: [Answer]) -> Report fails WrongSheetSize {
+  claim fails == (sheet.size != @questions.size)
+
+  comparison = @compare(sheet)
+  rates = Rates { slip: @settings.slip, guess: @settings.guess }
+  misfits = belief.misfits(comparison.slips, comparison.guesses, rates)
+  student = Belief.new(@skills.size, @combinations, @prior, misfits)
+  findings = List.filled_by(@skills.size, at => {
+    Finding { skill: @skills[at].name, chance: student.chance_of(skill_sets.only(at)) }
+  })
+
+  Report { findings }
 }

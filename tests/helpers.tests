@@ -1,16 +1,17 @@
 // Courses and answer sheets that the tests share.
 import random
-import skillgap { Answer, Course, Question, Skill }
+import skillgap { Answer, Course, Question, Settings, Skill }
 
 // Returns a course whose skills are letters. The skill "c<ab" is c, with a and b as prerequisites,
 // and the question "ab" needs a and b.
-pub fn course_of(skills: Str, questions: Str) -> Course {
+pub fn course_of(skills: Str, questions: Str, settings: Settings = Settings {}) -> Course {
   Course.new(
     skills.words().map(word => {
       (name, prerequisites) = word.cut('<')
       Skill { name, prerequisites: letters(prerequisites else "") }
     }),
     questions.words().map(word => Question { text: word, needs: letters(word) }),
+    settings,
   )
 }
 
@@ -29,7 +30,12 @@ pub fn sheet_of(marks: Str) -> List<Answer> {
 
 // The skills are shuffled, so a prerequisite may be listed after the skill that needs it. Some
 // questions need nothing, and some skills are in no question.
-pub fn random_course(edit rng: random.Rng, skill_count: Size, question_count: Size) -> Course {
+pub fn random_course(
+  edit rng: random.Rng,
+  skill_count: Size,
+  question_count: Size,
+  settings: Settings = Settings {},
+) -> Course {
   names = List.filled_by(skill_count, at => "skill {at}")
   density = rng.float() / 2.0
   var skills = List<Skill>()
@@ -42,7 +48,7 @@ pub fn random_course(edit rng: random.Rng, skill_count: Size, question_count: Si
     Question { text: "question {at}", needs: names.filter(_ => rng.below(skill_count) < 1) }
   })
 
-  Course.new(skills, questions)
+  Course.new(skills, questions, settings)
 }
 
 // Returns the sheet of a student with a random combination, who strays from it now and then.
@@ -54,3 +60,10 @@ pub fn random_sheet(edit rng: random.Rng, course: Course) -> List<Answer> {
     if question.needs.all(name => mastered.has(name)) { Answer.right } else { Answer.wrong }
   })
 }
+
+pub fn random_settings(edit rng: random.Rng) -> Settings {
+  rates = [0.01, 0.1, 0.2, 0.45]
+  Settings { slip: rates[rng.below(4)], guess: rates[rng.below(4)] }
+}
+
+pub fn is_close(a: F64, b: F64) -> Bool { (a - b).abs() < 1e-9 }

@@ -1,5 +1,5 @@
 // A plain version of the package, which works on names and shares no code with it.
-import skillgap { Answer, Question, Skill }
+import skillgap { Answer, Question, Settings, Skill }
 
 pub type Names = List<Text>
 
@@ -22,4 +22,61 @@ pub fn slips_and_guesses(mastered: [Text], questions: [Question], sheet: [Answer
   }
 
   (slips, guesses)
+}
+
+// A student that the sheet might have come from.
+pub data Student { mastered: Names, chance: F64 }
+
+// Applies Bayes' rule one answer at a time.
+pub fn students(
+  skills: [Skill],
+  questions: [Question],
+  sheet: [Answer],
+  settings: Settings,
+) -> List<Student> {
+  all = combinations(skills)
+  sizes = all.map(mastered => mastered.size)
+  of_size = List.filled_by(skills.size + 1, size => sizes.count(each => each == size))
+  var likely = all.map(mastered => {
+    Student { mastered, chance: 1.0 / F64(of_size.size * of_size[mastered.size]) }
+  })
+
+  for at, question in questions {
+    if sheet[at] is :right | :wrong { likely = after(likely, question, sheet[at], settings) }
+  }
+
+  likely
+}
+
+fn after(
+  before: [Student],
+  question: Question,
+  answer: Answer,
+  settings: Settings,
+) -> List<Student> {
+  total = chance_of_answer(before, question, answer, settings)
+  before.map(student => {
+    Student { ..student, chance: chance_of_answer([student], question, answer, settings) / total }
+  })
+}
+
+fn chance_of_answer(
+  likely: [Student],
+  question: Question,
+  answer: Answer,
+  settings: Settings,
+) -> F64 {
+  likely.sum(student => {
+    right = if has_all(student.mastered, question.needs) {
+      1.0 - settings.slip
+    } else {
+      settings.guess
+    }
+
+    student.chance * (if answer == :right { right } else { 1.0 - right })
+  })
+}
+
+pub fn chance_of_skill(likely: [Student], skill: Text) -> F64 {
+  likely.sum(student => if student.mastered.has(skill) { student.chance } else { 0.0 })
 }
