@@ -6,6 +6,7 @@ pub module
 import ./core/belief { Belief, Rates }
 import ./core/counting
 import ./core/skill_sets { Prerequisites }
+import ./core/verdicts
 
 pub const max_skills = skill_sets.max_skills
 
@@ -27,6 +28,9 @@ pub data Settings {
   // gets it right. Each has to be more than 0, and their sum less than 1.
   slip: F64 = 0.1,
   guess: F64 = 0.2,
+
+  // How likely a strength or a gap has to be to be reported as one. It's between 0.5 and 1.
+  confidence: F64 = 0.9,
 }
 
 pub type CourseError =
@@ -35,6 +39,7 @@ pub type CourseError =
   | unknown_skill(Text)
   | circular_prerequisite(Text)
   | bad_rates
+  | bad_confidence
 
 CourseError is Shown {
   fn text(self) -> Text {
@@ -44,6 +49,7 @@ CourseError is Shown {
       :unknown_skill(name) => "the course has no skill named \"{name}\""
       :circular_prerequisite(name) => "the skill \"{name}\" is among its own prerequisites"
       :bad_rates => "slip and guess have to be more than 0, and add up to less than 1"
+      :bad_confidence => "confidence has to be more than 0.5 and less than 1"
     }
   }
 }
@@ -63,11 +69,19 @@ pub data Comparison {
   guesses: List<u32>,  // Right answers that it lacks a skill for.
 }
 
+// A verdict is :strength, :gap or :undecided.
+pub type Verdict = verdicts.Verdict
+
 // What a sheet says about one skill. `chance` is the probability that the student has mastered it.
-pub data Finding { skill: Text, chance: F64 }
+pub data Finding { skill: Text, verdict: Verdict, chance: F64 }
 
 pub data Report {
   findings: List<Finding>,  // One for each skill, in the course's order.
+}
+
+// Returns the names of the skills that have this verdict.
+pub fn Report.skills_with(self, verdict: Verdict) -> List<Text> {
+  @findings.filter(finding => finding.verdict == verdict).map(finding => finding.skill)
 }
 
 pub type Course {
@@ -100,6 +114,7 @@ pub fn Course.new(
     fail :bad_rates
   }
 
+  if not (0.5 < settings.confidence < 1.0) { fail :bad_confidence }
   if skills.size > max_skills { fail :too_many_skills(skills.size) }
   for at, skill in skills {
     if skills[..at].any(other => other.name == skill.name) { fail :duplicate_skill(skill.name) }
@@ -170,9 +185,13 @@ pub fn Course.diagnose(self, sheet: [Answer]) -> Report fails WrongSheetSize {
   comparison = @compare(sheet)
   rates = Rates { slip: @settings.slip, guess: @settings.guess }
   misfits = belief.misfits(comparison.slips, comparison.guesses, rates)
-  student = Belief.new(@skills.size, @combinations, @prior, misfits)
+  least_misfit = belief.least(misfits)
+  student = Belief.new(@skills.size, @combinations, @prior, misfits, least_misfit)
+  best_fits = verdicts.best_fits(@combinations, misfits, least_misfit)
   findings = List.filled_by(@skills.size, at => {
-    Finding { skill: @skills[at].name, chance: student.chance_of(skill_sets.only(at)) }
+    chance = student.chance_of(skill_sets.only(at))
+    verdict = verdicts.judge(at, chance, best_fits, @settings.confidence)
+    Finding { skill: @skills[at].name, verdict, chance }
   })
 
   Report { findings }

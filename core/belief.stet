@@ -34,12 +34,13 @@ pub fn Belief.new(
   combinations: [SkillSet],
   prior: [F64],
   misfits: [F64],
+  least_misfit: F64,
 ) -> Belief {
   require skill_count <= max_skills
   require prior.size == combinations.size, misfits.size == combinations.size
 
   var weights = List.filled(1 << skill_count, 0.0)
-  for at, weight in posterior(prior, misfits) { weights[combinations[at]] = weight }
+  for at, weight in posterior(prior, misfits, least_misfit) { weights[combinations[at]] = weight }
   sum_over_supersets(edit weights)
   Belief { weights }
 }
@@ -48,11 +49,10 @@ pub fn Belief.new(
 pub fn Belief.chance_of(self, skills: SkillSet) -> F64 { @weights[skills] / @weights[0] }
 
 // Weights are relative to the best fit, since on a long sheet they would otherwise all round to 0.
-simd fn posterior(prior: [F64], misfits: [F64]) -> List<F64> {
+simd fn posterior(prior: [F64], misfits: [F64], least_misfit: F64) -> List<F64> {
   require prior.size == misfits.size
 
-  best = least(misfits)
-  List.filled_by(prior.size, at => prior[at] * (best - misfits[at]).exp())
+  List.filled_by(prior.size, at => prior[at] * (least_misfit - misfits[at]).exp())
 }
 
 pub fn least(misfits: [F64]) -> F64 {

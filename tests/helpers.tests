@@ -63,7 +63,11 @@ pub fn random_sheet(edit rng: random.Rng, course: Course) -> List<Answer> {
 
 pub fn random_settings(edit rng: random.Rng) -> Settings {
   rates = [0.01, 0.1, 0.2, 0.45]
-  Settings { slip: rates[rng.below(4)], guess: rates[rng.below(4)] }
+  Settings {
+    slip: rates[rng.below(4)],
+    guess: rates[rng.below(4)],
+    confidence: 0.51 + 0.48 * rng.float(),
+  }
 }
 
 pub fn is_close(a: F64, b: F64) -> Bool { (a - b).abs() < 1e-9 }

@@ -80,3 +80,30 @@ fn chance_of_answer(
 pub fn chance_of_skill(likely: [Student], skill: Text) -> F64 {
   likely.sum(student => if student.mastered.has(skill) { student.chance } else { 0.0 })
 }
+
+// Returns the combinations that make the sheet most likely.
+pub fn best_fits(
+  skills: [Skill],
+  questions: [Question],
+  sheet: [Answer],
+  settings: Settings,
+) -> List<Names> {
+  scored = combinations(skills).map(mastered => {
+    var chance = 1.0
+    for at, question in questions {
+      if sheet[at] is :right | :wrong {
+        chance *= chance_of_answer(
+          [Student { mastered, chance: 1.0 }],
+          question,
+          sheet[at],
+          settings,
+        )
+      }
+    }
+
+    Student { mastered, chance }
+  })
+
+  best = scored.max_by(each => each.chance) else panic("the empty combination is always valid")
+  scored.filter(each => each.chance > best.chance * 0.999_999).map(each => each.mastered)
+}
