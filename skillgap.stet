@@ -5,6 +5,7 @@ pub module
 
 import ./core/belief { Belief, Rates }
 import ./core/counting
+import ./core/lessons
 import ./core/skill_sets { Prerequisites }
 import ./core/verdicts
 
@@ -72,11 +73,12 @@ pub data Comparison {
 // A verdict is :strength, :gap or :undecided.
 pub type Verdict = verdicts.Verdict
 
-// What a sheet says about one skill. `chance` is the probability that the student has mastered it.
-pub data Finding { skill: Text, verdict: Verdict, chance: F64 }
+// A finding has a `skill`'s name, its `verdict`, and the `chance` that the student has mastered it.
+pub type Finding = verdicts.Finding
 
 pub data Report {
   findings: List<Finding>,  // One for each skill, in the course's order.
+  lesson: Finding?,         // The skill to study next. It's none only if every skill is a strength.
 }
 
 // Returns the names of the skills that have this verdict.
@@ -178,9 +180,20 @@ pub fn Course.compare(self, sheet: [Answer]) -> Comparison fails WrongSheetSize 
   Comparison { slips, guesses }
 }
 
-// Works out what a sheet says about each skill.
+// Works out what a sheet says about each skill, and what the student should do next.
 pub fn Course.diagnose(self, sheet: [Answer]) -> Report fails WrongSheetSize {
   claim fails == (sheet.size != @questions.size)
+
+  // The student is ready for the lesson, and gets one if they're ready for any.
+  claim if succeeds {
+    if result.lesson is some(lesson) {
+      any at, finding in result.findings {
+        identical(finding, lesson) and lessons.ready_for(at, result.findings, @prerequisites)
+      }
+    } else {
+      every at in 0..@skills.size { not lessons.ready_for(at, result.findings, @prerequisites) }
+    }
+  }
 
   comparison = @compare(sheet)
   rates = Rates { slip: @settings.slip, guess: @settings.guess }
@@ -194,5 +207,6 @@ pub fn Course.diagnose(self, sheet: [Answer]) -> Report fails WrongSheetSize {
     Finding { skill: @skills[at].name, verdict, chance }
   })
 
-  Report { findings }
+  lesson = lessons.choose(findings, @prerequisites).map(at => findings[at])
+  Report { findings, lesson }
 }

@@ -57,8 +57,8 @@ fn is_valid(combination: SkillSet, prerequisites: Prerequisites) -> Bool {
   true
 }
 
-// Returns a skill that comes before itself, directly or through others, if there is one.
-pub fn find_circular(prerequisites: Prerequisites) -> SkillIndex? {
+// Adds to each skill's prerequisites their own prerequisites, and so on.
+pub fn with_indirect(prerequisites: Prerequisites) -> Prerequisites {
   var earlier = prerequisites
   for middle in 0..earlier.size {
     for skill in 0..earlier.size {
@@ -66,8 +66,13 @@ pub fn find_circular(prerequisites: Prerequisites) -> SkillIndex? {
     }
   }
 
-  for skill, before in earlier {
-    if has(before, skill) { return skill }
+  earlier
+}
+
+// Returns a skill that comes before itself, directly or through others, if there is one.
+pub fn find_circular(prerequisites: Prerequisites) -> SkillIndex? {
+  for skill, earlier in with_indirect(prerequisites) {
+    if has(earlier, skill) { return skill }
   }
 
   none

@@ -1,0 +1,55 @@
+// Chooses the skill to study next.
+import ./skill_sets { Prerequisites, SkillIndex, SkillSet, has }
+import ./verdicts { Finding }
+
+// Of the skills that the student is ready for, this prefers a gap, and then an undecided skill that
+// a gap builds on. After that it takes the one least likely to be mastered, and then the first.
+pub fn choose(findings: [Finding], prerequisites: Prerequisites) -> SkillIndex? {
+  require findings.size == prerequisites.size
+
+  claim if result is some(skill) { ready_for(skill, findings, prerequisites) }
+  claim if result is none {
+    every skill in 0..findings.size { not ready_for(skill, findings, prerequisites) }
+  }
+
+  below_gaps = skills_below_gaps(findings, prerequisites)
+  var ready = List<SkillIndex>()
+  for skill in 0..findings.size {
+    if is_ready(skill, findings, prerequisites) { ready.push(skill) }
+  }
+
+  ready.min_by(skill => {
+    (findings[skill].verdict != :gap, not has(below_gaps, skill), findings[skill].chance)
+  })
+}
+
+fn is_ready(skill: SkillIndex, findings: [Finding], prerequisites: Prerequisites) -> Bool {
+  require skill < findings.size, findings.size == prerequisites.size
+
+  claim result == ready_for(skill, findings, prerequisites)
+
+  for other, finding in findings {
+    if has(prerequisites[skill], other) and finding.verdict != :strength { return false }
+  }
+
+  findings[skill].verdict != :strength
+}
+
+fn skills_below_gaps(findings: [Finding], prerequisites: Prerequisites) -> SkillSet {
+  var below: SkillSet = 0
+  for skill, earlier in skill_sets.with_indirect(prerequisites) {
+    if findings[skill].verdict == :gap { below |= earlier }
+  }
+
+  below
+}
+
+// Whether the student has shown all of a skill's prerequisites, but not the skill itself.
+pub spec fn ready_for(skill: Int, findings: [Finding], prerequisites: Prerequisites) -> Bool {
+  0 <= skill < findings.size
+    and findings.size == prerequisites.size
+    and findings[skill].verdict != :strength
+    and every other, finding in findings {
+      if has(prerequisites[skill], other) { finding.verdict == :strength }
+    }
+}
