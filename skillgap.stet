@@ -6,6 +6,7 @@ pub module
 import ./core/belief { Belief, Rates }
 import ./core/counting
 import ./core/lessons
+import ./core/next_question
 import ./core/skill_sets { Prerequisites }
 import ./core/verdicts
 
@@ -17,9 +18,9 @@ pub data Skill { name: Text, prerequisites: List<Text> = [] }
 // A student is expected to get a question right if they have all the skills that it needs.
 pub data Question { text: Text, needs: List<Text> }
 
-// The last two both say nothing about the student. A question is skipped if the student saw it
-// and passed over it.
-pub type Answer = right | wrong | unanswered | skipped
+// An answer is :right, :wrong, :unanswered or :skipped. The last two say nothing about the student,
+// and differ only in that a skipped question isn't offered again.
+pub type Answer = next_question.Answer
 
 // Bit i is set if the combination has the course's skill i.
 pub type Combination = skill_sets.SkillSet
@@ -76,9 +77,13 @@ pub type Verdict = verdicts.Verdict
 // A finding has a `skill`'s name, its `verdict`, and the `chance` that the student has mastered it.
 pub type Finding = verdicts.Finding
 
+// This has the question's `index` in the course, and the `bits` that it's expected to reveal.
+pub type NextQuestion = next_question.NextQuestion
+
 pub data Report {
   findings: List<Finding>,  // One for each skill, in the course's order.
-  lesson: Finding?,         // The skill to study next. It's none only if every skill is a strength.
+  lesson: Finding?,  // The skill to study next. It's none only if every skill is a strength.
+  next_question: NextQuestion?,  // None if no unanswered question would reveal anything.
 }
 
 // Returns the names of the skills that have this verdict.
@@ -195,6 +200,11 @@ pub fn Course.diagnose(self, sheet: [Answer]) -> Report fails WrongSheetSize {
     }
   }
 
+  // Nobody is asked a question that they've answered or skipped.
+  claim if succeeds and result.next_question is some(next) {
+    next.index < sheet.size and sheet[next.index] == :unanswered
+  }
+
   comparison = @compare(sheet)
   rates = Rates { slip: @settings.slip, guess: @settings.guess }
   misfits = belief.misfits(comparison.slips, comparison.guesses, rates)
@@ -208,5 +218,6 @@ pub fn Course.diagnose(self, sheet: [Answer]) -> Report fails WrongSheetSize {
   })
 
   lesson = lessons.choose(findings, @prerequisites).map(at => findings[at])
-  Report { findings, lesson }
+  next = next_question.choose(sheet, at => next_question.expected_bits(@needs[at], student, rates))
+  Report { findings, lesson, next_question: next }
 }

@@ -107,3 +107,21 @@ pub fn best_fits(
   best = scored.max_by(each => each.chance) else panic("the empty combination is always valid")
   scored.filter(each => each.chance > best.chance * 0.999_999).map(each => each.mastered)
 }
+
+// Tries both answers, and returns how far our uncertainty about the student is expected to fall.
+pub fn expected_bits(likely: [Student], question: Question, settings: Settings) -> F64 {
+  remaining = [Answer.right, :wrong].sum(answer => {
+    chance_of_answer(likely, question, answer, settings)
+      * uncertainty(after(likely, question, answer, settings))
+  })
+
+  uncertainty(likely) - remaining
+}
+
+fn uncertainty(likely: [Student]) -> F64 {
+  likely.sum(student => if student.chance > 0.0 {
+    -student.chance * student.chance.log2()
+  } else {
+    0.0
+  })
+}

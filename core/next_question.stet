@@ -1,0 +1,50 @@
+// Chooses the question whose answer would reveal the most.
+import ./belief { Belief, Rates }
+import ./skill_sets { SkillSet }
+
+// The last two both say nothing about the student. A question is skipped if the student saw it
+// and passed over it.
+pub type Answer = right | wrong | unanswered | skipped
+
+// `index` is the question's position in the course. `bits` is how much its answer is expected to
+// reveal, from 0 for nothing to 1 for an answer that would rule out half of what's likely.
+pub data NextQuestion { index: Size, bits: F64 }
+
+// Anything less than this is rounding error, and not information.
+const negligible_bits = 1e-12
+
+// Returns the first of the unanswered questions that would reveal the most, if any would reveal
+// something.
+pub fn choose(sheet: [Answer], bits_of: pure fn(Size) -> F64) -> NextQuestion? {
+  claim if result is some(next) {
+    next.index < sheet.size
+      and sheet[next.index] == :unanswered
+      and next.bits == bits_of(next.index)
+  }
+
+  claim every at, answer in sheet {
+    answer != :unanswered or not (bits_of(at) > (result?.bits else negligible_bits))
+  }
+
+  var best: NextQuestion? = none
+  for index, answer in sheet {
+    if answer != :unanswered { continue }
+    bits = bits_of(index)
+    if bits > (best?.bits else negligible_bits) { best = NextQuestion { index, bits } }
+  }
+
+  best
+}
+
+// Returns the mutual information between a question's answer and the student's combination. That's
+// how unsure we are of the answer, less the part that's only down to slips and guesses.
+pub fn expected_bits(needs: SkillSet, student: Belief, rates: Rates) -> F64 {
+  able = student.chance_of(needs)
+  right = able * (1.0 - rates.slip) + (1.0 - able) * rates.guess
+  entropy(right) - able * entropy(rates.slip) - (1.0 - able) * entropy(rates.guess)
+}
+
+fn entropy(chance: F64) -> F64 {
+  if chance <= 0.0 or chance >= 1.0 { return 0.0 }
+  -chance * chance.log2() - (1.0 - chance) * (1.0 - chance).log2()
+}
