@@ -69,7 +69,13 @@ pub fn least(misfits: [F64]) -> F64 {
 simd fn sum_over_supersets(edit weights: [F64]) {
   require weights.size.is_power_of_two()
 
+  // The first four passes add runs that are too short for a loop, so they're done in registers.
   var half = 1
+  if weights.size >= 16 {
+    for at in 0..weights.size by 16 { sum_four_skills(edit weights[at..at + 16]) }
+    half = 16
+  }
+
   while half < weights.size {
     for at in 0..weights.size by 2 * half {
       add_to(edit weights[at..at + half], weights[at + half..at + 2 * half])
@@ -77,6 +83,26 @@ simd fn sum_over_supersets(edit weights: [F64]) {
 
     half *= 2
   }
+}
+
+inline fn sum_four_skills(edit weights: [F64]) {
+  require weights.size == 16
+
+  var row = [0.0; 16]
+  for k in 0..16 { row[k] = weights[k] }
+  row = sum_skill(sum_skill(sum_skill(sum_skill(row, 1), 2), 4), 8)
+  for k in 0..16 { weights[k] = row[k] }
+}
+
+inline fn sum_skill(row: [F64; 16], bit: u8) -> [F64; 16] {
+  require bit <= 8
+
+  var sums = row
+  for k in 0..16 {
+    sums[k] += if (k & bit) == 0 { row[k | bit] } else { 0.0 }
+  }
+
+  sums
 }
 
 inline fn add_to(edit sums: [F64], more: [F64]) {
