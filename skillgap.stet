@@ -61,7 +61,8 @@ pub data WrongSheetSize { questions: Int, answers: Int }
 
 WrongSheetSize is Shown {
   fn text(self) -> Text {
-    "the sheet has {@answers.with_noun("answer", "answers")}, but the course has {@questions.with_noun("question", "questions")}"
+    answers = @answers.with_noun("answer", "answers")
+    "the sheet has {answers}, but the course has {@questions.with_noun("question", "questions")}"
   }
 }
 
@@ -171,23 +172,29 @@ pub fn Course.compare(self, sheet: [Answer]) -> Comparison fails WrongSheetSize 
     fail WrongSheetSize { questions: @questions.size, answers: sheet.size }
   }
 
-  var right = List<Combination>(), wrong = List<Combination>()
+  slips = counting.count_expected(@combinations, needs_where(:wrong, sheet, @needs))
+  guesses = counting.count_unexpected(@combinations, needs_where(:right, sheet, @needs))
+  Comparison { slips, guesses }
+}
+
+// Returns the needs of the questions that got this answer, and of no others.
+fn needs_where(wanted: Answer, sheet: [Answer], needs: [Combination]) -> List<Combination> {
+  require sheet.size == needs.size
+
+  claim result == range_list(0, sheet.size).filter(at => sheet[at] == wanted).map(at => needs[at])
+
+  var chosen = List<Combination>()
   for at, answer in sheet {
-    match answer {
-      :right => right.push(@needs[at])
-      :wrong => wrong.push(@needs[at])
-      :unanswered | :skipped => {}
-    }
+    if answer == wanted { chosen.push(needs[at]) }
   }
 
-  slips = counting.count_expected(@combinations, wrong)
-  guesses = counting.count_unexpected(@combinations, right)
-  Comparison { slips, guesses }
+  chosen
 }
 
 // Works out what a sheet says about each skill, and what the student should do next.
 pub fn Course.diagnose(self, sheet: [Answer]) -> Report fails WrongSheetSize {
   claim fails == (sheet.size != @questions.size)
+  claim if succeeds { result.findings.size == @skills.size }
 
   // The student is ready for the lesson, and gets one if they're ready for any.
   claim if succeeds {

@@ -1,0 +1,8 @@
+#!/bin/sh
+# Tests run vector code a lane at a time, so this checks an optimized build, which uses the
+# processor's real vector instructions.
+set -e
+folder=$(mktemp -d)
+trap 'rm -r "$folder"' EXIT
+stet build bench/full_size.stet -o "$folder/full_size"
+"$folder/full_size"
