@@ -10,3 +10,10 @@
 4. If the questions can't tell whether I have a skill, it's reported as undecided.
 5. I'm never sent to a lesson before I've shown its prerequisites, or to one that I've mastered.
 6. My next question is the one that would reveal the most, and never one that I've already been asked.
+
+## Other rules
+- Skill names are compared exactly, so "Adding" and "adding" are two skills.
+- A question may need no skills. Every combination is expected to get it right, so it changes no finding and is never offered.
+- Among lessons of equal priority, the skill that's least likely to be mastered comes first. A tie between lessons, or between questions, goes to the one that the course lists first.
+- There's no next question once every unanswered one would reveal under 10^-12 bits.
+- The confidence must be above 0.5 and below 1.

@@ -1,3 +1,86 @@
 # skillgap
 
-A Stet package that works out which skills a student is missing from their answers.
+A student got six questions wrong. What should they study? This Stet package compares their answer sheet with the answers expected from every valid combination of up to fourteen skills, allowing for slips and lucky guesses. It returns their likely strengths and gaps, a lesson that they're ready for, and the question that would reveal the most.
+
+## Using it
+
+In your project, run `stet add PATH/TO/THIS/FOLDER school/skillgap`. Then:
+
+```stet
+import school/skillgap { Course, Question, Skill }
+
+fn main() {
+  course = Course.new(
+    [Skill { name: "adding" }, Skill { name: "multiplying", prerequisites: ["adding"] }],
+    [
+      Question { text: "3 + 4", needs: ["adding"] },
+      Question { text: "8 + 5", needs: ["adding"] },
+      Question { text: "3 x 4", needs: ["multiplying"] },
+      Question { text: "2 x 6 + 1", needs: ["adding", "multiplying"] },
+      Question { text: "7 x 8", needs: ["multiplying"] },
+    ],
+  )
+
+  report = course.diagnose([:right, :right, :wrong, :wrong, :unanswered])
+  for finding in report.findings {
+    Console.print("{finding.skill}: {finding.verdict.name} ({finding.chance.to_fixed(2)})")
+  }
+
+  if report.lesson is some(lesson) { Console.print("Study {lesson.skill}") }
+  if report.next_question is some(next) { Console.print("Try {course.questions[next.index].text}") }
+}
+```
+```text
+adding: strength (0.95)
+multiplying: gap (0.01)
+Study multiplying
+Try 7 x 8
+```
+
+demo/main.stet goes further, and follows up a fractions quiz one question at a time. Build and run it with `stet build demo/main.stet -o tmp/demo && tmp/demo`.
+
+| Call | What it does |
+|-|-|
+| `Course.new(skills, questions, settings)` | Prepares a course, which any number of sheets can share. It refuses more than 14 skills, a repeated or unknown skill, circular prerequisites, and settings that are out of range. |
+| `course.blank_sheet()` | Returns a sheet with nothing answered. A sheet has `:right`, `:wrong`, `:unanswered` or `:skipped` for each question, and one of another size is refused. |
+| `course.diagnose(sheet)` | Returns a report with `findings`, a `lesson` and a `next_question`. |
+| `report.skills_with(:gap)` | Lists the gaps by name. The other verdicts are `:strength` and `:undecided`. |
+| `course.compare(sheet)` | Returns the raw counts of `slips` and `guesses`, for each of `course.combinations`. |
+| `course.names_in(combination)` | Lists a combination's skills by name. |
+
+The settings are optional, and start as `Settings { slip: 0.1, guess: 0.2, confidence: 0.9 }`. The two rates apply to every question. Each must be above 0, and their sum below 1.
+
+## How it decides
+
+- **Chances.** A student is expected to get a question right if they have every skill that it needs. A wrong answer with those skills is a slip, and a right one without them is a guess. Bayes' rule turns those counts into chances. Before any answers, every number of mastered skills is equally likely, so doing well in some skills raises the chances of the rest.
+- **Verdicts.** A strength or a gap has to be at least as likely as `confidence`, and has to hold in every combination that fits the sheet best. Anything else is undecided. So if two skills only ever appear together and those answers are wrong, both stay undecided, however many such answers there are, unless the prerequisites settle it.
+- **The lesson** is a skill that isn't a strength, but whose prerequisites all are. Gaps come first, then undecided skills that a gap builds on, and then the rest.
+- **The next question** is the unanswered one whose answer is expected to reveal the most bits about the student's combination. A skipped one isn't offered again. To keep a quiz short, stop when `bits` gets small, as the demo does.
+
+## Speed
+
+Skill sets are 16-bit masks, and the kernel in core/counting.stet checks 32 combinations against 8 questions at a time. These times are for the worst case of 16,384 combinations, on one core of a 2.1 GHz Xeon. To repeat them, use `stet build bench/main.stet -o tmp/bench && tmp/bench`.
+
+| Questions answered | Plain counts | `compare` | `diagnose` |
+|-|-:|-:|-:|
+| 30 of 40 | 233 µs | 20 µs | 119 µs |
+| 1,000 of 1,000 | 1,820 µs | 214 µs | 315 µs |
+
+There's no limit on questions. A sheet of 100,000 is diagnosed in about 20 ms.
+
+## What's proved
+
+- A course's combinations include every one that keeps the prerequisites, and none that breaks one. Turning names into masks is only tested.
+- The questions that are picked out as wrong are exactly those marked wrong, and likewise for right, so an unanswered or skipped question is never among them. Counting them is only tested.
+- A skill is judged undecided if two of the best-fitting combinations disagree about it, or if its chance falls short of the confidence. Working out the fits and chances, and passing them to that judgment, are only tested.
+- The lesson isn't a strength, and all of its prerequisites are. There's a lesson whenever some skill is like that.
+- The next question has never been answered or skipped, and no other unanswered question has a higher score. That the score is the information it would reveal is only tested.
+
+## What's only tested
+
+- Slip and guess counts match a plain version exactly. That's tested on random courses, at the edges of the kernel's blocks, and with real vector instructions on 16,384 combinations and 100,000 questions.
+- Chances, verdicts and the next question match a plain version that works on names (tests/plain.tests).
+- Dropping the unanswered questions from a course changes no finding, and a student who never slips or guesses never gets a false verdict.
+- The order of lessons, and which courses are refused.
+
+Some indexes and sums are checked at run time, and aren't proved safe.
