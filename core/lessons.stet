@@ -2,6 +2,10 @@
 import ./skill_sets { Prerequisites, SkillIndex, SkillSet, has }
 import ./verdicts { Finding }
 
+// Rounding can part two equal chances, so one that exceeds the lowest by no more than one part in
+// a billion is tied with it. That's this difference in their natural logs.
+const tie_margin = 1e-9
+
 // Of the skills that the student is ready for, this prefers a gap, and then an undecided skill that
 // a gap builds on. After that it takes the one least likely to be mastered, and then the first.
 pub fn choose(findings: [Finding], prerequisites: Prerequisites) -> SkillIndex? {
@@ -10,6 +14,14 @@ pub fn choose(findings: [Finding], prerequisites: Prerequisites) -> SkillIndex? 
   claim if result is some(skill) { ready_for(skill, findings, prerequisites) }
   claim if result is none {
     every skill in 0..findings.size { not ready_for(skill, findings, prerequisites) }
+  }
+
+  // Being listed first never beats a better lesson, and every earlier one is really worse.
+  claim if result is some(skill) { not is_beaten(skill, findings, prerequisites) }
+  claim if result is some(skill) {
+    every earlier in 0..skill {
+      if ready_for(earlier, findings, prerequisites) { is_beaten(earlier, findings, prerequisites) }
+    }
   }
 
   below_gaps = skills_below_gaps(findings, prerequisites)
@@ -52,4 +64,16 @@ pub spec fn ready_for(skill: Int, findings: [Finding], prerequisites: Prerequisi
     and every other, finding in findings {
       if has(prerequisites[skill], other) { finding.verdict == :strength }
     }
+}
+
+// Whether the student is ready for a lesson with a better priority than this one, or for one with
+// the same priority and a chance that's lower by more than the margin.
+spec fn is_beaten(skill: SkillIndex, findings: [Finding], prerequisites: Prerequisites) -> Bool {
+  below_gaps = skills_below_gaps(findings, prerequisites)
+  own = (findings[skill].verdict != :gap, not has(below_gaps, skill))
+  any other, finding in findings {
+    theirs = (finding.verdict != :gap, not has(below_gaps, other))
+    is_weaker = findings[skill].chance.ln() > finding.chance.ln() + tie_margin
+    ready_for(other, findings, prerequisites) and (theirs < own or (theirs == own and is_weaker))
+  }
 }

@@ -13,6 +13,9 @@ pub data NextQuestion { index: Size, bits: F64 }
 // Anything less than this is rounding error, and not information.
 const negligible_bits = 1e-12
 
+// Rounding can part two equal scores, so a question within this many bits of the most is tied.
+const tie_margin = 1e-12
+
 // Returns the first of the unanswered questions that would reveal the most, if any would reveal
 // something.
 pub fn choose(sheet: [Answer], bits_of: pure fn(Size) -> F64) -> NextQuestion? {
@@ -24,6 +27,17 @@ pub fn choose(sheet: [Answer], bits_of: pure fn(Size) -> F64) -> NextQuestion? {
 
   claim every at, answer in sheet {
     answer != :unanswered or not (bits_of(at) > (result?.bits else negligible_bits))
+  }
+
+  // Every earlier question is too slight to offer, or really worse than some other.
+  claim if result is some(next) {
+    every earlier in 0..next.index {
+      if sheet[earlier] == :unanswered and bits_of(earlier) >= negligible_bits {
+        any at, answer in sheet {
+          answer == :unanswered and bits_of(earlier) < bits_of(at) - tie_margin
+        }
+      }
+    }
   }
 
   var best: NextQuestion? = none

@@ -1,5 +1,5 @@
 // A plain version of the package, which works on names and shares no code with it.
-import skillgap { Answer, Question, Settings, Skill }
+import skillgap { Answer, Question, Report, Settings, Skill }
 
 pub type Names = List<Text>
 
@@ -106,6 +106,30 @@ pub fn best_fits(
 
   best = scored.max_by(each => each.chance) else panic("the empty combination is always valid")
   scored.filter(each => each.chance > best.chance * 0.999_999).map(each => each.mastered)
+}
+
+// Returns the lesson that follows from a report's verdicts and these students' chances.
+pub fn lesson(skills: [Skill], report: Report, likely: [Student]) -> Text? {
+  (strengths, gaps) = (report.skills_with(:strength), report.skills_with(:gap))
+  var below_gaps = Names()
+  for _ in skills {
+    for skill in skills {
+      if gaps.has(skill.name) or below_gaps.has(skill.name) {
+        for name in skill.prerequisites { below_gaps.push_unique(name) }
+      }
+    }
+  }
+
+  var choices = skills
+    .filter(skill => not strengths.has(skill.name) and has_all(strengths, skill.prerequisites))
+    .map(skill => skill.name)
+  for preferred in [gaps, below_gaps] {
+    if choices.any(name => preferred.has(name)) { choices.retain(name => preferred.has(name)) }
+  }
+
+  chances = choices.map(name => chance_of_skill(likely, name))
+  lowest = try chances.min()
+  choices[try chances.find_where(chance => chance - lowest <= lowest / 1e9)]
 }
 
 // Tries both answers, and returns how far our uncertainty about the student is expected to fall.

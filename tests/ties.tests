@@ -1,5 +1,7 @@
-import skillgap { Report }
-import ./helpers { course_of, sheet_of }
+import random
+import skillgap { Answer, Report }
+import ./helpers { course_of, random_course, random_settings, random_sheet, sheet_of }
+import ./plain
 
 // Diagnoses a sheet on unrelated skills, which have two questions each.
 fn report_on(skills: Str, marks: Str) -> Report {
@@ -53,4 +55,51 @@ test "a lower chance decides the lesson, even when both are tiny" {
   report = course_of("a b", "a ".repeat(20) + "b ".repeat(21)).diagnose(sheet_of("-".repeat(41)))
   expect report.findings.map(finding => (finding.chance * 1e20).to_fixed(1)) == ["43.4", "5.4"]
   expect report.lesson?.skill == "b" and report.next_question is none
+}
+
+// Unrelated skills with the same answers are exactly alike, so this needs no margin for rounding.
+test "a skill is never chosen over an earlier one with the same answers" (seed: u32) {
+  var rng = random.new(seed)
+  skills = "a b c d e f g h"
+  course = course_of(skills, skills.words().map(skill => "{skill} ".repeat(3)).join(""))
+  for _ in 0..10 {
+    marks = course.skills.map(_ => ["++.", "+-.", "--."][rng.below(3)])
+    report = course.diagnose(sheet_of(marks.join("")))
+    if course.skills.find_where(skill => skill.name == report.lesson?.skill) is some(at) {
+      expect marks.find(marks[at]) == at
+    }
+
+    expect report.next_question is some(next)
+      and marks.find(marks[next.index / 3]) == next.index / 3
+  }
+}
+
+test "the lesson matches the plain version" (seed: u32) {
+  var rng = random.new(seed)
+  settings = random_settings(edit rng)
+  course = random_course(edit rng, rng.below(8), rng.below(20), settings)
+  sheet = random_sheet(edit rng, course)
+  report = course.diagnose(sheet)
+  likely = plain.students(course.skills, course.questions, sheet, settings)
+  expect report.lesson?.skill == plain.lesson(course.skills, report, likely)
+}
+
+test "the next question is the first that the plain version ties with the best" (seed: u32) {
+  var rng = random.new(seed)
+  settings = random_settings(edit rng)
+  course = random_course(edit rng, rng.below(8), rng.below(20), settings)
+  sheet = random_sheet(edit rng, course)
+    .map(each => if rng.chance(0.7) { Answer.unanswered } else { each })
+  likely = plain.students(course.skills, course.questions, sheet, settings)
+  bits = List.filled_by(sheet.size, at => {
+    if sheet[at] != :unanswered { return 0.0 }
+    plain.expected_bits(likely, course.questions[at], settings)
+  })
+
+  // The two versions round differently, so they may disagree just at the edge of a tie.
+  rounding = 1e-13
+  enough = max((bits.max() else 0.0) - 1e-12, 1e-12)
+  chosen = course.diagnose(sheet).next_question?.index
+  if chosen is some(at) { expect bits[at] > enough - rounding }
+  expect bits[..chosen else bits.size].all(earlier => earlier < enough + rounding)
 }
