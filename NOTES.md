@@ -9,11 +9,15 @@
 3. I'm compared with every combination of skills that keeps the prerequisites, and with no other.
 4. If the questions can't tell whether I have a skill, it's reported as undecided.
 5. I'm never sent to a lesson before I've shown its prerequisites, or to one that I've mastered.
-6. My next question is the one that would reveal the most, and never one that I've already been asked.
+6. My next question is one that would reveal the most, and never one that I've already been asked.
+7. Of equally good lessons or questions, I get the one that my course lists first.
+8. Being listed first never beats a lesson or a question that's really better.
 
 ## Other rules
 - Skill names are compared exactly, so "Adding" and "adding" are two skills.
 - A question may need no skills. Every combination is expected to get it right, so it changes no finding and is never offered.
-- Among lessons of equal priority, the skill that's least likely to be mastered comes first. A tie between lessons, or between questions, goes to the one that the course lists first.
-- There's no next question once every unanswered one would reveal under 10^-12 bits.
+- Among gaps that the student is ready for, one that another gap builds on has the better priority.
+- Among the lessons of the best priority, a chance that exceeds the lowest by no more than one part in a billion of it is tied with it. Any larger difference decides.
+- Among the unanswered questions, one within 10^-12 bits of the most is tied with it. The question that's offered is reported with its own bits.
+- A question that would reveal under 10^-12 bits is never offered, even if it's tied with the best. If all of them would, there's no next question.
 - The confidence must be above 0.5 and below 1.

@@ -1,13 +1,14 @@
 // Chooses the skill to study next.
 import ./skill_sets { Prerequisites, SkillIndex, SkillSet, has }
+import ./ties
 import ./verdicts { Finding }
 
-// Rounding can part two equal chances, so one that exceeds the lowest by no more than one part in
-// a billion is tied with it. That's this difference in their natural logs.
+// A chance that exceeds the lowest by no more than one part in a billion is tied with it. That's
+// this difference in their natural logs.
 const tie_margin = 1e-9
 
 // Of the skills that the student is ready for, this prefers a gap, and then an undecided skill that
-// a gap builds on. After that it takes the one least likely to be mastered, and then the first.
+// a gap builds on. After that it takes the first of those that tie as least likely to be mastered.
 pub fn choose(findings: [Finding], prerequisites: Prerequisites) -> SkillIndex? {
   require findings.size == prerequisites.size
 
@@ -30,10 +31,44 @@ pub fn choose(findings: [Finding], prerequisites: Prerequisites) -> SkillIndex? 
     if is_ready(skill, findings, prerequisites) { ready.push(skill) }
   }
 
-  ready.min_by(skill => {
-    (findings[skill].verdict != :gap, not has(below_gaps, skill), findings[skill].chance)
+  urgent = try ready.min_by(skill => priority(skill, findings, below_gaps))
+  best = priority(urgent, findings, below_gaps)
+  scores = List<F64?>.filled_by(findings.size, skill => {
+    is_choice = ready.has(skill) and priority(skill, findings, below_gaps) == best
+    if is_choice { weakness(findings[skill]) } else { none }
   })
+
+  prove every skill in 0..findings.size {
+    ready.has(skill) == ready_for(skill, findings, prerequisites)
+  }
+
+  prove every skill in 0..findings.size {
+    if ready_for(skill, findings, prerequisites) {
+      not (priority(skill, findings, below_gaps) < best)
+    }
+  }
+
+  prove ready_for(urgent, findings, prerequisites)
+  prove scores[urgent] is not none
+  prove every skill, finding in findings {
+    if ready_for(skill, findings, prerequisites) and priority(skill, findings, below_gaps) == best {
+      scores[skill] is some(score) and identical(score, weakness(finding))
+    } else {
+      scores[skill] is none
+    }
+  }
+
+  ties.first_of_best(scores, tie_margin)
 }
+
+// The lowest is the best.
+fn priority(skill: SkillIndex, findings: [Finding], below_gaps: SkillSet) -> (Bool, Bool) {
+  require skill < findings.size
+
+  (findings[skill].verdict != :gap, not has(below_gaps, skill))
+}
+
+fn weakness(finding: Finding) -> F64 { -finding.chance.ln() }
 
 fn is_ready(skill: SkillIndex, findings: [Finding], prerequisites: Prerequisites) -> Bool {
   require skill < findings.size, findings.size == prerequisites.size
@@ -73,7 +108,7 @@ spec fn is_beaten(skill: SkillIndex, findings: [Finding], prerequisites: Prerequ
   own = (findings[skill].verdict != :gap, not has(below_gaps, skill))
   any other, finding in findings {
     theirs = (finding.verdict != :gap, not has(below_gaps, other))
-    is_weaker = findings[skill].chance.ln() > finding.chance.ln() + tie_margin
+    is_weaker = weakness(findings[skill]) < weakness(finding) - tie_margin
     ready_for(other, findings, prerequisites) and (theirs < own or (theirs == own and is_weaker))
   }
 }

@@ -1,6 +1,7 @@
 // Chooses the question whose answer would reveal the most.
 import ./belief { Belief, Rates }
 import ./skill_sets { SkillSet }
+import ./ties
 
 // The last two both say nothing about the student. A question is skipped if the student saw it
 // and passed over it.
@@ -13,11 +14,11 @@ pub data NextQuestion { index: Size, bits: F64 }
 // Anything less than this is rounding error, and not information.
 const negligible_bits = 1e-12
 
-// Rounding can part two equal scores, so a question within this many bits of the most is tied.
+// A question within this many bits of the most is tied with it.
 const tie_margin = 1e-12
 
-// Returns the first of the unanswered questions that would reveal the most, if any would reveal
-// something.
+// Returns the first of the unanswered questions that tie for revealing the most, if any would
+// reveal something.
 pub fn choose(sheet: [Answer], bits_of: pure fn(Size) -> F64) -> NextQuestion? {
   claim if result is some(next) {
     next.index < sheet.size
@@ -25,8 +26,12 @@ pub fn choose(sheet: [Answer], bits_of: pure fn(Size) -> F64) -> NextQuestion? {
       and next.bits == bits_of(next.index)
   }
 
+  // There's a question exactly when one is worth asking, and being first never beats a better one.
+  claim if result is some(next) { next.bits >= negligible_bits }
   claim every at, answer in sheet {
-    answer != :unanswered or not (bits_of(at) > (result?.bits else negligible_bits))
+    if answer == :unanswered and bits_of(at) >= negligible_bits {
+      result is some(next) and next.bits >= bits_of(at) - tie_margin
+    }
   }
 
   // Every earlier question is too slight to offer, or really worse than some other.
@@ -40,14 +45,26 @@ pub fn choose(sheet: [Answer], bits_of: pure fn(Size) -> F64) -> NextQuestion? {
     }
   }
 
-  var best: NextQuestion? = none
-  for index, answer in sheet {
-    if answer != :unanswered { continue }
-    bits = bits_of(index)
-    if bits > (best?.bits else negligible_bits) { best = NextQuestion { index, bits } }
+  scores = List<F64?>.filled_by(sheet.size, at => {
+    if sheet[at] != :unanswered { return none }
+    bits = bits_of(at)
+    if bits >= negligible_bits { bits } else { none }
+  })
+
+  prove every at, answer in sheet {
+    if answer == :unanswered and bits_of(at) >= negligible_bits {
+      scores[at] is some(bits) and identical(bits, bits_of(at))
+    } else {
+      scores[at] is none
+    }
   }
 
-  best
+  prove every bits: F64 {
+    if bits >= negligible_bits { bits - tie_margin >= 0.0 }
+  }
+
+  index = try ties.first_of_best(scores, tie_margin)
+  NextQuestion { index, bits: bits_of(index) }
 }
 
 // Returns the mutual information between a question's answer and the student's combination. That's

@@ -103,3 +103,10 @@ test "the next question is the first that the plain version ties with the best" 
   if chosen is some(at) { expect bits[at] > enough - rounding }
   expect bits[..chosen else bits.size].all(earlier => earlier < enough + rounding)
 }
+
+test "a better priority wins over a lower chance that's listed first" {
+  report = course_of("a b c<b", "a a a a b b b").diagnose(sheet_of("-------"))
+  expect report.skills_with(:gap) == ["a", "b", "c"]
+  expect report.findings[0].chance < report.findings[1].chance
+  expect report.lesson?.skill == "b"
+}
