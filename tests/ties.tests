@@ -110,3 +110,9 @@ test "a better priority wins over a lower chance that's listed first" {
   expect report.findings[0].chance < report.findings[1].chance
   expect report.lesson?.skill == "b"
 }
+
+test "a lower chance decides the lesson, even when both are reported as 0" {
+  report = course_of("a b", "a ".repeat(400) + "b ".repeat(401)).diagnose(sheet_of("-".repeat(801)))
+  expect report.findings.all(finding => finding.chance == 0.0)
+  expect report.lesson?.skill == "b"
+}
