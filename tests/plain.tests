@@ -108,8 +108,33 @@ pub fn best_fits(
   scored.filter(each => each.chance > best.chance * 0.999_999).map(each => each.mastered)
 }
 
-// Returns the lesson that follows from a report's verdicts and these students' chances.
-pub fn lesson(skills: [Skill], report: Report, likely: [Student]) -> Text? {
+// Returns the natural log of each skill's chance, plus some constant. It keeps to logs throughout,
+// so that no sheet is too long for it.
+pub fn log_chances(
+  skills: [Skill],
+  questions: [Question],
+  sheet: [Answer],
+  settings: Settings,
+) -> Map<Text, F64> {
+  var logs = Map.of(skills, skill => (skill.name, -F64.infinity()))
+  for student in students(skills, [], [], settings) {
+    var log = student.chance.ln()
+    for at, question in questions {
+      is_able = has_all(student.mastered, question.needs)
+      if sheet[at] == :right { log += (if is_able { 1.0 - settings.slip } else { settings.guess }).ln() }
+      if sheet[at] == :wrong { log += (if is_able { settings.slip } else { 1.0 - settings.guess }).ln() }
+    }
+
+    for name in student.mastered {
+      logs[name] = max(logs[name], log) + (-(logs[name] - log).abs()).exp().log1p()
+    }
+  }
+
+  logs
+}
+
+// Returns the lesson that follows from a report's verdicts and the logs of the skills' chances.
+pub fn lesson(skills: [Skill], report: Report, logs: Map<Text, F64>) -> Text? {
   (strengths, gaps) = (report.skills_with(:strength), report.skills_with(:gap))
   var below_gaps = Names()
   for _ in skills {
@@ -127,9 +152,8 @@ pub fn lesson(skills: [Skill], report: Report, likely: [Student]) -> Text? {
     if choices.any(name => preferred.has(name)) { choices.retain(name => preferred.has(name)) }
   }
 
-  chances = choices.map(name => chance_of_skill(likely, name))
-  lowest = try chances.min()
-  choices[try chances.find_where(chance => chance - lowest <= lowest / 1e9)]
+  lowest = try choices.map(name => logs[name]).min()
+  choices.first_where(name => (logs[name] - lowest).exp() <= 1.000_000_001)
 }
 
 // Tries both answers, and returns how far our uncertainty about the student is expected to fall.

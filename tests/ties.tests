@@ -1,5 +1,5 @@
 import random
-import skillgap { Answer, Report }
+import skillgap { Answer, Report, Settings }
 import ./helpers { course_of, random_course, random_settings, random_sheet, sheet_of }
 import ./plain
 
@@ -80,8 +80,29 @@ test "the lesson matches the plain version" (seed: u32) {
   course = random_course(edit rng, rng.below(8), rng.below(20), settings)
   sheet = random_sheet(edit rng, course)
   report = course.diagnose(sheet)
-  likely = plain.students(course.skills, course.questions, sheet, settings)
-  expect report.lesson?.skill == plain.lesson(course.skills, report, likely)
+  logs = plain.log_chances(course.skills, course.questions, sheet, settings)
+  expect report.lesson?.skill == plain.lesson(course.skills, report, logs)
+}
+
+// With slips this rare, a few wrong answers do what hundreds would, so the chances run from near 1
+// to far below the smallest float.
+test "the lesson matches the plain version, however small the chances are" (seed: u32) {
+  var rng = random.new(seed)
+  settings = Settings { slip: 10.0.pow(-10.0 - 100.0 * rng.float()) }
+  course = random_course(edit rng, rng.below(8), rng.below(60), settings)
+  sheet = course.questions.map(_ => if rng.chance(0.8) { Answer.wrong } else { Answer.right })
+  report = course.diagnose(sheet)
+  logs = plain.log_chances(course.skills, course.questions, sheet, settings)
+  expect report.lesson?.skill == plain.lesson(course.skills, report, logs)
+}
+
+test "the lesson is the first skill with the most wrong answers, on a long sheet" (seed: u32) {
+  var rng = random.new(seed)
+  fewest = 300 + rng.below(100)
+  counts = List.filled_by(4, _ => fewest + rng.below(3))
+  questions = List.filled_by(4, at => "{"abcd"[at..at + 1]} ".repeat(counts[at]))
+  report = course_of("a b c d", questions.join("")).diagnose(sheet_of("-".repeat(counts.sum())))
+  expect report.lesson == counts.find_max_by(count => count).map(at => report.findings[at])
 }
 
 test "the next question is the first that the plain version ties with the best" (seed: u32) {
