@@ -17,7 +17,7 @@
 - Skill names are compared exactly, so "Adding" and "adding" are two skills.
 - A question may need no skills. Every combination is expected to get it right, so it changes no finding and is never offered.
 - Among gaps that the student is ready for, one that another gap builds on has the better priority.
-- Among the lessons of the best priority, a chance that exceeds the lowest by no more than one part in a billion of it is tied with it. Any larger difference decides.
+- Among the lessons of the best priority, a chance that exceeds the lowest by no more than one part in a billion of it is tied with it. Any larger difference decides, even between chances so small that both are reported as 0.
 - Among the unanswered questions, one within 10^-12 bits of the most is tied with it. The question that's offered is reported with its own bits.
 - A question that would reveal under 10^-12 bits is never offered, even if it's tied with the best. If all of them would, there's no next question.
 - The confidence must be above 0.5 and below 1.

@@ -224,7 +224,11 @@ pub fn Course.diagnose(self, sheet: [Answer]) -> Report fails WrongSheetSize {
     Finding { skill: @skills[at].name, verdict, chance }
   })
 
-  lesson = lessons.choose(findings, @prerequisites).map(at => findings[at])
+  weaknesses = List.filled_by(@skills.size, at => {
+    student.weakness_of(at, @combinations, @prior, misfits, least_misfit)
+  })
+
+  lesson = lessons.choose(findings, weaknesses, @prerequisites).map(at => findings[at])
   next = next_question.choose(sheet, at => next_question.expected_bits(@needs[at], student, rates))
   Report { findings, lesson, next_question: next }
 }

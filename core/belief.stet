@@ -1,5 +1,5 @@
 // Turns counts of slips and guesses into the chance that the student has any given skills.
-import ./skill_sets { SkillSet, max_skills }
+import ./skill_sets { SkillIndex, SkillSet, has, max_skills, only }
 
 // The chance of a wrong answer from a student who has the skills, and of a right one from a student
 // who doesn't.
@@ -47,6 +47,34 @@ pub fn Belief.new(
 
 // Returns the chance that the student has all of these skills.
 pub fn Belief.chance_of(self, skills: SkillSet) -> F64 { @weights[skills] / @weights[0] }
+
+// Below this, a chance may have lost digits to weights that were too small for a float.
+const smallest_precise_chance = 1e-250
+
+// Returns minus the natural log of the chance that the student has this skill. Unlike the chance,
+// it doesn't round to 0 on a long sheet. The lists are those that the belief was made from.
+pub fn Belief.weakness_of(
+  self,
+  skill: SkillIndex,
+  combinations: [SkillSet],
+  prior: [F64],
+  misfits: [F64],
+  least_misfit: F64,
+) -> F64 {
+  require prior.size == combinations.size, misfits.size == combinations.size
+
+  chance = @chance_of(only(skill))
+  if chance >= smallest_precise_chance { return -chance.ln() }
+
+  // Weigh the combinations that have the skill again, relative to the best fit among them.
+  with_skill = List.filled_by(misfits.size, at => {
+    if has(combinations[at], skill) { misfits[at] } else { F64.infinity() }
+  })
+
+  least_with_skill = least(with_skill)
+  weight = posterior(prior, with_skill, least_with_skill).sum()
+  (least_with_skill - least_misfit) - (weight / @weights[0]).ln()
+}
 
 // Weights are relative to the best fit, since on a long sheet they would otherwise all round to 0.
 simd fn posterior(prior: [F64], misfits: [F64], least_misfit: F64) -> List<F64> {

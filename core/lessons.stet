@@ -9,8 +9,11 @@ const tie_margin = 1e-9
 
 // Of the skills that the student is ready for, this prefers a gap, and then an undecided skill that
 // a gap builds on. After that it takes the first of those that tie as least likely to be mastered.
-pub fn choose(findings: [Finding], prerequisites: Prerequisites) -> SkillIndex? {
-  require findings.size == prerequisites.size
+//
+// A skill's weakness is minus the natural log of its chance. The findings' own chances won't do,
+// since very small ones round to 0 and would look tied.
+pub fn choose(findings: [Finding], weaknesses: [F64], prerequisites: Prerequisites) -> SkillIndex? {
+  require findings.size == prerequisites.size, weaknesses.size == findings.size
 
   claim if result is some(skill) { ready_for(skill, findings, prerequisites) }
   claim if result is none {
@@ -18,10 +21,12 @@ pub fn choose(findings: [Finding], prerequisites: Prerequisites) -> SkillIndex? 
   }
 
   // Being listed first never beats a better lesson, and every earlier one is really worse.
-  claim if result is some(skill) { not is_beaten(skill, findings, prerequisites) }
+  claim if result is some(skill) { not is_beaten(skill, findings, weaknesses, prerequisites) }
   claim if result is some(skill) {
     every earlier in 0..skill {
-      if ready_for(earlier, findings, prerequisites) { is_beaten(earlier, findings, prerequisites) }
+      if ready_for(earlier, findings, prerequisites) {
+        is_beaten(earlier, findings, weaknesses, prerequisites)
+      }
     }
   }
 
@@ -35,7 +40,7 @@ pub fn choose(findings: [Finding], prerequisites: Prerequisites) -> SkillIndex? 
   best = priority(urgent, findings, below_gaps)
   scores = List<F64?>.filled_by(findings.size, skill => {
     is_choice = ready.has(skill) and priority(skill, findings, below_gaps) == best
-    if is_choice { weakness(findings[skill]) } else { none }
+    if is_choice { weaknesses[skill] } else { none }
   })
 
   prove every skill in 0..findings.size {
@@ -50,9 +55,9 @@ pub fn choose(findings: [Finding], prerequisites: Prerequisites) -> SkillIndex? 
 
   prove ready_for(urgent, findings, prerequisites)
   prove scores[urgent] is not none
-  prove every skill, finding in findings {
+  prove every skill in 0..findings.size {
     if ready_for(skill, findings, prerequisites) and priority(skill, findings, below_gaps) == best {
-      scores[skill] is some(score) and identical(score, weakness(finding))
+      scores[skill] is some(score) and identical(score, weaknesses[skill])
     } else {
       scores[skill] is none
     }
@@ -67,8 +72,6 @@ fn priority(skill: SkillIndex, findings: [Finding], below_gaps: SkillSet) -> (Bo
 
   (findings[skill].verdict != :gap, not has(below_gaps, skill))
 }
-
-fn weakness(finding: Finding) -> F64 { -finding.chance.ln() }
 
 fn is_ready(skill: SkillIndex, findings: [Finding], prerequisites: Prerequisites) -> Bool {
   require skill < findings.size, findings.size == prerequisites.size
@@ -103,12 +106,17 @@ pub spec fn ready_for(skill: Int, findings: [Finding], prerequisites: Prerequisi
 
 // Whether the student is ready for a lesson with a better priority than this one, or for one with
 // the same priority and a chance that's lower by more than the margin.
-spec fn is_beaten(skill: SkillIndex, findings: [Finding], prerequisites: Prerequisites) -> Bool {
+spec fn is_beaten(
+  skill: SkillIndex,
+  findings: [Finding],
+  weaknesses: [F64],
+  prerequisites: Prerequisites,
+) -> Bool {
   below_gaps = skills_below_gaps(findings, prerequisites)
   own = (findings[skill].verdict != :gap, not has(below_gaps, skill))
   any other, finding in findings {
     theirs = (finding.verdict != :gap, not has(below_gaps, other))
-    is_weaker = weakness(findings[skill]) < weakness(finding) - tie_margin
+    is_weaker = weaknesses[skill] < weaknesses[other] - tie_margin
     ready_for(other, findings, prerequisites) and (theirs < own or (theirs == own and is_weaker))
   }
 }

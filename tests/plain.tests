@@ -121,8 +121,13 @@ pub fn log_chances(
     var log = student.chance.ln()
     for at, question in questions {
       is_able = has_all(student.mastered, question.needs)
-      if sheet[at] == :right { log += (if is_able { 1.0 - settings.slip } else { settings.guess }).ln() }
-      if sheet[at] == :wrong { log += (if is_able { settings.slip } else { 1.0 - settings.guess }).ln() }
+      if sheet[at] == :right {
+        log += (if is_able { 1.0 - settings.slip } else { settings.guess }).ln()
+      }
+
+      if sheet[at] == :wrong {
+        log += (if is_able { settings.slip } else { 1.0 - settings.guess }).ln()
+      }
     }
 
     for name in student.mastered {
