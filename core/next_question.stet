@@ -45,11 +45,13 @@ pub fn choose(sheet: [Answer], bits_of: pure fn(Size) -> F64) -> NextQuestion? {
     }
   }
 
-  scores = List<F64?>.filled_by(sheet.size, at => {
-    if sheet[at] != :unanswered { return none }
+  // A large bank is scored faster if `bits_of` is only called here, in a plain loop.
+  var scores = List<F64?>.filled(sheet.size, none)
+  for at, answer in sheet {
+    if answer != :unanswered { continue }
     bits = bits_of(at)
-    if bits >= negligible_bits { bits } else { none }
-  })
+    if bits >= negligible_bits { scores[at] = bits }
+  }
 
   prove every at, answer in sheet {
     if answer == :unanswered and bits_of(at) >= negligible_bits {
@@ -64,7 +66,7 @@ pub fn choose(sheet: [Answer], bits_of: pure fn(Size) -> F64) -> NextQuestion? {
   }
 
   index = try ties.first_of_best(scores, tie_margin)
-  NextQuestion { index, bits: bits_of(index) }
+  scores[index].map(bits => NextQuestion { index, bits })
 }
 
 // Returns the mutual information between a question's answer and the student's combination. That's
