@@ -10,6 +10,14 @@ fn check(is_true: Bool, what: Str) {
   if not is_true { panic("failed: {what}") }
 }
 
+// Every answer is wrong, so every chance rounds to 0. Two skills have an extra answer each.
+fn check_lesson_on_wrong_sheet(skills: [Skill]) {
+  asked = List.filled_by(question_count.round_up(14), at => at % 14) + [9, 5]
+  course = Course.new(skills, asked.map(at => Question { text: "", needs: [skills[at].name] }))
+  report = course.diagnose(List.filled(asked.size, Answer.wrong))
+  check(report.lesson?.skill == "skill 5", "the first of the two weakest skills")
+}
+
 fn main() {
   var rng = random.new(7)
   skills = List.filled_by(14, at => Skill { name: "skill {at}" })
@@ -31,6 +39,7 @@ fn main() {
   check(report.skills_with(:strength) == course.names_in(mastered), "the strengths")
   check(report.skills_with(:gap) == course.names_in(~mastered), "the gaps")
   check(report.lesson?.verdict == Verdict.gap, "the lesson")
+  check_lesson_on_wrong_sheet(skills)
 
   comparison = course.compare(sheet)
   check(course.combinations.size == 16_384, "the number of combinations")
