@@ -1,7 +1,8 @@
 # Notes
 
 ## Open questions about the spec
-- **Are two skills that always appear together undecided even for a student who gets those questions right?** We say no. Right answers show that the student has both, so both become strengths. They're undecided whenever it matters which is which: when the answers say that one is missing, and neither the questions nor the prerequisites say which.
+- **Should a chance that's exactly at the confidence always get its verdict?** Today rounding decides. With slip and guess at 0.1, skills a to d with two questions each, and the sheet `-+.+.-.+`, b and d both have a chance of 0.9, but b is a strength and d is undecided. That can affect the lesson, since verdicts set the priorities. The owner has asked that verdicts stay as they are, so there's no margin here.
+- **Should the margin between questions grow on a very long sheet?** At about 100,000 answers, rounding in the chances can itself pass 10^-12 bits. Two questions that are equal only by coincidence, on skills with different answers, may then not count as tied. We keep the margin and the chances as the owner gave them.
 
 ## Rules that must always hold
 1. My slips and lucky guesses are counted exactly as a plain version would count them.
@@ -12,6 +13,7 @@
 6. My next question is one that would reveal the most, and never one that I've already been asked.
 7. Of equally good lessons or questions, I get the one that my course lists first.
 8. Being listed first never beats a lesson or a question that's really better.
+9. Right answers to questions that need two skills show both, so two skills that always appear together may both be strengths. When my answers show that one is missing, and neither the questions nor the prerequisites say which, both are undecided.
 
 ## Other rules
 - Skill names are compared exactly, so "Adding" and "adding" are two skills.

@@ -54,8 +54,9 @@ The settings are optional, and start as `Settings { slip: 0.1, guess: 0.2, confi
 
 - **Chances.** A student is expected to get a question right if they have every skill that it needs. A wrong answer with those skills is a slip, and a right one without them is a guess. Bayes' rule turns those counts into chances. Before any answers, every number of mastered skills is equally likely, so doing well in some skills raises the chances of the rest.
 - **Verdicts.** A strength or a gap has to be at least as likely as `confidence`, and has to hold in every combination that fits the sheet best. Anything else is undecided. So if two skills only ever appear together and those answers are wrong, both stay undecided, however many such answers there are, unless the prerequisites settle it.
-- **The lesson** is a skill that isn't a strength, but whose prerequisites all are. Gaps come first, then undecided skills that a gap builds on, and then the rest.
+- **The lesson** is a skill that isn't a strength, but whose prerequisites all are. Gaps come first, then undecided skills that a gap builds on, and then the rest. Within a priority, the lowest chance comes first.
 - **The next question** is the unanswered one whose answer is expected to reveal the most bits about the student's combination. A skipped one isn't offered again. To keep a quiz short, stop when `bits` gets small, as the demo does.
+- **Ties** go to the lesson or question that the course lists first, so list them in the order that you teach them. A chance within one part in a billion of the lowest is tied with it, and so is a question within 10^-12 bits of the most. Any larger difference decides, even between chances so small that they're reported as 0.
 
 ## Speed
 
@@ -66,7 +67,7 @@ Skill sets are 16-bit masks, and the kernel in core/counting.stet checks 32 comb
 | 30 of 40 | 233 µs | 20 µs | 119 µs |
 | 1,000 of 1,000 | 1,820 µs | 214 µs | 315 µs |
 
-There's no limit on questions. A sheet of 100,000 is diagnosed in about 20 ms.
+There's no limit on questions. A sheet of 100,000 is diagnosed in about 20 ms. Each skill whose chance is under 10^-250 adds about 60 µs, since it has to be weighed again to choose the lesson.
 
 ## What's proved
 
@@ -74,13 +75,14 @@ There's no limit on questions. A sheet of 100,000 is diagnosed in about 20 ms.
 - The questions that are picked out as wrong are exactly those marked wrong, and likewise for right, so an unanswered or skipped question is never among them. Counting them is only tested.
 - A skill is judged undecided if two of the best-fitting combinations disagree about it, or if its chance falls short of the confidence. Working out the fits and chances, and passing them to that judgment, are only tested.
 - The lesson isn't a strength, and all of its prerequisites are. There's a lesson whenever some skill is like that.
-- The next question has never been answered or skipped, and no other unanswered question has a higher score. That the score is the information it would reveal is only tested.
+- The lesson has the best priority of those that the student is ready for, and is the first of that priority whose score is tied with the best. That the scores follow the chances, and finding the skills that a gap builds on, are only tested.
+- The next question has never been answered or skipped, and is reported with its own score. Of the unanswered questions that score at least 10^-12, it's the first that's tied with the highest, and there's one whenever any scores that much. That the score is the information it would reveal, and the size of each margin for ties, are only tested.
 
 ## What's only tested
 
 - Slip and guess counts match a plain version exactly. That's tested on random courses, at the edges of the kernel's blocks, and with real vector instructions on 16,384 combinations and 100,000 questions.
-- Chances, verdicts and the next question match a plain version that works on names (tests/plain.tests).
+- Chances, verdicts, the lesson and the next question match a plain version that works on names (tests/plain.tests). For the lesson, that includes chances too small for a float.
 - Dropping the unanswered questions from a course changes no finding, and a student who never slips or guesses never gets a false verdict.
-- The order of lessons, and which courses are refused.
+- Which courses are refused.
 
 Some indexes and sums are checked at run time, and aren't proved safe.
