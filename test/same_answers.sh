@@ -1,0 +1,10 @@
+#!/bin/sh
+# Checks that optimized builds, with and without AVX-512, give the reference's answers to the last
+# bit.
+set -e
+folder=$(mktemp -d)
+trap 'rm -r "$folder"' EXIT
+stet build bench/same_answers.stet -o "$folder/wide"
+"$folder/wide"
+stet build bench/same_answers.stet --no-avx512 -o "$folder/narrow"
+"$folder/narrow"
