@@ -172,8 +172,9 @@ pub fn Course.compare(self, sheet: [Answer]) -> Comparison fails WrongSheetSize 
     fail WrongSheetSize { questions: @questions.size, answers: sheet.size }
   }
 
-  slips = counting.count_expected(@combinations, needs_where(:wrong, sheet, @needs))
-  guesses = counting.count_unexpected(@combinations, needs_where(:right, sheet, @needs))
+  slips = counting.count_expected(@skills.size, @combinations, needs_where(:wrong, sheet, @needs))
+  guesses =
+    counting.count_unexpected(@skills.size, @combinations, needs_where(:right, sheet, @needs))
   Comparison { slips, guesses }
 }
 

@@ -1,102 +1,149 @@
-// The vector kernel, which counts the questions that each combination is expected to get right.
+// Counts the questions that each set of skills is expected to get right.
 //
-// A combination is expected to get a question right if it has every skill that the question needs.
-// That's so exactly when each of its four nibbles covers the same nibble of the needs. So for eight
-// questions at a time, we make a 16-byte table for each nibble, whose bytes have a bit for each
-// question. Four byte shuffles and three ANDs then give the expected answers of 32 combinations,
-// and two more shuffles count them.
-import ./skill_sets { SkillSet }
+// A set is expected to get a question right if it has every skill that the question needs. So each
+// question is entered at the set that it needs, and then one pass for each skill adds every count
+// to the set that has that skill as well. The passes cost the same however many questions there
+// are, and add 64 counts at a time.
+import cpu/simd512
+import ./skill_sets { SkillSet, max_skills }
 
-const lanes = 32
-const questions_per_group = 8
+// A vector has the counts for every set of the first six skills, and a page for the first ten.
+const vector_size = 64
+const page_size = 16 * vector_size
 
-// Counts are added up in bytes, which have room for 31 groups.
-const questions_per_batch = 31 * questions_per_group
+// Counts are added up in bytes, so a batch has as many questions as a byte can count.
+const batch_size = 255
 
-const ones_in_nibble: [u8; 16] = [0, 1, 1, 2, 1, 2, 2, 3, 1, 2, 2, 3, 2, 3, 3, 4]
+// The counts for the last batch, and for those before it. Most sheets have just one, and then
+// `earlier` is empty. Both lists are indexed by a set of skills.
+pub type Tally { last: List<u8>, earlier: List<u32> }
 
-// In table i, bit q of byte n says whether n covers nibble i of what question q needs.
-type Group = [[u8; 16]; 4]
+// Counts these questions for every set of the first `skill_count` skills.
+pub simd fn Tally.new(skill_count: Size, questions: [SkillSet]) -> Tally {
+  require skill_count <= max_skills
 
-// Returns how many of the questions each combination has the skills for.
-pub simd fn count_expected(combinations: [SkillSet], questions: [SkillSet]) -> List<u32> {
-  tested claim same as plain_count_expected
+  size = max(1 << skill_count, page_size)
+  var earlier = List<u32>(), start: Size = 0
+  while questions.size - start > batch_size {
+    earlier.grow_to(size, 0)
 
-  var counts = List.filled(combinations.size.round_up(lanes), u32(0))
-
-  // The last block is padded, and the padding's counts are dropped at the end.
-  whole = combinations.size - combinations.size % lanes
-  var last_block = [u16(0); lanes]
-  last_block[..combinations.size - whole].copy_from(combinations[whole..])
-
-  var groups = List<Group>()
-  for batch in questions.chunks(questions_per_batch) {
-    groups.clear()
-    for group in batch.chunks(questions_per_group) { groups.push(tables_for(group)) }
-
-    for at in 0..whole by lanes {
-      add_block(combinations[at..at + lanes], groups, edit counts[at..at + lanes])
-    }
-
-    if whole < counts.size { add_block(last_block, groups, edit counts[whole..]) }
+    // This can't wrap, since no count is more than the number of questions.
+    counts = count_batch(size, questions[start..start + batch_size])
+    for at in 0..size { earlier[at] = earlier[at] +% u32(counts[at]) }
+    start += batch_size
   }
 
-  counts.truncate(combinations.size)
-  counts
+  Tally { last: count_batch(size, questions[start..]), earlier }
+}
+
+// Returns how many of the questions each combination has the skills for. The combinations are in
+// rising order, and they and the questions only have the first `skill_count` skills.
+pub simd fn count_expected(
+  skill_count: Size,
+  combinations: [SkillSet],
+  questions: [SkillSet],
+) -> List<u32> {
+  require skill_count <= max_skills
+
+  tested claim if is_rising(combinations)
+      and (combinations + questions).all(set => set < 1 << skill_count) {
+    result == plain_count_expected(combinations, questions)
+  }
+
+  simd512.enable()
+  count_each(skill_count, combinations, questions, count => count)
 }
 
 // Returns how many of the questions each combination lacks a skill for.
-pub simd fn count_unexpected(combinations: [SkillSet], questions: [SkillSet]) -> List<u32> {
+pub simd fn count_unexpected(
+  skill_count: Size,
+  combinations: [SkillSet],
+  questions: [SkillSet],
+) -> List<u32> {
+  simd512.enable()
   total = u32(questions.size)
-  var counts = count_expected(combinations, questions)
 
   // This can't wrap, since no count is more than the total.
-  for edit count in counts { count = total -% count }
+  count_each(skill_count, combinations, questions, count => total -% count)
+}
+
+inline fn count_each(
+  skill_count: Size,
+  combinations: [SkillSet],
+  questions: [SkillSet],
+  result_of: fn(u32) -> u32,
+) -> List<u32> {
+  tally = Tally.new(skill_count, questions)
+  if not tally.earlier.is_empty() {
+    return combinations.map(set => result_of(tally.earlier[set] +% u32(tally.last[set])))
+  }
+
+  // With no prerequisites every set is a combination, so the counts are already in order.
+  if combinations.size == 1 << skill_count {
+    return tally.last[..combinations.size].map(count => result_of(count))
+  }
+
+  combinations.map(set => result_of(tally.last[set]))
+}
+
+// The sums in here can't wrap, since a batch has at most 255 questions.
+simd fn count_batch(size: Size, questions: [SkillSet]) -> List<u8> {
+  require questions.size <= batch_size
+
+  simd512.enable()
+  var counts = List.filled(size, u8(0))
+  for needs in questions {
+    first_six = u8(needs & 63)
+    edit vector = counts[Int(needs >> 6) * vector_size..][..vector_size]
+    for k in 0..vector_size {
+      vector[k] = vector[k] +% u8(Int((u8(k) & first_six) == first_six))
+    }
+  }
+
+  for at in 0..size by page_size { spread<16>(edit counts[at..at + page_size], vector_size) }
+  match size / page_size {
+    2 => spread<2>(edit counts, page_size)
+    4 => spread<4>(edit counts, page_size)
+    8 => spread<8>(edit counts, page_size)
+    16 => spread<16>(edit counts, page_size)
+    else => {}
+  }
+
   counts
 }
 
-inline fn tables_for(questions: [SkillSet]) -> Group {
-  require questions.size <= questions_per_group
+// The counts are n runs, which differ in up to four skills. This makes the passes for those skills
+// in registers, taking a vector from each run at a time.
+inline fn spread<n>(edit counts: [u8], run_size: Size) {
+  require counts.size == n * run_size
 
-  var tables = [[u8(0); 16]; 4]
-  for question, needs in questions {
-    bit = u8(1) << question
-    for nibble in 0..4 {
-      needed = u8((needs >> (4 * nibble)) & 15)
-      for k in 0..16 {
-        tables[nibble][k] |= if (u8(k) & needed) == needed { bit } else { 0 }
+  for at in 0..run_size by vector_size {
+    var vectors = [[u8(0); 64]; n]
+    for run in 0..n {
+      for k in 0..vector_size { vectors[run][k] = counts[run * run_size + at + k] }
+    }
+
+    for skill in 0..4 {
+      for run in 0..n {
+        if ((run >> skill) & 1) == 1 {
+          for k in 0..vector_size {
+            vectors[run][k] = vectors[run][k] +% vectors[run ^ (1 << skill)][k]
+          }
+        }
       }
     }
-  }
 
-  tables
-}
-
-inline fn add_block(block: [SkillSet], groups: [Group], edit counts: [u32]) {
-  require block.size == lanes, counts.size == lanes
-  require groups.size * questions_per_group <= questions_per_batch
-
-  var low = [u8(0); lanes], high = [u8(0); lanes], sums = [u8(0); lanes]
-  for k in 0..lanes {
-    low[k] = u8(block[k] & 255)
-    high[k] = u8(block[k] >> 8)
-  }
-
-  for group in groups {
-    (first, second, third, fourth) = (group[0], group[1], group[2], group[3])
-    for k in 0..lanes {
-      expected =
-        first[low[k] & 15] & second[low[k] >> 4] & third[high[k] & 15] & fourth[high[k] >> 4]
-
-      // These can't wrap, since a batch has at most 248 questions.
-      sums[k] = sums[k] +% ones_in_nibble[expected & 15] +% ones_in_nibble[expected >> 4]
+    for run in 0..n {
+      for k in 0..vector_size { counts[run * run_size + at + k] = vectors[run][k] }
     }
   }
-
-  for k in 0..lanes { counts[k] += sums[k] }
 }
 
 // What the kernel has to agree with. Only tests run it.
 fn plain_count_expected(combinations: [SkillSet], questions: [SkillSet]) -> List<u32> {
   combinations.map(skills => u32(questions.count(needs => (needs & ~skills) == 0)))
+}
+
+spec fn is_rising(sets: [SkillSet]) -> Bool {
+  every at in 1..sets.size { sets[at - 1] < sets[at] }
 }

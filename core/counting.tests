@@ -1,30 +1,37 @@
 import random
 
 test count_expected {
-  [0b00, 0b01, 0b10, 0b11], [0b01, 0b11, 0b01] => [0, 2, 0, 3]
-  [0b00, 0b01], [0b00]                         => [1, 1]
-  [0b01], []                                   => [0]
-  [], [0b01]                                   => []
+  2, [0b00, 0b01, 0b10, 0b11], [0b01, 0b11, 0b01] => [0, 2, 0, 3]
+  1, [0b00, 0b01], [0b00]                         => [1, 1]
+  1, [0b01], []                                   => [0]
+  1, [], [0b01]                                   => []
 }
 
 // Each bit is set one time in eight, so that many combinations have what a question needs.
-fn sparse_set(edit rng: random.Rng) -> SkillSet { u16.wrap(rng.next() & rng.next() & rng.next()) }
+fn sparse_set(edit rng: random.Rng, skill_count: Size) -> SkillSet {
+  u16(rng.next() & rng.next() & rng.next() & u64((1 << skill_count) - 1))
+}
 
-test "it matches the plain version at the edges of blocks, groups and batches" {
+test "it matches the plain version at the edges of vectors, pages and batches" {
   var rng = random.new(1)
-  combinations = List.filled_by(each(1, 31, 32, 33, 64, 95), _ => ~sparse_set(edit rng))
-  questions = List.filled_by(each(1, 7, 8, 9, 247, 248, 249, 497), _ => sparse_set(edit rng))
-  expect count_expected(combinations, questions) == plain_count_expected(combinations, questions)
+  skill_count = each(0, 5, 6, 7, 10, 11, 12, 13, 14)
+  combinations = List.filled_by(95, _ => u16(rng.below(1 << skill_count)))
+  questions =
+    List.filled_by(each(1, 7, 254, 255, 256, 510, 511), _ => sparse_set(edit rng, skill_count))
+  distinct = Set.of(combinations).keys().sorted()
+  expect count_expected(skill_count, distinct, questions)
+    == plain_count_expected(distinct, questions)
 }
 
 test "it matches the plain version on every combination of fourteen skills" (seed: u32) {
   var rng = random.new(seed)
   combinations = List.filled_by(1 << 14, number => u16(number))
-  questions = List.filled_by(11, _ => sparse_set(edit rng) & 0x3fff)
-  expect count_expected(combinations, questions) == plain_count_expected(combinations, questions)
+  questions = List.filled_by(11, _ => sparse_set(edit rng, 14))
+  expect count_expected(14, combinations, questions)
+    == plain_count_expected(combinations, questions)
 }
 
 test "a count can be too large for a byte, or for two" {
   size = each(255, 256, 70_000)
-  expect count_expected([0b01, 0b10], List.filled(size, u16(0b01))) == [u32(size), 0]
+  expect count_expected(2, [0b01, 0b10], List.filled(size, u16(0b01))) == [u32(size), 0]
 }
