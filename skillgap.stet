@@ -3,11 +3,13 @@
 
 pub module
 
-import ./core/belief { Belief, Rates }
+import ./core/belief { Belief, Costs, Marks, Rates }
 import ./core/counting
+import ./core/grid { Cell, Grid }
 import ./core/lessons
 import ./core/next_question
 import ./core/skill_sets { Prerequisites }
+import ./core/sums { Plan }
 import ./core/verdicts
 
 pub const max_skills = skill_sets.max_skills
@@ -98,8 +100,15 @@ pub type Course {
   pub readonly combinations: List<Combination>,
   prerequisites: Prerequisites,
   needs: List<Combination>,
-  prior: List<F64>,
   settings: Settings,
+  costs: Costs,
+  grid: Grid,
+  plan: Plan,
+
+  // The sets whose chances we work out: the empty one, each skill, and what any question needs.
+  // `kinds` says which of them each question needs.
+  sets: List<Cell>,
+  kinds: List<u16>,
 }
   claim @prerequisites.size == @skills.size and @needs.size == @questions.size
 
@@ -135,8 +144,32 @@ pub fn Course.new(
 
   needs = questions.map(question => set_of(question.needs, skills))
   combinations = skill_sets.valid_combinations(prerequisites)
-  prior = belief.prior(combinations)
-  Course { skills, questions, combinations, prerequisites, needs, prior, settings }
+  costs = Costs.of(Rates { slip: settings.slip, guess: settings.guess })
+  grid = Grid.new(skills.size, combinations)
+
+  earlier = skill_sets.with_indirect(prerequisites)
+  var numbers = Map<Cell, u16>()
+  numbers[0] = 0
+  for at in 0..skills.size { numbers[grid.cell_of(skill_sets.only(at))] = u16(at + 1) }
+  kinds = needs.map(set => {
+    numbers.get_or_insert(grid.cell_of(skill_sets.without_implied(set, earlier)), u16(numbers.size))
+  })
+
+  sets = numbers.keys()
+  plan = Plan.new(grid, sets)
+  Course {
+    skills,
+    questions,
+    combinations,
+    prerequisites,
+    needs,
+    settings,
+    costs,
+    grid,
+    plan,
+    sets,
+    kinds,
+  }
 }
 
 fn set_of(names: [Text], skills: [Skill]) -> Combination fails CourseError {
@@ -213,23 +246,33 @@ pub fn Course.diagnose(self, sheet: [Answer]) -> Report fails WrongSheetSize {
     next.index < sheet.size and sheet[next.index] == :unanswered
   }
 
-  comparison = @compare(sheet)
-  rates = Rates { slip: @settings.slip, guess: @settings.guess }
-  misfits = belief.misfits(comparison.slips, comparison.guesses, rates)
-  least_misfit = belief.least(misfits)
-  student = Belief.new(@skills.size, @combinations, @prior, misfits, least_misfit)
-  best_fits = verdicts.best_fits(@combinations, misfits, least_misfit)
+  if sheet.size != @questions.size {
+    fail WrongSheetSize { questions: @questions.size, answers: sheet.size }
+  }
+
+  marks = Marks {
+    wrong: needs_where(:wrong, sheet, @kinds).map(kind => @sets[kind]),
+    right: needs_where(:right, sheet, @kinds).map(kind => @sets[kind]),
+  }
+
+  student = Belief.new(@grid, @plan, @costs, marks)
   findings = List.filled_by(@skills.size, at => {
-    chance = student.chance_of(skill_sets.only(at))
-    verdict = verdicts.judge(at, chance, best_fits, @settings.confidence)
+    chance = student.chance_of(at + 1)
+    verdict = verdicts.judge(at, chance, student.best_fits, @settings.confidence)
     Finding { skill: @skills[at].name, verdict, chance }
   })
 
   weaknesses = List.filled_by(@skills.size, at => {
-    student.weakness_of(at, @combinations, @prior, misfits, least_misfit)
+    chance = findings[at].chance
+    if chance >= belief.smallest_precise_chance { return -chance.ln() }
+    student.weigh_again(at, @grid, @costs, marks)
   })
 
+  rates = Rates { slip: @settings.slip, guess: @settings.guess }
   lesson = lessons.choose(findings, weaknesses, @prerequisites).map(at => findings[at])
-  next = next_question.choose(sheet, at => next_question.expected_bits(@needs[at], student, rates))
+  next = next_question.choose(
+    sheet,
+    at => next_question.expected_bits(student.chance_of(@kinds[at]), rates),
+  )
   Report { findings, lesson, next_question: next }
 }

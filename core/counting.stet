@@ -36,6 +36,19 @@ pub simd fn Tally.new(skill_count: Size, questions: [SkillSet]) -> Tally {
   Tally { last: count_batch(size, questions[start..]), earlier }
 }
 
+// Returns the counts for eight sets in a row.
+pub inline fn Tally.eight_at(self, first: Size) -> [F64; 8] {
+  var counts = [0.0; 8]
+  last = @last[first..first + 8]
+  for k in 0..8 { counts[k] = F64(last[k]) }
+  if not @earlier.is_empty() {
+    earlier = @earlier[first..first + 8]
+    for k in 0..8 { counts[k] += F64(earlier[k]) }
+  }
+
+  counts
+}
+
 // Returns how many of the questions each combination has the skills for. The combinations are in
 // rising order, and they and the questions only have the first `skill_count` skills.
 pub simd fn count_expected(

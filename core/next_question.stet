@@ -1,6 +1,5 @@
 // Chooses the question whose answer would reveal the most.
-import ./belief { Belief, Rates }
-import ./skill_sets { SkillSet }
+import ./belief { Rates }
 import ./ties
 
 // The last two both say nothing about the student. A question is skipped if the student saw it
@@ -71,8 +70,8 @@ pub fn choose(sheet: [Answer], bits_of: pure fn(Size) -> F64) -> NextQuestion? {
 
 // Returns the mutual information between a question's answer and the student's combination. That's
 // how unsure we are of the answer, less the part that's only down to slips and guesses.
-pub fn expected_bits(needs: SkillSet, student: Belief, rates: Rates) -> F64 {
-  able = student.chance_of(needs)
+// `able` is the chance that the student has the question's skills.
+pub fn expected_bits(able: F64, rates: Rates) -> F64 {
   right = able * (1.0 - rates.slip) + (1.0 - able) * rates.guess
   entropy(right) - able * entropy(rates.slip) - (1.0 - able) * entropy(rates.guess)
 }

@@ -69,6 +69,17 @@ pub fn with_indirect(prerequisites: Prerequisites) -> Prerequisites {
   earlier
 }
 
+// Drops from a set the skills that its others build on, directly or not. The same combinations have
+// all of what's left.
+pub fn without_implied(skills: SkillSet, earlier: Prerequisites) -> SkillSet {
+  var left = skills
+  for skill, implied in earlier {
+    if has(skills, skill) { left &= ~implied }
+  }
+
+  left
+}
+
 // Returns a skill that comes before itself, directly or through others, if there is one.
 pub fn find_circular(prerequisites: Prerequisites) -> SkillIndex? {
   for skill, earlier in with_indirect(prerequisites) {

@@ -21,3 +21,9 @@ test "the skill that's named is on the circle, and not just after it" {
   expect find_circular([0, 0b010]) == 1
   expect find_circular([0b0010, 0b0100, 0b1000, 0b0010]) == 1
 }
+
+test "a skill that another in the set builds on is implied, even through a third" {
+  earlier = with_indirect([0, 0b0001, 0b0010, 0])
+  expect without_implied(0b1101, earlier) == 0b1100
+  expect without_implied(0b1001, earlier) == 0b1001
+}

@@ -13,31 +13,20 @@ pub data Finding { skill: Text, verdict: Verdict, chance: F64 }
 // The skills that all of the best-fitting combinations have, and those that any of them has.
 pub data BestFits { in_all: SkillSet, in_any: SkillSet }
 
-pub simd fn best_fits(combinations: [SkillSet], misfits: [F64], least_misfit: F64) -> BestFits {
-  require combinations.size == misfits.size
+pub fn BestFits.of_none() -> BestFits { BestFits { in_all: u16.max_value(), in_any: 0 } }
 
-  claim every at, combination in combinations {
-    if fits_best(misfits[at], least_misfit) { is_within(combination, result) }
+pub fn BestFits.add(edit self, combination: SkillSet) {
+  claim is_within(combination, self)
+  claim every earlier: SkillSet {
+    if is_within(earlier, old self) { is_within(earlier, self) }
   }
 
-  var in_all = u16.max_value(), in_any: SkillSet = 0
-  for at, combination in combinations {
-    invariant every done in 0..at {
-      if fits_best(misfits[done], least_misfit) {
-        is_within(combinations[done], BestFits { in_all, in_any })
-      }
-    }
-
-    is_best = fits_best(misfits[at], least_misfit)
-    in_all &= if is_best { combination } else { u16.max_value() }
-    in_any |= if is_best { combination } else { 0 }
-  }
-
-  BestFits { in_all, in_any }
+  @in_all &= combination
+  @in_any |= combination
 }
 
 // The margin keeps rounding from breaking a tie, as between a slip and a guess at equal rates.
-fn fits_best(misfit: F64, least_misfit: F64) -> Bool { misfit <= least_misfit * (1.0 + 1e-12) }
+pub fn fits_best(misfit: F64, least_misfit: F64) -> Bool { misfit <= least_misfit * (1.0 + 1e-12) }
 
 pub fn judge(skill: SkillIndex, chance: F64, best: BestFits, confidence: F64) -> Verdict {
   // If two of the best fits disagree about a skill, it's undecided, whatever its chance.

@@ -1,0 +1,159 @@
+// Adds up, for each of some chosen sets, the weights of the combinations that have all its skills.
+//
+// The plain way makes one pass for each skill, which adds to every set without that skill the set
+// with it. This makes the same additions in the same order, so it rounds the same. But it makes up
+// to four passes at a time in registers, and only keeps the sums that a chosen set will need.
+import cpu/simd
+import ./grid { Block, Cell, Grid, Row, lanes, rows_per_block }
+
+// A group is the eight blocks that differ only in the fifth, sixth and seventh skills. Its blocks
+// are at `start..end` among the grid's, and it lacks those in `missing`.
+data Group { start: u8, end: u8, missing: u8 }
+
+// Says which sums of a group to keep: row `row` of each block in the mask `blocks`.
+data Kept { row: u8, blocks: u8 }
+
+pub type Plan {
+  groups: List<Group>,
+  kept_of_group: List<Kept>,
+
+  // For each row that's kept of a group, a mask of the groups whose sums are kept in the end.
+  kept_of_all: List<u16>,
+
+  // Where each of the 16 groups' kept rows start. A missing group has a run of zeros.
+  group_starts: [u16; 16],
+
+  // Where each chosen set is among the rows that are kept in the end, counted in lanes.
+  places: List<u16>,
+}
+
+pub fn Plan.new(grid: Grid, chosen: [Cell]) -> Plan {
+  var groups = List<Group>(), numbers = List<Int>()
+  for at in 0..grid.rows.size / rows_per_block {
+    block = Int(grid.rows[at * rows_per_block]) / rows_per_block
+    if numbers.last() != block / 8 {
+      numbers.push(block / 8)
+      groups.push(Group { start: u8(at), end: u8(at), missing: 255 })
+    }
+
+    edit group = groups[groups.size - 1]
+    group.end += 1
+    group.missing &= ~(u8(1) << (block % 8))
+  }
+
+  // Item r is a mask of the groups in which row r is wanted.
+  var wanted = [u16(0); 128]
+  for cell in chosen { wanted[(cell >> 3) & 127] |= u16(1) << (cell >> 10) }
+
+  var kept_of_group = List<Kept>(), kept_of_all = List<u16>(), first_place = [0; 128], count = 0
+  for row in 0..rows_per_block {
+    var blocks: u8 = 0
+    for block in 0..8 {
+      in_group = block * rows_per_block + row
+      if wanted[in_group] == 0 { continue }
+      blocks |= u8(1) << block
+      kept_of_all.push(wanted[in_group])
+      first_place[in_group] = count
+      count += wanted[in_group].count_ones()
+    }
+
+    if blocks != 0 { kept_of_group.push(Kept { row: u8(row), blocks }) }
+  }
+
+  var group_starts = [u16(0); 16]
+  for number in 0..16 {
+    group_starts[number] = u16((numbers.find(number) else numbers.size) * kept_of_all.size)
+  }
+
+  places = chosen.map(cell => {
+    in_group = (cell >> 3) & 127
+    earlier = wanted[in_group] & ((u16(1) << (cell >> 10)) - 1)
+    u16((first_place[in_group] + earlier.count_ones()) * lanes + Int(cell & 7))
+  })
+
+  Plan { groups, kept_of_group, kept_of_all, group_starts, places }
+}
+
+// Returns a sum for each chosen set. A combination's weight is its prior times its likelihood, and
+// `likelihoods_at` gives those for the block whose rows start at some position among the grid's.
+pub inline fn Plan.add_up(self, grid: Grid, likelihoods_at: fn(Size) -> Block) -> List<F64> {
+  var of_groups = List<Row>()
+  of_groups.reserve_exact((@groups.size + 1) * @kept_of_all.size)
+
+  var blocks = [[[0.0; 8]; 16]; 8], zeroed: u8 = 255
+  for group in @groups {
+    for at in Int(group.start)..Int(group.end) {
+      number = u8(grid.rows[at * rows_per_block] >> 4)
+      size = (number & 127).count_ones()
+      var rows = likelihoods_at(at * rows_per_block)
+      for row in 0..16 {
+        for k in 0..lanes { rows[row][k] *= grid.priors[size + u8(row).count_ones()][k] }
+      }
+
+      sum_rows(edit rows)
+      for row in 0..16 { blocks[number & 7][row] = rows[row] }
+    }
+
+    var stale = group.missing & ~zeroed
+    while stale != 0 {
+      for row in 0..16 { blocks[stale.trailing_zeros() & 7][row] = [0.0; 8] }
+      stale &= stale - 1
+    }
+
+    zeroed = group.missing
+    for kept in @kept_of_group {
+      var rows = [[0.0; 8]; 8]
+      for block in 0..8 { rows[block] = blocks[block][kept.row & 15] }
+      sum_rows(edit rows)
+      for block in 0..8 {
+        if ((kept.blocks >> block) & 1) == 1 { of_groups.push(rows[block]) }
+      }
+    }
+  }
+
+  if @groups.size < 16 { of_groups.grow_by(@kept_of_all.size, [0.0; 8]) }
+  @add_up_groups(of_groups)
+}
+
+simd fn Plan.add_up_groups(self, of_groups: [Row]) -> List<F64> {
+  simd.enable_gathers()
+
+  var totals = List<Row>()
+  totals.reserve_exact(min(@places.size, 2048))
+  for at, kept in @kept_of_all {
+    var rows = [[0.0; 8]; 16]
+    for group in 0..16 { rows[group] = of_groups[Int(@group_starts[group]) + at] }
+    sum_rows(edit rows)
+    for group in 0..16 {
+      if ((kept >> group) & 1) == 1 { totals.push(sum_lanes(rows[group])) }
+    }
+  }
+
+  @places.map(place => totals[place >> 3][place & 7])
+}
+
+// Makes a pass for each of the skills that these rows differ in.
+inline fn sum_rows<n>(edit rows: [Row; n]) {
+  for skill in 0..4 {
+    for row in 0..n {
+      if (row | (1 << skill)) < n and ((row >> skill) & 1) == 0 {
+        for k in 0..lanes { rows[row][k] += rows[row | (1 << skill)][k] }
+      }
+    }
+  }
+}
+
+inline fn sum_lanes(row: Row) -> Row {
+  sum_lane_skill(sum_lane_skill(sum_lane_skill(row, 1), 2), 4)
+}
+
+inline fn sum_lane_skill(row: Row, bit: u8) -> Row {
+  require bit <= 4
+
+  var sums = row
+  for k in 0..lanes {
+    sums[k] += if (k & bit) == 0 { row[k | bit] } else { 0.0 }
+  }
+
+  sums
+}
