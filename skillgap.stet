@@ -3,11 +3,12 @@
 
 pub module
 
-import ./core/belief { Belief, Costs, Marks, Rates }
+import ./core/belief { Belief, Costs, Rates }
 import ./core/counting
-import ./core/grid { Cell, Grid }
+import ./core/grid { Cell, Grid, Marks }
 import ./core/lessons
 import ./core/next_question
+import ./core/short_sheets
 import ./core/skill_sets { Prerequisites }
 import ./core/sums { Plan }
 import ./core/verdicts
@@ -255,7 +256,12 @@ pub fn Course.diagnose(self, sheet: [Answer]) -> Report fails WrongSheetSize {
     right: needs_where(:right, sheet, @kinds).map(kind => @sets[kind]),
   }
 
-  student = Belief.new(@grid, @plan, @costs, marks)
+  student = if short_sheets.is_short(marks, @costs) {
+    short_sheets.weigh(@grid, @plan, @costs, marks)
+  } else {
+    Belief.new(@grid, @plan, @costs, marks)
+  }
+
   findings = List.filled_by(@skills.size, at => {
     chance = student.chance_of(at + 1)
     verdict = verdicts.judge(at, chance, student.best_fits, @settings.confidence)

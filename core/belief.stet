@@ -1,7 +1,7 @@
 // Turns a sheet's slips and guesses into the chance that the student has any given skills.
 import cpu/simd512
 import ./counting { Tally }
-import ./grid { Block, Cell, Grid, Row, lanes, rows_per_block }
+import ./grid { Grid, Marks, Row, lanes, rows_per_block }
 import ./skill_sets { SkillIndex, SkillSet, has }
 import ./sums { Plan }
 import ./verdicts { BestFits }
@@ -25,9 +25,6 @@ pub fn Costs.misfit(self, slips: F64, guesses: F64) -> F64 {
   @per_slip * slips + @per_guess * guesses
 }
 
-// The cells of what the questions need, for those that were answered wrong and right.
-pub data Marks { wrong: List<Cell>, right: List<Cell> }
-
 // For each of the plan's chosen sets, `weights` has the total weight of the combinations that have
 // all its skills. Weights are relative to the best fit, since on a long sheet they would otherwise
 // all round to 0.
@@ -46,9 +43,10 @@ fn Fits.new(grid: Grid, costs: Costs, marks: Marks) -> Fits {
 }
 
 // Returns the misfits of one of the grid's rows. A lane that isn't a combination gets infinity.
-inline fn Fits.misfits_at(self, grid: Grid, at: Size) -> Row {
-  first = Int(grid.rows[at]) * lanes
-  (slips, able, valid) = (@able_wrong.eight_at(first), @able_right.eight_at(first), grid.valid[at])
+inline fn Fits.misfits_at(self, grid: Grid, row: Size) -> Row {
+  first = row * lanes
+  (slips, able, valid) =
+    (@able_wrong.eight_at(first), @able_right.eight_at(first), grid.valid_in(row))
   var misfits = [0.0; 8]
   for k in 0..lanes {
     misfit = @costs.misfit(slips[k], @right_count - able[k])
@@ -61,11 +59,12 @@ inline fn Fits.misfits_at(self, grid: Grid, at: Size) -> Row {
 pub simd fn Belief.new(grid: Grid, plan: Plan, costs: Costs, marks: Marks) -> Belief {
   simd512.enable()
   fits = Fits.new(grid, costs, marks)
-  least_of_blocks = List.filled_by(grid.rows.size / rows_per_block, block => {
+  least_of_blocks = grid.blocks.map(block => {
     var least = [F64.infinity(); 8]
-    for at in block * rows_per_block..(block + 1) * rows_per_block {
-      if grid.valid[at] == 0 { continue }
-      misfits = fits.misfits_at(grid, at)
+    first = Int(block) * rows_per_block
+    for row in first..first + rows_per_block {
+      if grid.valid_in(row) == 0 { continue }
+      misfits = fits.misfits_at(grid, row)
       for k in 0..lanes {
         least[k] = if misfits[k] < least[k] { misfits[k] } else { least[k] }
       }
@@ -76,13 +75,12 @@ pub simd fn Belief.new(grid: Grid, plan: Plan, costs: Costs, marks: Marks) -> Be
 
   least = lowest(least_of_blocks)
   var best_fits = BestFits.of_none()
-  for block, least_of_block in least_of_blocks {
-    if not verdicts.fits_best(least_of_block, least) { continue }
-    for at in block * rows_per_block..(block + 1) * rows_per_block {
-      for lane, misfit in fits.misfits_at(grid, at) {
-        if verdicts.fits_best(misfit, least) {
-          best_fits.add(grid.set_at(grid.rows[at], u16(lane)))
-        }
+  for at, block in grid.blocks {
+    if not verdicts.fits_best(least_of_blocks[at], least) { continue }
+    first = Int(block) * rows_per_block
+    for row in first..first + rows_per_block {
+      for lane, misfit in fits.misfits_at(grid, row) {
+        if verdicts.fits_best(misfit, least) { best_fits.add(grid.set_at(u16(row), u16(lane))) }
       }
     }
   }
@@ -90,7 +88,7 @@ pub simd fn Belief.new(grid: Grid, plan: Plan, costs: Costs, marks: Marks) -> Be
   weights = plan.add_up(grid, first => {
     var likelihoods = [[0.0; 8]; 16]
     for row in 0..rows_per_block {
-      if grid.valid[first + row] == 0 { continue }
+      if grid.valid_in(first + row) == 0 { continue }
       misfits = fits.misfits_at(grid, first + row)
       for k in 0..lanes { likelihoods[row][k] = (least - misfits[k]).exp() }
     }
@@ -119,18 +117,18 @@ pub simd fn Belief.weigh_again(
 ) -> F64 {
   simd512.enable()
   fits = Fits.new(grid, costs, marks)
-  var misfits = List.filled_by(grid.rows.size, at => fits.misfits_at(grid, at))
+  var misfits = grid.filled_rows.map(row => fits.misfits_at(grid, row))
   least = lowest(misfits.map(row => lowest(row)))
 
   // Weigh the combinations that have the skill, relative to the best fit among them.
-  for at, number in grid.rows {
+  for at, number in grid.filled_rows {
     for k in 0..lanes {
       if not has(grid.set_at(number, u16(k)), skill) { misfits[at][k] = F64.infinity() }
     }
   }
 
   least_with_skill = lowest(misfits.map(row => lowest(row)))
-  for at, number in grid.rows {
+  for at, number in grid.filled_rows {
     prior = grid.priors[number.count_ones()]
     for k in 0..lanes {
       misfits[at][k] = prior[k] * (least_with_skill - misfits[at][k]).exp()

@@ -2,27 +2,43 @@
 //
 // A row holds the eight sets that differ only in the course's last three skills, one in each lane.
 // Its number is the set of the other skills. A block is the sixteen rows that differ only in the
-// first four. Blocks that have no combination are left out.
+// first four.
 import ./skill_sets { SkillSet, max_skills }
 
 pub const lanes = 8
 pub const rows_per_block = 16
+pub const max_rows = 2048
 
 pub type Row = [F64; 8]
 pub type Block = [Row; 16]
+pub type RowNumber = u16 where it < max_rows
+pub type BlockNumber = u8 where it < 128
 
 // A set's place in the grid: its row, followed by three bits for its lane. That only moves its bits
 // around, so one cell covers another's bits exactly when its set has all of the other's skills.
 pub type Cell = u16
 
+// The cells of what the questions need, for those that were answered wrong and right.
+pub data Marks { wrong: List<Cell>, right: List<Cell> }
+
 pub type Grid {
   // How many skills a row's number has.
   pub readonly row_skills: RowSkills,
 
-  // The rows of the blocks that are kept, in rising order. For each, bit k of `valid` says whether
-  // lane k is a combination.
-  pub readonly rows: List<u16>,
-  pub readonly valid: List<u8>,
+  // Bit k of item r says whether lane k of row r is a combination.
+  valid: [u8; 2048],
+
+  // The blocks and the rows that have any combination, in rising order.
+  pub readonly blocks: List<BlockNumber>,
+  pub readonly filled_rows: List<RowNumber>,
+
+  // Rows have the same shape if the same lanes of theirs are combinations. Shapes are numbered from
+  // 1, and a row with no combination has 0.
+  pub readonly shapes: [u16; 2048],
+  pub readonly shape_count: Size,
+
+  // Whether any of the filled rows has a lane that isn't a combination.
+  pub readonly has_holes: Bool,
 
   // Item n is the prior for a row whose number has n skills.
   pub readonly priors: [Row; 12],
@@ -33,28 +49,38 @@ type RowSkills = Int where 0 <= it <= max_skills - 3
 pub fn Grid.new(skill_count: Size, combinations: [SkillSet]) -> Grid {
   require skill_count <= max_skills
 
-  var grid = Grid {
-    row_skills: max(skill_count - 3, 0),
-    rows: [],
-    valid: [],
-    priors: priors_of(combinations),
-  }
-
-  var valid = List.filled(max(1 << grid.row_skills, rows_per_block), u8(0))
+  row_skills = max(skill_count - 3, 0)
+  var valid = [u8(0); 2048]
   for combination in combinations {
-    cell = grid.cell_of(combination)
-    valid[cell >> 3] |= u8(1) << (cell & 7)
+    valid[combination & ((u16(1) << row_skills) - 1)] |= u8(1) << (combination >> row_skills)
   }
 
-  for first in 0..valid.size by rows_per_block {
-    block = valid[first..first + rows_per_block]
-    if block.all(row => row == 0) { continue }
-    for row in first..first + rows_per_block { grid.rows.push(u16(row)) }
-    grid.valid.extend(block)
+  var blocks = List<BlockNumber>(), filled_rows = List<RowNumber>()
+  var shapes = [u16(0); 2048], masks = List<u8>()
+  for row in 0..1 << row_skills {
+    if valid[row] == 0 { continue }
+    block = u8(row / rows_per_block)
+    if blocks.last() != block { blocks.push(block) }
+    filled_rows.push(u16(row))
+    masks.push_unique(valid[row])
+    shapes[row] = u16(1 + (masks.find(valid[row]) else panic("it was just added")))
   }
 
-  grid
+  priors = priors_of(combinations)
+  Grid {
+    row_skills,
+    valid,
+    blocks,
+    filled_rows,
+    shapes,
+    shape_count: masks.size,
+    has_holes: masks != [255],
+    priors,
+  }
 }
+
+// Returns a mask of the lanes of a row that are combinations.
+pub fn Grid.valid_in(self, row: Int) -> u8 { @valid[row] }
 
 pub fn Grid.cell_of(self, set: SkillSet) -> Cell {
   ((set & ((u16(1) << @row_skills) - 1)) << 3) | (set >> @row_skills)

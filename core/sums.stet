@@ -4,7 +4,7 @@
 // with it. This makes the same additions in the same order, so it rounds the same. But it makes up
 // to four passes at a time in registers, and only keeps the sums that a chosen set will need.
 import cpu/simd
-import ./grid { Block, Cell, Grid, Row, lanes, rows_per_block }
+import ./grid { Block, Cell, Grid, Row, lanes, max_rows, rows_per_block }
 
 // A group is the eight blocks that differ only in the fifth, sixth and seventh skills. Its blocks
 // are at `start..end` among the grid's, and it lacks those in `missing`.
@@ -12,6 +12,8 @@ data Group { start: u8, end: u8, missing: u8 }
 
 // Says which sums of a group to keep: row `row` of each block in the mask `blocks`.
 data Kept { row: u8, blocks: u8 }
+
+type FirstRow = Int where 0 <= it <= max_rows - rows_per_block
 
 pub type Plan {
   groups: List<Group>,
@@ -28,9 +30,8 @@ pub type Plan {
 }
 
 pub fn Plan.new(grid: Grid, chosen: [Cell]) -> Plan {
-  var groups = List<Group>(), numbers = List<Int>()
-  for at in 0..grid.rows.size / rows_per_block {
-    block = Int(grid.rows[at * rows_per_block]) / rows_per_block
+  var groups = List<Group>(), numbers = List<u8>()
+  for at, block in grid.blocks {
     if numbers.last() != block / 8 {
       numbers.push(block / 8)
       groups.push(Group { start: u8(at), end: u8(at), missing: 255 })
@@ -62,7 +63,7 @@ pub fn Plan.new(grid: Grid, chosen: [Cell]) -> Plan {
 
   var group_starts = [u16(0); 16]
   for number in 0..16 {
-    group_starts[number] = u16((numbers.find(number) else numbers.size) * kept_of_all.size)
+    group_starts[number] = u16((numbers.find(u8(number)) else numbers.size) * kept_of_all.size)
   }
 
   places = chosen.map(cell => {
@@ -75,17 +76,16 @@ pub fn Plan.new(grid: Grid, chosen: [Cell]) -> Plan {
 }
 
 // Returns a sum for each chosen set. A combination's weight is its prior times its likelihood, and
-// `likelihoods_at` gives those for the block whose rows start at some position among the grid's.
-pub inline fn Plan.add_up(self, grid: Grid, likelihoods_at: fn(Size) -> Block) -> List<F64> {
+// `likelihoods_at` gives those for the block that starts at some row.
+pub inline fn Plan.add_up(self, grid: Grid, likelihoods_at: fn(FirstRow) -> Block) -> List<F64> {
   var of_groups = List<Row>()
   of_groups.reserve_exact((@groups.size + 1) * @kept_of_all.size)
 
   var blocks = [[[0.0; 8]; 16]; 8], zeroed: u8 = 255
   for group in @groups {
-    for at in Int(group.start)..Int(group.end) {
-      number = u8(grid.rows[at * rows_per_block] >> 4)
-      size = (number & 127).count_ones()
-      var rows = likelihoods_at(at * rows_per_block)
+    for number in grid.blocks[group.start..group.end] {
+      size = number.count_ones()
+      var rows = likelihoods_at(Int(number) * rows_per_block)
       for row in 0..16 {
         for k in 0..lanes { rows[row][k] *= grid.priors[size + u8(row).count_ones()][k] }
       }

@@ -26,9 +26,7 @@ test "each chosen set gets the plain passes' sum, to the last bit" {
   chosen = List.filled_by(each(1, 200), _ => u16(rng.below(sums.size)))
   added = Plan.new(layout, chosen.map(set => layout.cell_of(set))).add_up(layout, first => {
     var block = [[0.0; 8]; 16]
-    for at in 0..128 {
-      block[at / 8][at % 8] = likelihoods[Int(layout.rows[first]) * 8 + at]
-    }
+    for at in 0..128 { block[at / 8][at % 8] = likelihoods[first * 8 + at] }
 
     block
   })
