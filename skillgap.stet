@@ -5,9 +5,10 @@ pub module
 
 import ./core/belief { Belief, Costs, Rates }
 import ./core/counting
-import ./core/grid { Cell, Grid, Marks }
+import ./core/grid { Cell, Grid }
 import ./core/lessons
-import ./core/next_question
+import ./core/next_question { Bank }
+import ./core/sheets { Marks }
 import ./core/short_sheets
 import ./core/skill_sets { Prerequisites }
 import ./core/sums { Plan }
@@ -23,7 +24,7 @@ pub data Question { text: Text, needs: List<Text> }
 
 // An answer is :right, :wrong, :unanswered or :skipped. The last two say nothing about the student,
 // and differ only in that a skipped question isn't offered again.
-pub type Answer = next_question.Answer
+pub type Answer = sheets.Answer
 
 // Bit i is set if the combination has the course's skill i.
 pub type Combination = skill_sets.SkillSet
@@ -100,16 +101,16 @@ pub type Course {
   pub readonly questions: List<Question>,
   pub readonly combinations: List<Combination>,
   prerequisites: Prerequisites,
+
+  // What each question needs, as a set and as a cell of the grid.
   needs: List<Combination>,
+  cells: List<Cell>,
+
   settings: Settings,
   costs: Costs,
   grid: Grid,
   plan: Plan,
-
-  // The sets whose chances we work out: the empty one, each skill, and what any question needs.
-  // `kinds` says which of them each question needs.
-  sets: List<Cell>,
-  kinds: List<u16>,
+  bank: Bank,
 }
   claim @prerequisites.size == @skills.size and @needs.size == @questions.size
 
@@ -145,31 +146,31 @@ pub fn Course.new(
 
   needs = questions.map(question => set_of(question.needs, skills))
   combinations = skill_sets.valid_combinations(prerequisites)
-  costs = Costs.of(Rates { slip: settings.slip, guess: settings.guess })
+  rates = Rates { slip: settings.slip, guess: settings.guess }
+  costs = Costs.of(rates)
   grid = Grid.new(skills.size, combinations)
 
   earlier = skill_sets.with_indirect(prerequisites)
-  var numbers = Map<Cell, u16>()
-  numbers[0] = 0
-  for at in 0..skills.size { numbers[grid.cell_of(skill_sets.only(at))] = u16(at + 1) }
-  kinds = needs.map(set => {
-    numbers.get_or_insert(grid.cell_of(skill_sets.without_implied(set, earlier)), u16(numbers.size))
-  })
+  cells = needs.map(set => grid.cell_of(skill_sets.without_implied(set, earlier)))
 
-  sets = numbers.keys()
-  plan = Plan.new(grid, sets)
+  // A belief has a chance for the empty set, then for each skill, and then for what questions need.
+  var numbers = Map.of_pairs([(Cell(0), u16(0))])
+  for at in 0..skills.size { numbers[grid.cell_of(skill_sets.only(at))] = u16(at + 1) }
+  sets = cells.map(cell => numbers.get_or_insert(cell, u16(numbers.size)))
+  plan = Plan.new(grid, numbers.keys())
+  bank = Bank.new(sets, numbers.size, rates)
   Course {
     skills,
     questions,
     combinations,
     prerequisites,
     needs,
+    cells,
     settings,
     costs,
     grid,
     plan,
-    sets,
-    kinds,
+    bank,
   }
 }
 
@@ -206,24 +207,11 @@ pub fn Course.compare(self, sheet: [Answer]) -> Comparison fails WrongSheetSize 
     fail WrongSheetSize { questions: @questions.size, answers: sheet.size }
   }
 
-  slips = counting.count_expected(@skills.size, @combinations, needs_where(:wrong, sheet, @needs))
-  guesses =
-    counting.count_unexpected(@skills.size, @combinations, needs_where(:right, sheet, @needs))
-  Comparison { slips, guesses }
-}
-
-// Returns the needs of the questions that got this answer, and of no others.
-fn needs_where(wanted: Answer, sheet: [Answer], needs: [Combination]) -> List<Combination> {
-  require sheet.size == needs.size
-
-  claim result == range_list(0, sheet.size).filter(at => sheet[at] == wanted).map(at => needs[at])
-
-  var chosen = List<Combination>()
-  for at, answer in sheet {
-    if answer == wanted { chosen.push(needs[at]) }
+  marks = Marks.of(sheet, sheets.asked_in(sheet), @needs)
+  Comparison {
+    slips: counting.count_expected(@skills.size, @combinations, marks.wrong),
+    guesses: counting.count_unexpected(@skills.size, @combinations, marks.right),
   }
-
-  chosen
 }
 
 // Works out what a sheet says about each skill, and what the student should do next.
@@ -251,11 +239,8 @@ pub fn Course.diagnose(self, sheet: [Answer]) -> Report fails WrongSheetSize {
     fail WrongSheetSize { questions: @questions.size, answers: sheet.size }
   }
 
-  marks = Marks {
-    wrong: needs_where(:wrong, sheet, @kinds).map(kind => @sets[kind]),
-    right: needs_where(:right, sheet, @kinds).map(kind => @sets[kind]),
-  }
-
+  asked = sheets.asked_in(sheet)
+  marks = Marks.of(sheet, asked, @cells)
   student = if short_sheets.is_short(marks, @costs) {
     short_sheets.weigh(@grid, @plan, @costs, marks)
   } else {
@@ -274,11 +259,7 @@ pub fn Course.diagnose(self, sheet: [Answer]) -> Report fails WrongSheetSize {
     student.weigh_again(at, @grid, @costs, marks)
   })
 
-  rates = Rates { slip: @settings.slip, guess: @settings.guess }
   lesson = lessons.choose(findings, weaknesses, @prerequisites).map(at => findings[at])
-  next = next_question.choose(
-    sheet,
-    at => next_question.expected_bits(student.chance_of(@kinds[at]), rates),
-  )
+  next = next_question.choose(sheet, @bank.shortlist(sheet, asked, student))
   Report { findings, lesson, next_question: next }
 }

@@ -1,7 +1,8 @@
 // Turns a sheet's slips and guesses into the chance that the student has any given skills.
 import cpu/simd512
 import ./counting { Tally }
-import ./grid { Grid, Marks, Row, lanes, rows_per_block }
+import ./grid { Grid, Row, lanes, rows_per_block }
+import ./sheets { Marks }
 import ./skill_sets { SkillIndex, SkillSet, has }
 import ./sums { Plan }
 import ./verdicts { BestFits }

@@ -18,9 +18,6 @@ pub type BlockNumber = u8 where it < 128
 // around, so one cell covers another's bits exactly when its set has all of the other's skills.
 pub type Cell = u16
 
-// The cells of what the questions need, for those that were answered wrong and right.
-pub data Marks { wrong: List<Cell>, right: List<Cell> }
-
 pub type Grid {
   // How many skills a row's number has.
   pub readonly row_skills: RowSkills,

@@ -6,7 +6,8 @@
 // group of alike questions. A row's signature has those numbers as its digits.
 import masks
 import cpu/simd512
-import ./grid { Cell, Grid, Marks, RowNumber, max_rows }
+import ./grid { Cell, Grid, RowNumber, max_rows }
+import ./sheets { Marks }
 
 // A vector has the signatures of the 32 rows that differ only in the first five skills.
 const vector_size = 32

@@ -6,8 +6,9 @@ import masks
 import cpu/simd
 import cpu/simd512
 import ./belief { Belief, Costs }
-import ./grid { Grid, Marks, Row, RowNumber, lanes, rows_per_block }
+import ./grid { Grid, Row, RowNumber, lanes, rows_per_block }
 import ./row_classes { Classes }
+import ./sheets { Marks }
 import ./sums { Plan }
 import ./verdicts { BestFits }
 
