@@ -101,6 +101,7 @@ pub type Course {
   pub readonly questions: List<Question>,
   pub readonly combinations: List<Combination>,
   prerequisites: Prerequisites,
+  earlier: Prerequisites,  // Each skill's prerequisites, both direct and indirect.
 
   // What each question needs, as a set and as a cell of the grid.
   needs: List<Combination>,
@@ -164,6 +165,7 @@ pub fn Course.new(
     questions,
     combinations,
     prerequisites,
+    earlier,
     needs,
     cells,
     settings,
@@ -247,19 +249,20 @@ pub fn Course.diagnose(self, sheet: [Answer]) -> Report fails WrongSheetSize {
     Belief.new(@grid, @plan, @costs, marks)
   }
 
+  var (chances, weaknesses) = student.of_skills(@skills.size)
   findings = List.filled_by(@skills.size, at => {
-    chance = student.chance_of(at + 1)
-    verdict = verdicts.judge(at, chance, student.best_fits, @settings.confidence)
-    Finding { skill: @skills[at].name, verdict, chance }
+    verdict = verdicts.judge(at, chances[at], student.best_fits, @settings.confidence)
+    Finding { skill: @skills[at].name, verdict, chance: chances[at] }
   })
 
-  weaknesses = List.filled_by(@skills.size, at => {
-    chance = findings[at].chance
-    if chance >= belief.smallest_precise_chance { return -chance.ln() }
-    student.weigh_again(at, @grid, @costs, marks)
-  })
+  for at in 0..@skills.size {
+    if chances[at] < belief.smallest_precise_chance {
+      weaknesses[at] = student.weigh_again(at, @grid, @costs, marks)
+    }
+  }
 
-  lesson = lessons.choose(findings, weaknesses, @prerequisites).map(at => findings[at])
+  lesson = lessons.choose(findings, weaknesses[..@skills.size], @prerequisites, @earlier)
+    .map(at => findings[at])
   next = next_question.choose(sheet, @bank.shortlist(sheet, asked, student))
   Report { findings, lesson, next_question: next }
 }

@@ -3,7 +3,7 @@ import cpu/simd512
 import ./counting { Tally }
 import ./grid { Grid, Row, lanes, rows_per_block }
 import ./sheets { Marks }
-import ./skill_sets { SkillIndex, SkillSet, has }
+import ./skill_sets { SkillIndex, has, max_skills }
 import ./sums { Plan }
 import ./verdicts { BestFits }
 
@@ -100,15 +100,27 @@ pub simd fn Belief.new(grid: Grid, plan: Plan, costs: Costs, marks: Marks) -> Be
   Belief { weights, best_fits }
 }
 
-// Returns the chance that the student has all the skills of one of the plan's chosen sets. The
-// first of those has to be the empty set.
-pub fn Belief.chance_of(self, chosen: Size) -> F64 { @weights[chosen] / @weights[0] }
+// Returns each skill's chance, and its weakness, which is minus the natural log of that. The plan's
+// chosen sets have to start with the empty set, and then each skill by itself.
+pub simd fn Belief.of_skills(self, skill_count: Size) -> ([F64; 16], [F64; 16]) {
+  require skill_count <= max_skills, skill_count < @weights.size
+
+  simd512.enable()
+  var chances = [0.0; 16], weaknesses = [0.0; 16]
+  for k in 0..16 {
+    chances[k] = if k < skill_count { @weights[k + 1] } else { 1.0 }
+  }
+
+  for k in 0..16 { chances[k] /= @weights[0] }
+  for k in 0..16 { weaknesses[k] = -chances[k].ln() }
+  (chances, weaknesses)
+}
 
 // Below this, a chance may have lost digits to weights that were too small for a float.
 pub const smallest_precise_chance = 1e-250
 
-// Returns minus the natural log of the chance that the student has this skill. Unlike the chance,
-// it doesn't round to 0 on a long sheet. The other arguments are those of the belief.
+// Returns a skill's weakness without going by its chance, which can round to 0 on a long sheet. The
+// other arguments are those that the belief was made from.
 pub simd fn Belief.weigh_again(
   self,
   skill: SkillIndex,

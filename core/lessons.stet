@@ -1,6 +1,5 @@
 // Chooses the skill to study next.
 import ./skill_sets { Prerequisites, SkillIndex, SkillSet, has }
-import ./ties
 import ./verdicts { Finding }
 
 // A chance that exceeds the lowest by no more than one part in a billion is tied with it. That's
@@ -11,87 +10,68 @@ const tie_margin = 1e-9
 // a gap builds on. After that it takes the first of those that tie as least likely to be mastered.
 //
 // A skill's weakness is minus the natural log of its chance. The findings' own chances won't do,
-// since very small ones round to 0 and would look tied.
-pub fn choose(findings: [Finding], weaknesses: [F64], prerequisites: Prerequisites) -> SkillIndex? {
+// since very small ones round to 0 and would look tied. `earlier` has each skill's prerequisites,
+// both direct and indirect.
+pub fn choose(
+  findings: [Finding],
+  weaknesses: [F64],
+  prerequisites: Prerequisites,
+  earlier: Prerequisites,
+) -> SkillIndex? {
   require findings.size == prerequisites.size, weaknesses.size == findings.size
+  require earlier.size == findings.size
 
-  claim if result is some(skill) { ready_for(skill, findings, prerequisites) }
-  claim if result is none {
+  tested claim if result is some(skill) { ready_for(skill, findings, prerequisites) }
+  tested claim if result is none {
     every skill in 0..findings.size { not ready_for(skill, findings, prerequisites) }
   }
 
   // Being listed first never beats a better lesson, and every earlier one is really worse.
-  claim if result is some(skill) { not is_beaten(skill, findings, weaknesses, prerequisites) }
-  claim if result is some(skill) {
-    every earlier in 0..skill {
-      if ready_for(earlier, findings, prerequisites) {
-        is_beaten(earlier, findings, weaknesses, prerequisites)
+  tested claim if result is some(skill) {
+    not is_beaten(skill, findings, weaknesses, prerequisites, earlier)
+  }
+
+  tested claim if result is some(skill) {
+    every before in 0..skill {
+      if ready_for(before, findings, prerequisites) {
+        is_beaten(before, findings, weaknesses, prerequisites, earlier)
       }
     }
   }
 
-  below_gaps = skills_below_gaps(findings, prerequisites)
-  var ready = List<SkillIndex>()
-  for skill in 0..findings.size {
-    if is_ready(skill, findings, prerequisites) { ready.push(skill) }
+  var unshown: SkillSet = 0, gaps: SkillSet = 0
+  for skill, finding in findings {
+    unshown |= u16(Int(finding.verdict != :strength)) << skill
+    gaps |= u16(Int(finding.verdict == :gap)) << skill
   }
 
-  urgent = try ready.min_by(skill => priority(skill, findings, below_gaps))
-  best = priority(urgent, findings, below_gaps)
-  scores = List<F64?>.filled_by(findings.size, skill => {
-    is_choice = ready.has(skill) and priority(skill, findings, below_gaps) == best
-    if is_choice { weaknesses[skill] } else { none }
-  })
-
-  prove every skill in 0..findings.size {
-    ready.has(skill) == ready_for(skill, findings, prerequisites)
+  var ready: SkillSet = 0, below_gaps: SkillSet = 0
+  for skill, needed in prerequisites {
+    ready |= u16(Int((needed & unshown) == 0)) << skill
+    below_gaps |= earlier[skill] * ((gaps >> skill) & 1)
   }
 
-  prove every skill in 0..findings.size {
-    if ready_for(skill, findings, prerequisites) {
-      not (priority(skill, findings, below_gaps) < best)
-    }
+  choices = prefer(prefer(ready & unshown, gaps), below_gaps)
+  if choices == 0 { return none }
+
+  var highest = -F64.infinity()
+  for skill, weakness in weaknesses {
+    score = if has(choices, skill) { weakness } else { -F64.infinity() }
+    highest = if score > highest { score } else { highest }
   }
 
-  prove ready_for(urgent, findings, prerequisites)
-  prove scores[urgent] is not none
-  prove every skill in 0..findings.size {
-    if ready_for(skill, findings, prerequisites) and priority(skill, findings, below_gaps) == best {
-      scores[skill] is some(score) and identical(score, weaknesses[skill])
-    } else {
-      scores[skill] is none
-    }
-  }
-
-  ties.first_of_best(scores, tie_margin)
+  var beaten: SkillSet = 0
+  for skill, weakness in weaknesses { beaten |= u16(Int(weakness < highest - tie_margin)) << skill }
+  (choices & ~beaten).trailing_zeros()
 }
 
-// The lowest is the best.
-fn priority(skill: SkillIndex, findings: [Finding], below_gaps: SkillSet) -> (Bool, Bool) {
-  require skill < findings.size
-
-  (findings[skill].verdict != :gap, not has(below_gaps, skill))
+// Narrows the choices to the preferred ones, if there are any.
+fn prefer(choices: SkillSet, preferred: SkillSet) -> SkillSet {
+  if (choices & preferred) != 0 { choices & preferred } else { choices }
 }
 
-fn is_ready(skill: SkillIndex, findings: [Finding], prerequisites: Prerequisites) -> Bool {
-  require skill < findings.size, findings.size == prerequisites.size
-
-  claim result == ready_for(skill, findings, prerequisites)
-
-  for other, finding in findings {
-    if has(prerequisites[skill], other) and finding.verdict != :strength { return false }
-  }
-
-  findings[skill].verdict != :strength
-}
-
-fn skills_below_gaps(findings: [Finding], prerequisites: Prerequisites) -> SkillSet {
-  var below: SkillSet = 0
-  for skill, earlier in skill_sets.with_indirect(prerequisites) {
-    if findings[skill].verdict == :gap { below |= earlier }
-  }
-
-  below
+spec fn is_below_gap(skill: SkillIndex, findings: [Finding], earlier: Prerequisites) -> Bool {
+  any later, finding in findings { finding.verdict == :gap and has(earlier[later], skill) }
 }
 
 // Whether the student has shown all of a skill's prerequisites, but not the skill itself.
@@ -111,11 +91,11 @@ spec fn is_beaten(
   findings: [Finding],
   weaknesses: [F64],
   prerequisites: Prerequisites,
+  earlier: Prerequisites,
 ) -> Bool {
-  below_gaps = skills_below_gaps(findings, prerequisites)
-  own = (findings[skill].verdict != :gap, not has(below_gaps, skill))
+  own = (findings[skill].verdict != :gap, not is_below_gap(skill, findings, earlier))
   any other, finding in findings {
-    theirs = (finding.verdict != :gap, not has(below_gaps, other))
+    theirs = (finding.verdict != :gap, not is_below_gap(other, findings, earlier))
     is_weaker = weaknesses[skill] < weaknesses[other] - tie_margin
     ready_for(other, findings, prerequisites) and (theirs < own or (theirs == own and is_weaker))
   }

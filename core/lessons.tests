@@ -1,7 +1,8 @@
 // Chooses among gaps that have these chances, and no prerequisites.
 fn choose_among(chances: [F64]) -> SkillIndex? {
   findings = chances.map(chance => Finding { skill: "", verdict: :gap, chance })
-  choose(findings, chances.map(chance => -chance.ln()), List.filled(chances.size, u16(0)))
+  unrelated: Prerequisites = List.filled(chances.size, u16(0))
+  choose(findings, chances.map(chance => -chance.ln()), unrelated, unrelated)
 }
 
 test "a chance within a part in a billion of the lowest is tied with it, at any size" {

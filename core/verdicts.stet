@@ -39,9 +39,10 @@ pub fn judge(skill: SkillIndex, chance: F64, best: BestFits, confidence: F64) ->
   claim if result == :strength { chance >= confidence }
   claim if result == :gap { 1.0 - chance >= confidence }
 
-  if chance >= confidence and has(best.in_all, skill) { return :strength }
-  if 1.0 - chance >= confidence and not has(best.in_any, skill) { return :gap }
-  :undecided
+  // These are worked out without branches, which couldn't be predicted.
+  is_strength = (chance >= confidence) & has(best.in_all, skill)
+  is_gap = (1.0 - chance >= confidence) & (not has(best.in_any, skill))
+  [Verdict.undecided, :strength, :gap, :strength][Int(is_strength) + 2 * Int(is_gap)]
 }
 
 spec fn is_within(combination: SkillSet, best: BestFits) -> Bool {
