@@ -1,4 +1,5 @@
 // Turns a sheet's slips and guesses into the chance that the student has any given skills.
+import cpu/simd
 import cpu/simd512
 import ./counting { Tally }
 import ./grid { Grid, Row, lanes, rows_per_block }
@@ -26,31 +27,55 @@ pub fn Costs.misfit(self, slips: F64, guesses: F64) -> F64 {
   @per_slip * slips + @per_guess * guesses
 }
 
+// A pair of counts has the key `slips * width + guesses`, where the width is one more than the
+// right answers. This returns how many keys a sheet has.
+pub fn key_count(marks: Marks) -> Size { (marks.wrong.size + 1) * (marks.right.size + 1) }
+
+// Fills in each key's likelihood, relative to the best fit's. It goes on to the end of a vector.
+pub inline fn Costs.tabulate(self, edit likelihoods: [F64], least: F64, marks: Marks) {
+  width = F64(marks.right.size + 1)
+  per_key = 1.0 / width
+  for first in 0..key_count(marks) by lanes {
+    edit eight = likelihoods[first..first + lanes]
+    for k in 0..lanes {
+      key = F64(first) + F64(k)
+      slips = ((key + 0.5) * per_key).floor()
+      eight[k] = (least - @misfit(slips, key - slips * width)).exp()
+    }
+  }
+}
+
 // For each of the plan's chosen sets, `weights` has the total weight of the combinations that have
 // all its skills. Weights are relative to the best fit, since on a long sheet they would otherwise
 // all round to 0.
 pub data Belief { weights: List<F64>, best_fits: BestFits }
 
 // Each cell's counts, from which its misfit is worked out as it's needed.
-type Fits { costs: Costs, able_wrong: Tally, able_right: Tally, right_count: F64 }
+type Fits { costs: Costs, able_wrong: Tally, able_right: Tally, right_count: u32 }
 
 fn Fits.new(grid: Grid, costs: Costs, marks: Marks) -> Fits {
   Fits {
     costs,
     able_wrong: Tally.new(grid.row_skills + 3, marks.wrong),
     able_right: Tally.new(grid.row_skills + 3, marks.right),
-    right_count: F64(marks.right.size),
+    right_count: u32(marks.right.size),
   }
+}
+
+// Returns the slips and guesses of a row's lanes.
+inline fn Fits.counts_at(self, row: Size) -> ([u32; 8], [u32; 8]) {
+  var guesses = @able_right.eight_at(row * lanes)
+  for k in 0..lanes { guesses[k] = @right_count -% guesses[k] }
+  (@able_wrong.eight_at(row * lanes), guesses)
 }
 
 // Returns the misfits of one of the grid's rows. A lane that isn't a combination gets infinity.
 inline fn Fits.misfits_at(self, grid: Grid, row: Size) -> Row {
-  first = row * lanes
-  (slips, able, valid) =
-    (@able_wrong.eight_at(first), @able_right.eight_at(first), grid.valid_in(row))
+  (slips, guesses) = @counts_at(row)
+  valid = grid.valid_in(row)
   var misfits = [0.0; 8]
   for k in 0..lanes {
-    misfit = @costs.misfit(slips[k], @right_count - able[k])
+    misfit = @costs.misfit(F64(slips[k]), F64(guesses[k]))
     misfits[k] = if ((valid >> k) & 1) == 1 { misfit } else { F64.infinity() }
   }
 
@@ -86,18 +111,52 @@ pub simd fn Belief.new(grid: Grid, plan: Plan, costs: Costs, marks: Marks) -> Be
     }
   }
 
-  weights = plan.add_up(grid, first => {
-    var likelihoods = [[0.0; 8]; 16]
-    for row in 0..rows_per_block {
-      if grid.valid_in(first + row) == 0 { continue }
-      misfits = fits.misfits_at(grid, first + row)
-      for k in 0..lanes { likelihoods[row][k] = (least - misfits[k]).exp() }
-    }
-
-    likelihoods
-  })
+  // Looking a likelihood up costs about a quarter as much as working it out.
+  is_table_quicker = key_count(marks) < 6 * grid.filled_rows.size
+  weights = if is_table_quicker {
+    fits.add_up_by_table(grid, plan, least, marks)
+  } else {
+    fits.add_up(grid, plan, least)
+  }
 
   Belief { weights, best_fits }
+}
+
+simd fn Fits.add_up(self, grid: Grid, plan: Plan, least: F64) -> List<F64> {
+  simd512.enable()
+  plan.add_up(grid, first => {
+    var block = [[0.0; 8]; 16]
+    for row in 0..rows_per_block {
+      if grid.valid_in(first + row) == 0 { continue }
+      misfits = @misfits_at(grid, first + row)
+      for k in 0..lanes { block[row][k] = (least - misfits[k]).exp() }
+    }
+
+    block
+  })
+}
+
+simd fn Fits.add_up_by_table(self, grid: Grid, plan: Plan, least: F64, marks: Marks) -> List<F64> {
+  simd512.enable()
+  simd.enable_gathers()
+  var of_key = List.filled(key_count(marks).round_up(lanes), 0.0)
+  @costs.tabulate(edit of_key, least, marks)
+  width = @right_count + 1
+  plan.add_up(grid, first => {
+    var block = [[0.0; 8]; 16]
+    for row in 0..rows_per_block {
+      valid = grid.valid_in(first + row)
+      if valid == 0 { continue }
+      (slips, guesses) = @counts_at(first + row)
+      var found = [0.0; 8]
+      for k in 0..lanes { found[k] = of_key[slips[k] *% width +% guesses[k]] }
+      for k in 0..lanes {
+        block[row][k] = if ((valid >> k) & 1) == 1 { found[k] } else { 0.0 }
+      }
+    }
+
+    block
+  })
 }
 
 // Returns each skill's chance, and its weakness, which is minus the natural log of that. The plan's

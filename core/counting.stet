@@ -37,13 +37,13 @@ pub simd fn Tally.new(skill_count: Size, questions: [SkillSet]) -> Tally {
 }
 
 // Returns the counts for eight sets in a row.
-pub inline fn Tally.eight_at(self, first: Size) -> [F64; 8] {
-  var counts = [0.0; 8]
+pub inline fn Tally.eight_at(self, first: Size) -> [u32; 8] {
+  var counts = [u32(0); 8]
   last = @last[first..first + 8]
-  for k in 0..8 { counts[k] = F64(last[k]) }
+  for k in 0..8 { counts[k] = u32(last[k]) }
   if not @earlier.is_empty() {
     earlier = @earlier[first..first + 8]
-    for k in 0..8 { counts[k] += F64(earlier[k]) }
+    for k in 0..8 { counts[k] = counts[k] +% earlier[k] }
   }
 
   counts

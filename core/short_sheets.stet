@@ -12,9 +12,7 @@ import ./sheets { Marks }
 import ./sums { Plan }
 import ./verdicts { BestFits }
 
-// A key is `slips * width + guesses`, where the width is one more than the right answers.
 type Key = u8
-const key_count = 256
 
 // A lane that isn't a combination has this key. A combination only has it if it contradicts every
 // answer, and then it isn't the best fit.
@@ -46,7 +44,7 @@ pub fn is_short(marks: Marks, costs: Costs) -> Bool {
   (wrong, right) = (marks.wrong.size, marks.right.size)
   wrong < worst_key
     and right < worst_key
-    and (wrong + 1) * (right + 1) <= key_count
+    and belief.key_count(marks) <= 256
     and costs.per_slip > 1e-3
     and costs.per_guess > 1e-3
 }
@@ -61,7 +59,9 @@ pub simd fn weigh(grid: Grid, plan: Plan, costs: Costs, marks: Marks) -> Belief 
   var best_fits = BestFits.of_none()
   for key in best_keys { add_fits(edit best_fits, key, keys, classes, grid) }
 
-  of_class = look_up(keys, classes.examples, grid, likelihoods(least, costs, marks))
+  var of_key = [0.0; 256]
+  costs.tabulate(edit of_key, least, marks)
+  of_class = look_up(keys, classes.examples, grid, of_key)
   weights = plan.add_up(grid, first => {
     var block = [[0.0; 8]; 16]
     for row in 0..rows_per_block { block[row] = of_class[classes.class_of(first + row)] }
@@ -162,23 +162,6 @@ inline fn add_fits(edit best_fits: BestFits, key: Key, keys: [Key], classes: Cla
 // Returns the lane skills that any lane in this mask has. Reversed, it gives those that any lacks.
 inline fn lane_skills_in(mask: u8) -> u16 {
   u16(Int((mask & 0xaa) != 0) + 2 * Int((mask & 0xcc) != 0) + 4 * Int((mask & 0xf0) != 0))
-}
-
-// Returns each key's likelihood, relative to the best fit's.
-inline fn likelihoods(least: F64, costs: Costs, marks: Marks) -> [F64; 256] {
-  width = marks.right.size + 1
-  per_key = 1.0 / F64(width)
-  var of_key = [0.0; 256]
-  for run in 0..(width * (marks.wrong.size + 1)).ceil_div(8) {
-    edit eight = of_key[8 * run..8 * run + 8]
-    for k in 0..8 {
-      key = F64(8 * run) + F64(k)
-      slips = ((key + 0.5) * per_key).floor()
-      eight[k] = (least - costs.misfit(slips, key - slips * F64(width))).exp()
-    }
-  }
-
-  of_key
 }
 
 // Returns each class's row of likelihoods.

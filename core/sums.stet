@@ -106,7 +106,7 @@ pub inline fn Plan.add_up(self, grid: Grid, likelihoods_at: fn(FirstRow) -> Bloc
       for block in 0..8 { rows[block] = blocks[block][kept.row & 15] }
       sum_rows(edit rows)
       for block in 0..8 {
-        if ((kept.blocks >> block) & 1) == 1 { of_groups.push(rows[block]) }
+        if (kept.blocks & (u8(1) << block)) != 0 { of_groups.push(rows[block]) }
       }
     }
   }
@@ -125,7 +125,7 @@ simd fn Plan.add_up_groups(self, of_groups: [Row]) -> List<F64> {
     for group in 0..16 { rows[group] = of_groups[Int(@group_starts[group]) + at] }
     sum_rows(edit rows)
     for group in 0..16 {
-      if ((kept >> group) & 1) == 1 { totals.push(sum_lanes(rows[group])) }
+      if (kept & (u16(1) << group)) != 0 { totals.push(sum_lanes(rows[group])) }
     }
   }
 
