@@ -243,7 +243,9 @@ pub fn Course.diagnose(self, sheet: [Answer]) -> Report fails WrongSheetSize {
 
   asked = sheets.asked_in(sheet)
   marks = Marks.of(sheet, asked, @cells)
-  student = if short_sheets.is_short(marks, @costs) {
+
+  // A course of a few rows isn't worth sorting into classes.
+  student = if @grid.filled_rows.size > 8 and short_sheets.is_short(marks, @costs) {
     short_sheets.weigh(@grid, @plan, @costs, marks)
   } else {
     Belief.new(@grid, @plan, @costs, marks)

@@ -86,6 +86,17 @@ inline fn count_each(
   questions: [SkillSet],
   result_of: fn(u32) -> u32,
 ) -> List<u32> {
+  // With very few combinations and questions, it's quicker to test each pair.
+  if combinations.size * questions.size < max(1 << skill_count, page_size) / 16 {
+    var counts = List.filled(combinations.size, u32(0))
+    for needs in questions {
+      for at, set in combinations { counts[at] = counts[at] +% u32(Int((needs & ~set) == 0)) }
+    }
+
+    for edit count in counts { count = result_of(count) }
+    return counts
+  }
+
   tally = Tally.new(skill_count, questions)
   if not tally.earlier.is_empty() {
     return combinations.map(set => result_of(tally.earlier[set] +% u32(tally.last[set])))

@@ -13,7 +13,7 @@ import ./sheets { Marks }
 const vector_size = 32
 
 // With more possible signatures than this for each row, sorting would cost more than it saves.
-const signatures_per_row = 12
+const signatures_per_row = 8
 
 const unseen = u16.max_value()
 

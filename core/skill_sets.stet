@@ -51,7 +51,7 @@ fn is_valid(combination: SkillSet, prerequisites: Prerequisites) -> Bool {
   claim result == keeps(combination, prerequisites)
 
   for skill, needed in prerequisites {
-    if has(combination, skill) and not has_all(combination, needed) { return false }
+    if not has_all(combination, needed) and has(combination, skill) { return false }
   }
 
   true

@@ -121,6 +121,12 @@ simd fn Plan.add_up_groups(self, of_groups: [Row]) -> List<F64> {
   var totals = List<Row>()
   totals.reserve_exact(min(@places.size, 2048))
   for at, kept in @kept_of_all {
+    // A small course has only the first group, and then there's nothing to add to it.
+    if kept == 1 and @groups.size == 1 {
+      totals.push(sum_lanes(of_groups[at]))
+      continue
+    }
+
     var rows = [[0.0; 8]; 16]
     for group in 0..16 { rows[group] = of_groups[Int(@group_starts[group]) + at] }
     sum_rows(edit rows)
