@@ -1,5 +1,5 @@
 // Chooses the skill to study next.
-import ./skill_sets { Prerequisites, SkillIndex, SkillSet, has }
+import ./skill_sets { Prerequisites, SkillIndex, SkillSet, has, max_skills }
 import ./verdicts { Finding }
 
 // A chance that exceeds the lowest by no more than one part in a billion is tied with it. That's
@@ -21,17 +21,17 @@ pub fn choose(
   require findings.size == prerequisites.size, weaknesses.size == findings.size
   require earlier.size == findings.size
 
-  tested claim if result is some(skill) { ready_for(skill, findings, prerequisites) }
-  tested claim if result is none {
+  claim if result is some(skill) { ready_for(skill, findings, prerequisites) }
+  claim if result is none {
     every skill in 0..findings.size { not ready_for(skill, findings, prerequisites) }
   }
 
   // Being listed first never beats a better lesson, and every earlier one is really worse.
-  tested claim if result is some(skill) {
+  claim if result is some(skill) {
     not is_beaten(skill, findings, weaknesses, prerequisites, earlier)
   }
 
-  tested claim if result is some(skill) {
+  claim if result is some(skill) {
     every before in 0..skill {
       if ready_for(before, findings, prerequisites) {
         is_beaten(before, findings, weaknesses, prerequisites, earlier)
@@ -39,34 +39,131 @@ pub fn choose(
     }
   }
 
-  var unshown: SkillSet = 0, gaps: SkillSet = 0
-  for skill, finding in findings {
-    unshown |= u16(Int(finding.verdict != :strength)) << skill
-    gaps |= u16(Int(finding.verdict == :gap)) << skill
+  unshown = skills_where(findings.size, skill => findings[skill].verdict != :strength)
+  gaps = skills_where(findings.size, skill => findings[skill].verdict == :gap)
+  ready = skills_where(findings.size, skill => is_ready(skill, unshown, prerequisites[skill]))
+  below_gaps = skills_below(gaps, earlier)
+  choices = prefer(prefer(ready, gaps), below_gaps)
+
+  prove every skill in 0..14 {
+    has(ready, skill) == ready_for(skill, findings, prerequisites)
   }
 
-  var ready: SkillSet = 0, below_gaps: SkillSet = 0
-  for skill, needed in prerequisites {
-    ready |= u16(Int((needed & unshown) == 0)) << skill
-    below_gaps |= earlier[skill] * ((gaps >> skill) & 1)
+  prove every skill in 0..findings.size {
+    has(below_gaps, skill) == is_below_gap(skill, findings, earlier)
   }
 
-  choices = prefer(prefer(ready & unshown, gaps), below_gaps)
-  if choices == 0 { return none }
+  weakest(choices, weaknesses)
+}
+
+fn is_ready(skill: SkillIndex, unshown: SkillSet, needed: SkillSet) -> Bool {
+  claim if unshown < 1 << max_skills {
+    result
+      == (has(unshown, skill)
+        and every other in 0..14 { not (has(needed, other) and has(unshown, other)) })
+  }
+
+  has(unshown, skill) & ((needed & unshown) == 0)
+}
+
+// Returns the first of the choices that tie as the weakest.
+inline fn weakest(choices: SkillSet, weaknesses: [F64]) -> SkillIndex? {
+  require weaknesses.size <= max_skills
+
+  claim if result is some(skill) {
+    skill < weaknesses.size and has(choices, skill) and not is_outdone(skill, choices, weaknesses)
+  }
+
+  claim every skill in 0..(result else weaknesses.size) {
+    if has(choices, skill) {
+      result is not none and is_outdone(skill, choices, weaknesses)
+    }
+  }
 
   var highest = -F64.infinity()
   for skill, weakness in weaknesses {
+    invariant every done in 0..skill {
+      if has(choices, done) { not (weaknesses[done] > highest) }
+    }
+
+    invariant highest == -F64.infinity()
+      or any done in 0..skill { has(choices, done) and identical(weaknesses[done], highest) }
+
     score = if has(choices, skill) { weakness } else { -F64.infinity() }
     highest = if score > highest { score } else { highest }
   }
 
-  var beaten: SkillSet = 0
-  for skill, weakness in weaknesses { beaten |= u16(Int(weakness < highest - tie_margin)) << skill }
-  (choices & ~beaten).trailing_zeros()
+  proof margin_keeps_order(highest)
+  for skill, weakness in weaknesses {
+    if has(choices, skill) & (not (weakness < highest - tie_margin)) { return skill }
+  }
+
+  none
+}
+
+spec fn is_outdone(skill: SkillIndex, choices: SkillSet, weaknesses: [F64]) -> Bool {
+  any other, weakness in weaknesses {
+    has(choices, other) and weaknesses[skill] < weakness - tie_margin
+  }
+}
+
+// Taking the margin off never raises a number, or lifts it past a higher one, however it rounds.
+proof fn margin_keeps_order(highest: F64) {
+  require not highest.is_nan()
+
+  claim not (highest < highest - tie_margin)
+  claim highest - tie_margin <= highest
+  claim every lower: F64 {
+    if not (lower > highest) { not (lower - tie_margin > highest - tie_margin) }
+  }
+}
+
+inline fn skills_where(count: Size, is_in: pure fn(SkillIndex) -> Bool) -> SkillSet {
+  require count <= max_skills
+
+  claim result < 1 << count
+  claim every skill in 0..14 { has(result, skill) == (skill < count and is_in(skill)) }
+
+  var skills: SkillSet = 0
+  for skill in 0..count {
+    invariant skills < 1 << skill
+    invariant every done in 0..14 { has(skills, done) == (done < skill and is_in(done)) }
+
+    skills |= u16(Int(is_in(skill))) << skill
+  }
+
+  skills
+}
+
+inline fn skills_below(gaps: SkillSet, earlier: Prerequisites) -> SkillSet {
+  claim every skill in 0..14 {
+    has(result, skill) == any gap in 0..earlier.size { has(gaps, gap) and has(earlier[gap], skill) }
+  }
+
+  var below: SkillSet = 0
+  for at, needed in earlier {
+    invariant every skill in 0..14 {
+      has(below, skill) == any gap in 0..at { has(gaps, gap) and has(earlier[gap], skill) }
+    }
+
+    below |= if has(gaps, at) { needed } else { 0 }
+  }
+
+  below
 }
 
 // Narrows the choices to the preferred ones, if there are any.
 fn prefer(choices: SkillSet, preferred: SkillSet) -> SkillSet {
+  spec is_any_preferred = any skill in 0..14 { has(choices, skill) and has(preferred, skill) }
+
+  claim result <= choices
+  claim if choices < 1 << max_skills {
+    every skill in 0..14 {
+      has(result, skill)
+        == (has(choices, skill) and (has(preferred, skill) or not is_any_preferred))
+    }
+  }
+
   if (choices & preferred) != 0 { choices & preferred } else { choices }
 }
 

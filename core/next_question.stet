@@ -21,19 +21,19 @@ const tie_margin = 1e-12
 // Returns the first of the unanswered questions on the shortlist that tie for revealing the most,
 // if any would reveal something.
 pub fn choose(sheet: [Answer], shortlist: [NextQuestion]) -> NextQuestion? {
-  tested claim if result is some(next) {
+  claim if result is some(next) {
     is_worth_asking(next, sheet) and shortlist.any(listed => identical(listed, next))
   }
 
   // There's a question exactly when one is worth asking, and being first never beats a better one.
-  tested claim every other in shortlist {
+  claim every other in shortlist {
     if is_worth_asking(other, sheet) {
       result is some(next) and next.bits >= other.bits - tie_margin
     }
   }
 
   // Every earlier question is too slight to offer, or really worse than some other.
-  tested claim if result is some(next) {
+  claim if result is some(next) {
     every earlier in shortlist {
       if earlier.index < next.index and is_worth_asking(earlier, sheet) {
         any other in shortlist {
@@ -44,18 +44,51 @@ pub fn choose(sheet: [Answer], shortlist: [NextQuestion]) -> NextQuestion? {
   }
 
   var most = 0.0
-  for listed in shortlist {
+  for at, listed in shortlist {
+    invariant most >= 0.0
+    invariant every done in 0..at {
+      if is_worth_asking(shortlist[done], sheet) { shortlist[done].bits <= most }
+    }
+
+    invariant most == 0.0 or any done in 0..at {
+      is_worth_asking(shortlist[done], sheet) and identical(shortlist[done].bits, most)
+    }
+
     if is_worth_asking(listed, sheet) and listed.bits > most { most = listed.bits }
   }
 
+  proof margin_keeps_order(most)
   var first: NextQuestion? = none
-  for listed in shortlist {
+  for at, listed in shortlist {
+    invariant if first is some(next) {
+      is_worth_asking(next, sheet)
+        and next.bits >= most - tie_margin
+        and any done in 0..at { identical(shortlist[done], next) }
+    }
+
+    invariant every done in 0..at {
+      if is_worth_asking(shortlist[done], sheet)
+          and not (shortlist[done].bits < most - tie_margin) {
+        first is some(next) and next.index <= shortlist[done].index
+      }
+    }
+
     if not is_worth_asking(listed, sheet) or listed.bits < most - tie_margin { continue }
     if first is some(earlier) and earlier.index <= listed.index { continue }
     first = listed
   }
 
   first
+}
+
+// Taking the margin off never raises a number, or lifts it past a higher one, however it rounds.
+proof fn margin_keeps_order(most: F64) {
+  require most >= 0.0
+
+  claim most - tie_margin <= most
+  claim every lower: F64 {
+    if lower <= most { lower - tie_margin <= most - tie_margin }
+  }
 }
 
 fn is_worth_asking(question: NextQuestion, sheet: [Answer]) -> Bool {

@@ -42,8 +42,8 @@ pub simd fn asked_in(sheet: [Answer]) -> List<Size> {
 pub fn Marks.of(sheet: [Answer], asked: [Size], needs: [u16]) -> Marks {
   require sheet.size == needs.size
 
-  tested claim result.wrong == asked.filter(at => sheet[at] == :wrong).map(at => needs[at])
-  tested claim result.right == asked.filter(at => sheet[at] == :right).map(at => needs[at])
+  claim result.wrong == asked.filter(at => sheet[at] == :wrong).map(at => needs[at])
+  claim result.right == asked.filter(at => sheet[at] == :right).map(at => needs[at])
 
   // Each question is written to both lists and then kept in at most one, since a branch on the
   // answer couldn't be predicted.
