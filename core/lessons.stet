@@ -125,12 +125,7 @@ inline fn skills_where(count: Size, is_in: pure fn(SkillIndex) -> Bool) -> Skill
   claim every skill in 0..14 { has(result, skill) == (skill < count and is_in(skill)) }
 
   var skills: SkillSet = 0
-  for skill in 0..count {
-    invariant skills < 1 << skill
-    invariant every done in 0..14 { has(skills, done) == (done < skill and is_in(done)) }
-
-    skills |= u16(Int(is_in(skill))) << skill
-  }
+  for skill in 0..count { skills |= u16(Int(is_in(skill))) << skill }
 
   skills
 }
@@ -142,10 +137,6 @@ inline fn skills_below(gaps: SkillSet, earlier: Prerequisites) -> SkillSet {
 
   var below: SkillSet = 0
   for at, needed in earlier {
-    invariant every skill in 0..14 {
-      has(below, skill) == any gap in 0..at { has(gaps, gap) and has(earlier[gap], skill) }
-    }
-
     below |= if has(gaps, at) { needed } else { 0 }
   }
 

@@ -45,7 +45,6 @@ pub fn choose(sheet: [Answer], shortlist: [NextQuestion]) -> NextQuestion? {
 
   var most = 0.0
   for at, listed in shortlist {
-    invariant most >= 0.0
     invariant every done in 0..at {
       if is_worth_asking(shortlist[done], sheet) { shortlist[done].bits <= most }
     }
