@@ -60,28 +60,37 @@ The settings are optional, and start as `Settings { slip: 0.1, guess: 0.2, confi
 
 ## Speed
 
-Skill sets are 16-bit masks, and the kernel in core/counting.stet checks 32 combinations against 8 questions at a time. These times are for the worst case of 16,384 combinations, on one core of a 2.1 GHz Xeon. To repeat them, use `stet build bench/main.stet -o tmp/bench && tmp/bench`.
+A school's day of quizzes takes about 0.8 s and 1 MB, on one core of a 2 GHz Xeon with AVX-512, or about 1.4 s with only AVX2. That's 1,000 adaptive quizzes of 30 questions and 1,000 papers of 60 to 300 answers, on each of three courses of fourteen skills. To repeat it, use `stet build bench/day.stet -o tmp/day && tmp/day`.
 
-| Questions answered | Plain counts | `compare` | `diagnose` |
-|-|-:|-:|-:|
-| 30 of 40 | 233 µs | 20 µs | 119 µs |
-| 1,000 of 1,000 | 1,820 µs | 214 µs | 315 µs |
+| Combinations | A diagnosis in a quiz | A paper, compared and diagnosed |
+|-|-:|-:|
+| 16,384 | 9 µs | 57 µs |
+| 3,888 | 8 µs | 38 µs |
+| 486 | 4.5 µs | 18 µs |
 
-There's no limit on questions. A sheet of 100,000 is diagnosed in about 20 ms. Each skill whose chance is under 10^-250 adds about 60 µs, since it has to be weighed again to choose the lesson.
+- Skill sets are 16-bit masks. core/counting.stet counts slips and guesses for 64 sets at a time, with one pass for each skill.
+- core/grid.stet lays the combinations out in rows of eight, and core/sums.stet adds up only the chances that a skill or a question needs.
+- On a sheet of up to 30 answers, and some longer ones, core/short_sheets.stet weighs just one row of each class of alike rows.
+- core/next_question.stet scores only the questions that could be the best.
+
+None of this changes how a float is rounded, since rounding can decide a verdict.
+
+There's no limit on questions. A sheet of 100,000 is diagnosed in 1.5 ms or more. Each skill whose chance is under 10^-250 has to be weighed again to choose the lesson, which adds about 130 µs on a sheet of 5,600, and over 1 ms on one of 100,000. bench/main.stet times `compare` and `diagnose` against plain counts.
 
 ## What's proved
 
 - A course's combinations include every one that keeps the prerequisites, and none that breaks one. Turning names into masks is only tested.
-- The questions that are picked out as wrong are exactly those marked wrong, and likewise for right, so an unanswered or skipped question is never among them. Counting them is only tested.
-- A skill is judged undecided if two of the best-fitting combinations disagree about it, or if its chance falls short of the confidence. Working out the fits and chances, and passing them to that judgment, are only tested.
+- Only questions that are marked wrong are picked out as wrong, and likewise for right, so an unanswered or skipped question is never among them. That none is missed, and counting them, are only tested.
+- A skill is judged undecided if two of the best-fitting combinations disagree about it, or if its chance falls short of the confidence. Finding the best fits, working out the chances, and passing them to that judgment, are only tested.
 - The lesson isn't a strength, and all of its prerequisites are. There's a lesson whenever some skill is like that.
 - The lesson has the best priority of those that the student is ready for, and is the first of that priority whose score is tied with the best. That the scores follow the chances, and finding the skills that a gap builds on, are only tested.
-- The next question has never been answered or skipped, and is reported with its own score. Of the unanswered questions that score at least 10^-12, it's the first that's tied with the highest, and there's one whenever any scores that much. That the score is the information it would reveal, and the size of each margin for ties, are only tested.
+- The next question has never been answered or skipped, and is reported with its own score from a shortlist. Of the unanswered questions on that list that score at least 10^-12, it's the first that's tied with the highest, and there's one whenever any scores that much. That the shortlist leaves out no question that would have been chosen, that the score is the information it would reveal, and the size of each margin for ties, are only tested.
 
 ## What's only tested
 
-- Slip and guess counts match a plain version exactly. That's tested on random courses, at the edges of the kernel's blocks, and with real vector instructions on 16,384 combinations and 100,000 questions.
+- Slip and guess counts match a plain version exactly. That's tested on random courses, at the edges of the kernel's vectors and batches, and with real vector instructions on 16,384 combinations and 100,000 questions.
 - Chances, verdicts, the lesson and the next question match a plain version that works on names (tests/plain.tests). For the lesson, that includes chances too small for a float.
+- Every report matches the untuned arithmetic in tests/reference.stet to the last bit. That's tested on drawn courses of every size, and on optimized builds with and without AVX-512.
 - Dropping the unanswered questions from a course changes no finding, and a student who never slips or guesses never gets a false verdict.
 - Which courses are refused.
 

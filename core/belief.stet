@@ -62,7 +62,7 @@ fn Fits.new(grid: Grid, costs: Costs, marks: Marks) -> Fits {
   }
 }
 
-// Returns the slips and guesses of a row's lanes.
+// Returns the slips and guesses of a row's lanes. No count is above its total, so none wraps.
 inline fn Fits.counts_at(self, row: Size) -> ([u32; 8], [u32; 8]) {
   var guesses = @able_right.eight_at(row * lanes)
   for k in 0..lanes { guesses[k] = @right_count -% guesses[k] }
@@ -136,6 +136,7 @@ simd fn Fits.add_up(self, grid: Grid, plan: Plan, least: F64) -> List<F64> {
   })
 }
 
+// The keys can't wrap, since the table is only used when they're few.
 simd fn Fits.add_up_by_table(self, grid: Grid, plan: Plan, least: F64, marks: Marks) -> List<F64> {
   simd512.enable()
   simd.enable_gathers()

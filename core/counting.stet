@@ -36,7 +36,7 @@ pub simd fn Tally.new(skill_count: Size, questions: [SkillSet]) -> Tally {
   Tally { last: count_batch(size, questions[start..]), earlier }
 }
 
-// Returns the counts for eight sets in a row.
+// Returns the counts for eight consecutive sets. None is above the total, so none wraps.
 pub inline fn Tally.eight_at(self, first: Size) -> [u32; 8] {
   var counts = [u32(0); 8]
   last = @last[first..first + 8]

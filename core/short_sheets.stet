@@ -12,6 +12,7 @@ import ./sheets { Marks }
 import ./sums { Plan }
 import ./verdicts { BestFits }
 
+// `belief.key_count` says how the counts make a key.
 type Key = u8
 
 // A lane that isn't a combination has this key. A combination only has it if it contradicts every
