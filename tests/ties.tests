@@ -137,3 +137,12 @@ test "a lower chance decides the lesson, even when both are reported as 0" {
   expect report.findings.all(finding => finding.chance == 0.0)
   expect report.lesson?.skill == "b"
 }
+
+// Around 355 wrong answers, a chance is still above 0 but has only a few digits left. The question
+// that needs b and c makes b weaker than a by less than those digits can show.
+test "a lower chance decides the lesson, even when both have lost digits" {
+  count = each(270..=360)
+  questions = "a ".repeat(count) + "b ".repeat(count) + "c c c c bc"
+  report = course_of("a b c", questions).diagnose(sheet_of("-".repeat(2 * count + 5)))
+  expect report.lesson?.skill == "b"
+}

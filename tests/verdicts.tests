@@ -113,3 +113,13 @@ test "a strength's prerequisites are strengths, and whatever builds on a gap is 
     expect gaps.has(skill.name) or not skill.prerequisites.any(name => gaps.has(name))
   }
 }
+
+// The first question needs nothing, so missing it costs every combination a slip. Beside that, a
+// guess on the second costs less than rounding, and only the prior speaks for a.
+test "a right answer that says next to nothing doesn't make a strength, on a short sheet" {
+  skills = course_of("a b<a c<a d<a e<a f<a g<a h<a i<a j<a k<a l<a", "").skills
+  questions = [Question { text: "", needs: [] }, Question { text: "", needs: ["a"] }]
+  course = Course.new(skills, questions, Settings { slip: 1e-300, guess: 1.0 - 1e-13 })
+  finding = course.diagnose(sheet_of("-+")).findings[0]
+  expect finding.chance > 0.9 and finding.verdict == :undecided
+}
