@@ -41,7 +41,7 @@ demo/main.stet goes further, and follows up a fractions quiz one question at a t
 
 | Call | What it does |
 |-|-|
-| `Course.new(skills, questions, settings)` | Prepares a course, which any number of sheets can share. It refuses more than 14 skills, a repeated or unknown skill, circular prerequisites, and settings that are out of range. |
+| `Course.new(skills, questions, settings)` | Prepares a course, which any number of sheets can share. It refuses more than 14 skills or 4,294,967,295 questions, a repeated or unknown skill, circular prerequisites, and settings that are out of range. |
 | `course.blank_sheet()` | Returns a sheet with nothing answered. A sheet has `:right`, `:wrong`, `:unanswered` or `:skipped` for each question, and one of another size is refused. |
 | `course.diagnose(sheet)` | Returns a report with `findings`, a `lesson` and a `next_question`. |
 | `report.skills_with(:gap)` | Lists the gaps by name. The other verdicts are `:strength` and `:undecided`. |
@@ -75,7 +75,7 @@ A school's day of quizzes takes about 0.8 s and 1 MB, on one core of a 2 GHz Xeo
 
 None of this changes how a float is rounded, since rounding can decide a verdict.
 
-There's no limit on questions. A sheet of 100,000 is diagnosed in 1.5 ms or more. Each skill whose chance is under 10^-250 has to be weighed again to choose the lesson, which adds about 130 µs on a sheet of 5,600, and over 1 ms on one of 100,000. bench/main.stet times `compare` and `diagnose` against plain counts.
+A sheet of 100,000 questions is diagnosed in 1.5 ms or more. Each skill whose chance is under 10^-250 has to be weighed again to choose the lesson, which adds about 130 µs on a sheet of 5,600, and over 1 ms on one of 100,000. bench/main.stet times `compare` and `diagnose` against plain counts.
 
 ## What's proved
 

@@ -10,11 +10,16 @@ import ./core/lessons
 import ./core/next_question { Bank }
 import ./core/sheets { Marks }
 import ./core/short_sheets
-import ./core/skill_sets { Prerequisites }
+import ./core/skill_sets { Prerequisites, are_rising, are_within }
 import ./core/sums { Plan }
 import ./core/verdicts
 
+part core/proofs/skillgap
+
 pub const max_skills = skill_sets.max_skills
+
+// Slips and guesses are counted in 32 bits.
+pub const max_questions = counting.max_questions
 
 // Skills are named by their `name`, and may be listed in any order.
 pub data Skill { name: Text, prerequisites: List<Text> = [] }
@@ -46,6 +51,7 @@ pub type CourseError =
   | circular_prerequisite(Text)
   | bad_rates
   | bad_confidence
+  | too_many_questions(Int)
 
 CourseError is Shown {
   fn text(self) -> Text {
@@ -56,6 +62,8 @@ CourseError is Shown {
       :circular_prerequisite(name) => "the skill \"{name}\" is among its own prerequisites"
       :bad_rates => "slip and guess have to be more than 0, and add up to less than 1"
       :bad_confidence => "confidence has to be more than 0.5 and less than 1"
+      :too_many_questions(count) =>
+        "the course has {count} questions, and the limit is {max_questions}"
     }
   }
 }
@@ -114,6 +122,9 @@ pub type Course {
   bank: Bank,
 }
   claim @prerequisites.size == @skills.size and @needs.size == @questions.size
+  claim @cells.size == @questions.size and @questions.size <= max_questions
+  claim are_rising(@combinations, @skills.size) and are_within(@needs, @skills.size)
+  claim are_within(@cells, @grid.row_skills + 3)
 
   // A student is compared with the combinations that keep the prerequisites, and with no others.
   claim every combination in @combinations { skill_sets.keeps(combination, @prerequisites) }
@@ -136,6 +147,7 @@ pub fn Course.new(
 
   if not (0.5 < settings.confidence < 1.0) { fail :bad_confidence }
   if skills.size > max_skills { fail :too_many_skills(skills.size) }
+  if questions.size > max_questions { fail :too_many_questions(questions.size) }
   for at, skill in skills {
     if skills[..at].any(other => other.name == skill.name) { fail :duplicate_skill(skill.name) }
   }
@@ -179,6 +191,8 @@ pub fn Course.new(
 fn set_of(names: [Text], skills: [Skill]) -> Combination fails CourseError {
   require skills.size <= max_skills
 
+  claim if succeeds { result < 1 << skills.size }
+
   var set: Combination = 0
   for name in names {
     at = skills.find_where(skill => skill.name == name) else fail :unknown_skill(name)
@@ -205,11 +219,32 @@ pub fn Course.blank_sheet(self) -> List<Answer> { List.filled(@questions.size, A
 pub fn Course.compare(self, sheet: [Answer]) -> Comparison fails WrongSheetSize {
   claim fails == (sheet.size != @questions.size)
 
+  // The counts are exactly the plain ones, in which only a wrong answer can be a slip and only a
+  // right one a guess.
+  claim if succeeds {
+    result.slips.size == @combinations.size and result.guesses.size == @combinations.size
+  }
+
+  claim if succeeds {
+    every at, combination in @combinations {
+      result.slips[at] == plain_slips(combination, sheet, @needs)
+        and result.guesses[at] == plain_guesses(combination, sheet, @needs)
+    }
+  }
+
   if sheet.size != @questions.size {
     fail WrongSheetSize { questions: @questions.size, answers: sheet.size }
   }
 
   marks = Marks.of(sheet, sheets.asked_in(sheet), @needs)
+  prove every set in @combinations {
+    plain_slips(set, sheet, @needs) == counting.plain_count(marks.wrong, set)
+      and plain_guesses(set, sheet, @needs)
+        == marks.right.size - counting.plain_count(marks.right, set)
+  } by {
+    counts_of_marks(set, sheet, @needs, sheet.size)
+  }
+
   Comparison {
     slips: counting.count_expected(@skills.size, @combinations, marks.wrong),
     guesses: counting.count_unexpected(@skills.size, @combinations, marks.right),
@@ -267,4 +302,18 @@ pub fn Course.diagnose(self, sheet: [Answer]) -> Report fails WrongSheetSize {
     .map(at => findings[at])
   next = next_question.choose(sheet, @bank.shortlist(sheet, asked, student))
   Report { findings, lesson, next_question: next }
+}
+
+// The wrong answers to questions that a combination has the skills for.
+spec fn plain_slips(combination: Combination, sheet: [Answer], needs: [Combination]) -> Int {
+  require sheet.size == needs.size
+
+  range_list(0, sheet.size).count(at => sheet[at] == :wrong and (needs[at] & ~combination) == 0)
+}
+
+// The right answers to questions that it lacks a skill for.
+spec fn plain_guesses(combination: Combination, sheet: [Answer], needs: [Combination]) -> Int {
+  require sheet.size == needs.size
+
+  range_list(0, sheet.size).count(at => sheet[at] == :right and (needs[at] & ~combination) != 0)
 }

@@ -4,7 +4,7 @@ import cpu/simd512
 import ./counting { Tally }
 import ./grid { Grid, Row, lanes, rows_per_block }
 import ./sheets { Marks }
-import ./skill_sets { SkillIndex, has, max_skills }
+import ./skill_sets { SkillIndex, are_within, has, max_skills }
 import ./sums { Plan }
 import ./verdicts { BestFits }
 
@@ -50,10 +50,20 @@ pub inline fn Costs.tabulate(self, edit likelihoods: [F64], least: F64, marks: M
 // all round to 0.
 pub data Belief { weights: List<F64>, best_fits: BestFits }
 
+// Whether the marks are cells of this grid, and few enough to count.
+pub spec fn are_cells(marks: Marks, grid: Grid) -> Bool {
+  are_within(marks.wrong, grid.row_skills + 3)
+    and are_within(marks.right, grid.row_skills + 3)
+    and marks.wrong.size <= counting.max_questions
+    and marks.right.size <= counting.max_questions
+}
+
 // Each cell's counts, from which its misfit is worked out as it's needed.
 type Fits { costs: Costs, able_wrong: Tally, able_right: Tally, right_count: u32 }
 
 fn Fits.new(grid: Grid, costs: Costs, marks: Marks) -> Fits {
+  proved require are_cells(marks, grid)
+
   Fits {
     costs,
     able_wrong: Tally.new(grid.row_skills + 3, marks.wrong),
@@ -83,6 +93,8 @@ inline fn Fits.misfits_at(self, grid: Grid, row: Size) -> Row {
 }
 
 pub simd fn Belief.new(grid: Grid, plan: Plan, costs: Costs, marks: Marks) -> Belief {
+  proved require are_cells(marks, grid)
+
   simd512.enable()
   fits = Fits.new(grid, costs, marks)
   least_of_blocks = grid.blocks.map(block => {
@@ -188,6 +200,8 @@ pub simd fn Belief.weigh_again(
   costs: Costs,
   marks: Marks,
 ) -> F64 {
+  proved require are_cells(marks, grid)
+
   simd512.enable()
   fits = Fits.new(grid, costs, marks)
   var misfits = grid.filled_rows.map(row => fits.misfits_at(grid, row))

@@ -1,5 +1,9 @@
 import random
 
+fn plain_count_expected(combinations: [SkillSet], questions: [SkillSet]) -> List<u32> {
+  combinations.map(skills => u32(questions.count(needs => (needs & ~skills) == 0)))
+}
+
 test count_expected {
   2, [0b00, 0b01, 0b10, 0b11], [0b01, 0b11, 0b01] => [0, 2, 0, 3]
   1, [0b00, 0b01], [0b00]                         => [1, 1]

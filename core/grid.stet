@@ -46,6 +46,8 @@ type RowSkills = Int where 0 <= it <= max_skills - 3
 pub fn Grid.new(skill_count: Size, combinations: [SkillSet]) -> Grid {
   require skill_count <= max_skills
 
+  claim result.row_skills == max(skill_count - 3, 0)
+
   row_skills = max(skill_count - 3, 0)
   var valid = [u8(0); 2048]
   for combination in combinations {
@@ -80,6 +82,8 @@ pub fn Grid.new(skill_count: Size, combinations: [SkillSet]) -> Grid {
 pub fn Grid.valid_in(self, row: Int) -> u8 { @valid[row] }
 
 pub fn Grid.cell_of(self, set: SkillSet) -> Cell {
+  claim if set < 8 << @row_skills { result < 8 << @row_skills }
+
   ((set & ((u16(1) << @row_skills) - 1)) << 3) | (set >> @row_skills)
 }
 

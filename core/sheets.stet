@@ -127,7 +127,7 @@ pub fn Marks.of(sheet: [Answer], asked: [Size], needs: [u16]) -> Marks {
   Marks { wrong, right }
 }
 
-spec fn needs_among(positions: [Int], answer: Answer, sheet: [Answer], needs: [u16]) -> [u16] {
+pub spec fn needs_among(positions: [Int], answer: Answer, sheet: [Answer], needs: [u16]) -> [u16] {
   require sheet.size == needs.size, every at in positions { 0 <= at < sheet.size }
 
   positions.filter(at => sheet[at] == answer).map(at => needs[at])

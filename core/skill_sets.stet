@@ -31,6 +31,7 @@ pub fn has_all(skills: SkillSet, needed: SkillSet) -> Bool {
 
 // Returns every set of skills that keeps the prerequisites, in rising order.
 pub fn valid_combinations(prerequisites: Prerequisites) -> List<SkillSet> {
+  claim are_rising(result, prerequisites.size)
   claim every combination in result { keeps(combination, prerequisites) }
   claim every combination: SkillSet {
     if combination < (1 << prerequisites.size) and keeps(combination, prerequisites) {
@@ -40,6 +41,8 @@ pub fn valid_combinations(prerequisites: Prerequisites) -> List<SkillSet> {
 
   var valid = List<SkillSet>()
   for number in 0..1 << prerequisites.size {
+    invariant are_rising(valid, prerequisites.size) and every set in valid { set < number }
+
     combination = u16(number)
     if is_valid(combination, prerequisites) { valid.push(combination) }
   }
@@ -72,6 +75,8 @@ pub fn with_indirect(prerequisites: Prerequisites) -> Prerequisites {
 // Drops from a set the skills that its others build on, directly or not. The same combinations have
 // all of what's left.
 pub fn without_implied(skills: SkillSet, earlier: Prerequisites) -> SkillSet {
+  claim result <= skills
+
   var left = skills
   for skill, implied in earlier {
     if has(skills, skill) { left &= ~implied }
@@ -94,4 +99,14 @@ pub spec fn keeps(combination: SkillSet, prerequisites: Prerequisites) -> Bool {
   every skill, needed in prerequisites {
     if has(combination, skill) { (needed & ~combination) == 0 }
   }
+}
+
+// Whether these sets only have the first `skill_count` skills.
+pub spec fn are_within(sets: [SkillSet], skill_count: Int) -> Bool {
+  0 <= skill_count <= max_skills and every set in sets { set < 1 << skill_count }
+}
+
+// Whether they're also in rising order, with none repeated.
+pub spec fn are_rising(sets: [SkillSet], skill_count: Int) -> Bool {
+  are_within(sets, skill_count) and every at in 1..sets.size { sets[at - 1] < sets[at] }
 }

@@ -16,6 +16,8 @@ test "a course that makes no sense is refused" {
 test "a refusal says what's wrong" {
   expect "{skillgap.CourseError.too_many_skills(15)}"
     == "the course has 15 skills, and the limit is 14"
+  expect "{skillgap.CourseError.too_many_questions(1 << 32)}"
+    == "the course has 4294967296 questions, and the limit is 4294967295"
   expect "{WrongSheetSize { questions: 2, answers: 1 }}"
     == "the sheet has 1 answer, but the course has 2 questions"
 }
