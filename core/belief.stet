@@ -1,12 +1,14 @@
 // Turns a sheet's slips and guesses into the chance that the student has any given skills.
 import cpu/simd
 import cpu/simd512
-import ./counting { Tally }
-import ./grid { Grid, Row, lanes, rows_per_block }
+import ./counting { Tally, plain_count }
+import ./grid { BlockNumber, Grid, Row, lanes, max_rows, rows_per_block }
 import ./sheets { Marks }
 import ./skill_sets { SkillIndex, are_within, has, max_skills }
 import ./sums { Plan }
-import ./verdicts { BestFits }
+import ./verdicts { BestFits, fits_best, is_within }
+
+part proofs/belief
 
 // The chance of a wrong answer from a student who has the skills, and of a right one from a student
 // who doesn't.
@@ -58,22 +60,78 @@ pub spec fn are_cells(marks: Marks, grid: Grid) -> Bool {
     and marks.right.size <= counting.max_questions
 }
 
+// The plain counts for one lane of a row, and its misfit.
+pub spec fn slips_at(row: Int, lane: Int, marks: Marks) -> Int {
+  require 0 <= row < max_rows, 0 <= lane < lanes
+
+  plain_count(marks.wrong, u16(row * lanes + lane))
+}
+
+pub spec fn guesses_at(row: Int, lane: Int, marks: Marks) -> Int {
+  require 0 <= row < max_rows, 0 <= lane < lanes
+
+  marks.right.size - plain_count(marks.right, u16(row * lanes + lane))
+}
+
+pub spec fn misfit_at(row: Int, lane: Int, costs: Costs, marks: Marks) -> F64 {
+  require 0 <= row < max_rows, 0 <= lane < lanes
+
+  costs.misfit(F64(slips_at(row, lane, marks)), F64(guesses_at(row, lane, marks)))
+}
+
+// Whether this lane is a combination that no other fits better than, apart from rounding.
+pub spec fn is_best(row: Int, lane: Int, grid: Grid, costs: Costs, marks: Marks) -> Bool {
+  grid.has(row, lane) and every r in 0..max_rows {
+    every k in 0..lanes {
+      if grid.has(r, k) {
+        fits_best(misfit_at(row, lane, costs, marks), misfit_at(r, k, costs, marks))
+      }
+    }
+  }
+}
+
+// Whether every combination that fits best is within these best fits.
+pub spec fn has_every_best(best_fits: BestFits, grid: Grid, costs: Costs, marks: Marks) -> Bool {
+  every row in 0..max_rows {
+    every lane in 0..lanes {
+      if is_best(row, lane, grid, costs, marks) {
+        is_within(grid.set_at(u16(row), u16(lane)), best_fits)
+      }
+    }
+  }
+}
+
 // Each cell's counts, from which its misfit is worked out as it's needed.
-type Fits { costs: Costs, able_wrong: Tally, able_right: Tally, right_count: u32 }
+type Fits {
+  costs: Costs,
+  able_wrong: Tally,
+  able_right: Tally,
+  right_count: u32,
+  marks: ProofOnly<Marks>,
+}
 
 fn Fits.new(grid: Grid, costs: Costs, marks: Marks) -> Fits {
   proved require are_cells(marks, grid)
+
+  claim result.are_for(grid) and identical(result.costs, costs) and identical(result.marks, marks)
 
   Fits {
     costs,
     able_wrong: Tally.new(grid.row_skills + 3, marks.wrong),
     able_right: Tally.new(grid.row_skills + 3, marks.right),
     right_count: u32(marks.right.size),
+    marks: proof_only(marks),
   }
 }
 
 // Returns the slips and guesses of a row's lanes. No count is above its total, so none wraps.
-inline fn Fits.counts_at(self, row: Size) -> ([u32; 8], [u32; 8]) {
+inline fn Fits.counts_at(self, grid: Grid, row: Size) -> ([u32; 8], [u32; 8]) {
+  proved require @are_for(grid), is_counted(row, grid)
+
+  claim every k in 0..lanes {
+    result.0[k] == slips_at(row, k, @marks) and result.1[k] == guesses_at(row, k, @marks)
+  }
+
   var guesses = @able_right.eight_at(row * lanes)
   for k in 0..lanes { guesses[k] = @right_count -% guesses[k] }
   (@able_wrong.eight_at(row * lanes), guesses)
@@ -81,7 +139,16 @@ inline fn Fits.counts_at(self, row: Size) -> ([u32; 8], [u32; 8]) {
 
 // Returns the misfits of one of the grid's rows. A lane that isn't a combination gets infinity.
 inline fn Fits.misfits_at(self, grid: Grid, row: Size) -> Row {
-  (slips, guesses) = @counts_at(row)
+  proved require @are_for(grid), is_counted(row, grid)
+
+  claim every k in 0..lanes {
+    identical(
+      result[k],
+      if grid.has(row, k) { misfit_at(row, k, @costs, @marks) } else { F64.infinity() },
+    )
+  }
+
+  (slips, guesses) = @counts_at(grid, row)
   valid = grid.valid_in(row)
   var misfits = [0.0; 8]
   for k in 0..lanes {
@@ -92,36 +159,104 @@ inline fn Fits.misfits_at(self, grid: Grid, row: Size) -> Row {
   misfits
 }
 
-pub simd fn Belief.new(grid: Grid, plan: Plan, costs: Costs, marks: Marks) -> Belief {
-  proved require are_cells(marks, grid)
+// Returns the least misfit in a block.
+inline fn Fits.least_in(self, grid: Grid, block: BlockNumber) -> F64 {
+  spec start = Int(block) * rows_per_block
+  proved require @are_for(grid), start < 1 << grid.row_skills
 
-  simd512.enable()
-  fits = Fits.new(grid, costs, marks)
-  least_of_blocks = grid.blocks.map(block => {
-    var least = [F64.infinity(); 8]
-    first = Int(block) * rows_per_block
-    for row in first..first + rows_per_block {
-      if grid.valid_in(row) == 0 { continue }
-      misfits = fits.misfits_at(grid, row)
-      for k in 0..lanes {
-        least[k] = if misfits[k] < least[k] { misfits[k] } else { least[k] }
+  claim @is_misfit(result, grid)
+  claim @is_least_of(result, grid, start, start + rows_per_block)
+
+  var least = [F64.infinity(); 8]
+  first = Int(block) * rows_per_block
+  proof block_is_counted(block, grid)
+  for row in first..first + rows_per_block {
+    invariant every k in 0..lanes { @is_misfit(least[k], grid) and not least[k].is_nan() }
+    invariant every r in first..row {
+      every k in 0..lanes {
+        not (grid.has(r, k) and misfit_at(r, k, @costs, @marks) < least[k])
       }
     }
 
-    lowest(least)
-  })
+    if grid.valid_in(row) == 0 { continue }
+    misfits = @misfits_at(grid, row)
+    prove every k in 0..lanes { @is_misfit(misfits[k], grid) }
+    for k in 0..lanes {
+      least[k] = if misfits[k] < least[k] { misfits[k] } else { least[k] }
+    }
+  }
 
+  lowest(least)
+}
+
+// Adds the combinations of a block that fit as well as the least misfit.
+inline fn Fits.add_best(
+  self,
+  edit best_fits: BestFits,
+  grid: Grid,
+  block: BlockNumber,
+  least: F64,
+) {
+  spec start = Int(block) * rows_per_block
+  proved require @are_for(grid), start < 1 << grid.row_skills
+
+  claim best_fits.extends(old best_fits)
+  claim @are_added(best_fits, least, grid, start, start + rows_per_block)
+
+  first = Int(block) * rows_per_block
+  proof block_is_counted(block, grid)
+  for row in first..first + rows_per_block {
+    invariant best_fits.extends(old best_fits) and @are_added(best_fits, least, grid, first, row)
+
+    misfits = @misfits_at(grid, row)
+    spec before = best_fits
+    for lane, misfit in misfits {
+      invariant best_fits.extends(before)
+      invariant every k in 0..lane {
+        if fits_best(misfits[k], least) { is_within(grid.set_at(u16(row), u16(k)), best_fits) }
+      }
+
+      if fits_best(misfit, least) { best_fits.add(grid.set_at(u16(row), u16(lane))) }
+    }
+  }
+}
+
+// Returns the least misfit, and the combinations that fit best.
+inline fn Fits.find_best(self, grid: Grid) -> (F64, BestFits) {
+  proved require @are_for(grid)
+
+  claim has_every_best(result.1, grid, @costs, @marks)
+
+  least_of_blocks = grid.blocks.map(block => @least_in(grid, block))
   least = lowest(least_of_blocks)
   var best_fits = BestFits.of_none()
   for at, block in grid.blocks {
-    if not verdicts.fits_best(least_of_blocks[at], least) { continue }
-    first = Int(block) * rows_per_block
-    for row in first..first + rows_per_block {
-      for lane, misfit in fits.misfits_at(grid, row) {
-        if verdicts.fits_best(misfit, least) { best_fits.add(grid.set_at(u16(row), u16(lane))) }
-      }
+    invariant every done in grid.blocks[..at] {
+      @are_added(
+        best_fits,
+        least,
+        grid,
+        Int(done) * rows_per_block,
+        (Int(done) + 1) * rows_per_block,
+      )
     }
+
+    if fits_best(least_of_blocks[at], least) { @add_best(edit best_fits, grid, block, least) }
   }
+
+  prove @is_misfit(least, grid)
+  prove @are_added(best_fits, least, grid, 0, max_rows)
+  (least, best_fits)
+}
+
+pub simd fn Belief.new(grid: Grid, plan: Plan, costs: Costs, marks: Marks) -> Belief {
+  proved require are_cells(marks, grid)
+
+  claim has_every_best(result.best_fits, grid, costs, marks)
+
+  simd512.enable()
+  fits = Fits.new(grid, costs, marks)
+  (least, best_fits) = fits.find_best(grid)
 
   // Looking a likelihood up costs about a quarter as much as working it out.
   is_table_quicker = key_count(marks) < 6 * grid.filled_rows.size
@@ -135,6 +270,8 @@ pub simd fn Belief.new(grid: Grid, plan: Plan, costs: Costs, marks: Marks) -> Be
 }
 
 simd fn Fits.add_up(self, grid: Grid, plan: Plan, least: F64) -> List<F64> {
+  proved require @are_for(grid)
+
   simd512.enable()
   plan.add_up(grid, first => {
     var block = [[0.0; 8]; 16]
@@ -150,6 +287,8 @@ simd fn Fits.add_up(self, grid: Grid, plan: Plan, least: F64) -> List<F64> {
 
 // The keys can't wrap, since the table is only used when they're few.
 simd fn Fits.add_up_by_table(self, grid: Grid, plan: Plan, least: F64, marks: Marks) -> List<F64> {
+  proved require @are_for(grid)
+
   simd512.enable()
   simd.enable_gathers()
   var of_key = List.filled(key_count(marks).round_up(lanes), 0.0)
@@ -160,7 +299,7 @@ simd fn Fits.add_up_by_table(self, grid: Grid, plan: Plan, least: F64, marks: Ma
     for row in 0..rows_per_block {
       valid = grid.valid_in(first + row)
       if valid == 0 { continue }
-      (slips, guesses) = @counts_at(first + row)
+      (slips, guesses) = @counts_at(grid, first + row)
       var found = [0.0; 8]
       for k in 0..lanes { found[k] = of_key[slips[k] *% width +% guesses[k]] }
       for k in 0..lanes {
@@ -232,6 +371,9 @@ pub simd fn Belief.weigh_again(
 }
 
 inline fn lowest(misfits: [F64]) -> F64 {
+  claim not result.is_nan() and every misfit in misfits { not (misfit < result) }
+  claim identical(result, F64.infinity()) or any misfit in misfits { identical(misfit, result) }
+
   var best = F64.infinity()
   for misfit in misfits {
     if misfit < best { best = misfit }

@@ -96,6 +96,10 @@ pub simd fn Tally.new(skill_count: Size, questions: [SkillSet]) -> Tally {
 
 // Returns the counts for eight consecutive sets. None is above the total, so none wraps.
 pub inline fn Tally.eight_at(self, first: Size) -> [u32; 8] {
+  proved require first + 8 <= @size()
+
+  claim every k in 0..8 { result[k] == @count_at(first + k) % (1 << 32) }
+
   var counts = [u32(0); 8]
   last = @last[first..first + 8]
   for k in 0..8 { counts[k] = u32(last[k]) }

@@ -3,7 +3,9 @@
 // A row holds the eight sets that differ only in the course's last three skills, one in each lane.
 // Its number is the set of the other skills. A block is the sixteen rows that differ only in the
 // first four.
-import ./skill_sets { SkillSet, max_skills }
+import ./skill_sets { SkillSet, are_within, max_skills }
+
+part proofs/grid
 
 pub const lanes = 8
 pub const rows_per_block = 16
@@ -40,29 +42,79 @@ pub type Grid {
   // Item n is the prior for a row whose number has n skills.
   pub readonly priors: [Row; 12],
 }
+  claim are_rows_listed(@valid, 1 << @row_skills, @filled_rows)
+  claim are_blocks_listed(@valid, 1 << @row_skills, @blocks)
+  claim every row in 0..max_rows { @valid[row] == 0 or row < 1 << @row_skills }
+  claim @shape_count <= max_rows
+  claim every row in 0..max_rows {
+    @shapes[row] <= @shape_count and (@shapes[row] == 0) == (@valid[row] == 0)
+  }
+  claim every row in 0..max_rows {
+    every other in 0..max_rows {
+      @shapes[row] != @shapes[other] or @valid[row] == @valid[other]
+    }
+  }
+  claim @has_holes or every row in 0..max_rows { @valid[row] is 0 | 255 }
+
+spec fn are_rows_listed(valid: [u8; 2048], end: Int, rows: [RowNumber]) -> Bool {
+  rows.size <= end <= max_rows
+    and (every row in rows { row < end and valid[row] != 0 })
+    and every row in 0..end { valid[row] == 0 or rows.has(u16(row)) }
+}
+
+spec fn are_blocks_listed(valid: [u8; 2048], end: Int, blocks: [BlockNumber]) -> Bool {
+  end <= max_rows
+    and (every at, block in blocks { at <= block and Int(block) * rows_per_block < end })
+    and (every at in 1..blocks.size { blocks[at - 1] < blocks[at] })
+    and every row in 0..end { valid[row] == 0 or blocks.has(u8(row / rows_per_block)) }
+}
+
+// Whether this lane of this row is a combination.
+pub spec fn Grid.has(self, row: Int, lane: Int) -> Bool {
+  0 <= row < max_rows and 0 <= lane < lanes and ((@valid[row] >> lane) & 1) == 1
+}
+
+// Whether the grid has these combinations, and no others.
+pub spec fn Grid.is_of(self, combinations: [SkillSet]) -> Bool {
+  every row in 0..max_rows {
+    every lane in 0..lanes {
+      @has(row, lane) == (row < 1 << @row_skills and combinations.has(@set_at(u16(row), u16(lane))))
+    }
+  }
+}
 
 type RowSkills = Int where 0 <= it <= max_skills - 3
 
 pub fn Grid.new(skill_count: Size, combinations: [SkillSet]) -> Grid {
   require skill_count <= max_skills
+  proved require are_within(combinations, skill_count)
 
   claim result.row_skills == max(skill_count - 3, 0)
+  claim result.is_of(combinations)
 
   row_skills = max(skill_count - 3, 0)
-  var valid = [u8(0); 2048]
-  for combination in combinations {
-    valid[combination & ((u16(1) << row_skills) - 1)] |= u8(1) << (combination >> row_skills)
-  }
-
+  valid = lanes_of(combinations, row_skills)
   var blocks = List<BlockNumber>(), filled_rows = List<RowNumber>()
   var shapes = [u16(0); 2048], masks = List<u8>()
   for row in 0..1 << row_skills {
+    invariant are_rows_listed(valid, row, filled_rows)
+    invariant are_blocks_listed(valid, row, blocks)
+    invariant masks.size <= row
+    invariant every r in 0..max_rows {
+      if r < row and valid[r] != 0 {
+        0 < shapes[r] <= masks.size and masks[shapes[r] - 1] == valid[r]
+      } else {
+        shapes[r] == 0
+      }
+    }
+
     if valid[row] == 0 { continue }
     block = u8(row / rows_per_block)
     if blocks.last() != block { blocks.push(block) }
     filled_rows.push(u16(row))
-    masks.push_unique(valid[row])
-    shapes[row] = u16(1 + (masks.find(valid[row]) else panic("it was just added")))
+    shape = masks.find(valid[row]) else masks.size
+    if shape == masks.size { masks.push(valid[row]) }
+    shapes[row] = u16(shape + 1)
   }
 
   priors = priors_of(combinations)
@@ -75,6 +127,34 @@ pub fn Grid.new(skill_count: Size, combinations: [SkillSet]) -> Grid {
     shape_count: masks.size,
     has_holes: masks != [255],
     priors,
+  }
+}
+
+// Returns, for each row, a mask of the lanes that are combinations.
+inline fn lanes_of(combinations: [SkillSet], row_skills: RowSkills) -> [u8; 2048] {
+  proved require are_within(combinations, row_skills + 3)
+
+  claim are_lanes_of(result, combinations, row_skills)
+  claim every row in 0..max_rows { result[row] == 0 or row < 1 << row_skills }
+
+  var valid = [u8(0); 2048]
+  for done, combination in combinations {
+    invariant are_lanes_of(valid, combinations[..done], row_skills)
+    invariant every row in 0..max_rows { valid[row] == 0 or row < 1 << row_skills }
+
+    proof one_place(combination, row_skills)
+    proof one_lane(valid[combination & ((u16(1) << row_skills) - 1)], combination >> row_skills)
+    valid[combination & ((u16(1) << row_skills) - 1)] |= u8(1) << (combination >> row_skills)
+  }
+
+  valid
+}
+
+spec fn are_lanes_of(valid: [u8; 2048], combinations: [SkillSet], row_skills: RowSkills) -> Bool {
+  every row in 0..1 << row_skills {
+    every lane in 0..lanes {
+      (((valid[row] >> lane) & 1) == 1) == combinations.has(u16(row) | (u16(lane) << row_skills))
+    }
   }
 }
 

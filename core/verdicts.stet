@@ -17,9 +17,7 @@ pub fn BestFits.of_none() -> BestFits { BestFits { in_all: u16.max_value(), in_a
 
 pub fn BestFits.add(edit self, combination: SkillSet) {
   claim is_within(combination, self)
-  claim every earlier: SkillSet {
-    if is_within(earlier, old self) { is_within(earlier, self) }
-  }
+  claim @extends(old self)
 
   @in_all &= combination
   @in_any |= combination
@@ -45,6 +43,13 @@ pub fn judge(skill: SkillIndex, chance: F64, best: BestFits, confidence: F64) ->
   [Verdict.undecided, :strength, :gap, :strength][Int(is_strength) + 2 * Int(is_gap)]
 }
 
-spec fn is_within(combination: SkillSet, best: BestFits) -> Bool {
+pub spec fn is_within(combination: SkillSet, best: BestFits) -> Bool {
   has_all(combination, best.in_all) and has_all(best.in_any, combination)
+}
+
+// Whether every combination that was within the earlier best fits is within these.
+pub spec fn BestFits.extends(self, earlier: BestFits) -> Bool {
+  every combination: SkillSet {
+    if is_within(combination, earlier) { is_within(combination, self) }
+  }
 }
