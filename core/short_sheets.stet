@@ -52,6 +52,7 @@ pub fn is_short(marks: Marks, costs: Costs) -> Bool {
 
 pub simd fn weigh(grid: Grid, plan: Plan, costs: Costs, marks: Marks) -> Belief {
   require is_short(marks, costs)
+  proved require belief.are_cells(marks, grid)
 
   simd512.enable()
   classes = Classes.new(grid, marks)
