@@ -5,7 +5,7 @@ pub module
 
 import ./core/belief { Belief, Costs, Rates }
 import ./core/counting
-import ./core/grid { Cell, Grid }
+import ./core/grid as grids { Cell, Grid }
 import ./core/lessons
 import ./core/next_question { Bank }
 import ./core/sheets { Marks }
@@ -124,7 +124,9 @@ pub type Course {
   claim @prerequisites.size == @skills.size and @needs.size == @questions.size
   claim @cells.size == @questions.size and @questions.size <= max_questions
   claim are_rising(@combinations, @skills.size) and are_within(@needs, @skills.size)
-  claim are_within(@cells, @grid.row_skills + 3)
+  claim are_within(@prerequisites, @skills.size) and @earlier.size == @skills.size
+  claim @grid.row_skills == max(@skills.size - 3, 0) and @grid.is_of(@combinations)
+  claim are_cells_of(@cells, @needs, @grid, @combinations)
 
   // A student is compared with the combinations that keep the prerequisites, and with no others.
   claim every combination in @combinations { skill_sets.keeps(combination, @prerequisites) }
@@ -153,18 +155,15 @@ pub fn Course.new(
   }
 
   prerequisites: Prerequisites = skills.map(skill => set_of(skill.prerequisites, skills))
-  if skill_sets.find_circular(prerequisites) is some(at) {
-    fail :circular_prerequisite(skills[at].name)
-  }
+  earlier = skill_sets.with_indirect(prerequisites)
+  if skill_sets.find_circular(earlier) is some(at) { fail :circular_prerequisite(skills[at].name) }
 
   needs = questions.map(question => set_of(question.needs, skills))
   combinations = skill_sets.valid_combinations(prerequisites)
   rates = Rates { slip: settings.slip, guess: settings.guess }
   costs = Costs.of(rates)
   grid = Grid.new(skills.size, combinations)
-
-  earlier = skill_sets.with_indirect(prerequisites)
-  cells = needs.map(set => grid.cell_of(skill_sets.without_implied(set, earlier)))
+  cells = cells_for(needs, grid, earlier, proof_only(combinations))
 
   // A belief has a chance for the empty set, then for each skill, and then for what questions need.
   var numbers = Map.of_pairs([(Cell(0), u16(0))])
@@ -186,6 +185,36 @@ pub fn Course.new(
     plan,
     bank,
   }
+}
+
+// A question's cell leaves out the skills that its others imply, so that more questions share one.
+fn cells_for(
+  needs: [Combination],
+  grid: Grid,
+  earlier: Prerequisites,
+  combinations: ProofOnly<List<Combination>>,
+) -> List<Cell> {
+  proved require every skill, implied in earlier { not skill_sets.has(implied, skill) }
+  proved require every set in needs { set < 8 << grid.row_skills }
+  proved require every set in combinations {
+    set < 8 << grid.row_skills and skill_sets.keeps(set, earlier)
+  }
+
+  claim are_cells_of(result, needs, grid, combinations)
+
+  cells = needs.map(set => grid.cell_of(skill_sets.without_implied(set, earlier)))
+  prove every combination in combinations {
+    every at, set in needs {
+      ((cells[at] & ~grid.cell_of(combination)) == 0) == ((set & ~combination) == 0)
+    }
+  } by {
+    left = skill_sets.without_implied(set, earlier)
+    prove skill_sets.has_all(combination, left) == skill_sets.has_all(combination, set)
+    prove ((left & ~combination) == 0) == ((set & ~combination) == 0)
+    grids.cells_cover_alike(grid, combination, left)
+  }
+
+  cells
 }
 
 fn set_of(names: [Text], skills: [Skill]) -> Combination fails CourseError {
@@ -278,6 +307,7 @@ pub fn Course.diagnose(self, sheet: [Answer]) -> Report fails WrongSheetSize {
 
   asked = sheets.asked_in(sheet)
   marks = Marks.of(sheet, asked, @cells)
+  proof an_expert_never_guesses(self, sheet, marks)
 
   // A course of a few rows isn't worth sorting into classes.
   student = if @grid.filled_rows.size > 8 and short_sheets.is_short(marks, @costs) {

@@ -62,9 +62,24 @@ fn is_valid(combination: SkillSet, prerequisites: Prerequisites) -> Bool {
 
 // Adds to each skill's prerequisites their own prerequisites, and so on.
 pub fn with_indirect(prerequisites: Prerequisites) -> Prerequisites {
+  claim result.size == prerequisites.size
+  claim every combination: SkillSet {
+    if keeps(combination, prerequisites) { keeps(combination, result) }
+  }
+
   var earlier = prerequisites
   for middle in 0..earlier.size {
+    invariant earlier.size == prerequisites.size
+    invariant every combination: SkillSet {
+      if keeps(combination, prerequisites) { keeps(combination, earlier) }
+    }
+
     for skill in 0..earlier.size {
+      invariant earlier.size == prerequisites.size
+      invariant every combination: SkillSet {
+        if keeps(combination, prerequisites) { keeps(combination, earlier) }
+      }
+
       if has(earlier[skill], middle) { earlier[skill] |= earlier[middle] }
     }
   }
@@ -75,20 +90,37 @@ pub fn with_indirect(prerequisites: Prerequisites) -> Prerequisites {
 // Drops from a set the skills that its others build on, directly or not. The same combinations have
 // all of what's left.
 pub fn without_implied(skills: SkillSet, earlier: Prerequisites) -> SkillSet {
+  proved require every skill, implied in earlier { not has(implied, skill) }
+
   claim result <= skills
+  claim every combination: SkillSet {
+    if keeps(combination, earlier) { has_all(combination, result) == has_all(combination, skills) }
+  }
 
   var left = skills
   for skill, implied in earlier {
-    if has(skills, skill) { left &= ~implied }
+    invariant left <= skills
+    invariant every combination: SkillSet {
+      if keeps(combination, earlier) { has_all(combination, left) == has_all(combination, skills) }
+    }
+
+    if has(left, skill) { left &= ~implied }
   }
 
   left
 }
 
-// Returns a skill that comes before itself, directly or through others, if there is one.
-pub fn find_circular(prerequisites: Prerequisites) -> SkillIndex? {
-  for skill, earlier in with_indirect(prerequisites) {
-    if has(earlier, skill) { return skill }
+// Returns a skill that comes before itself, if there is one. `earlier` has each skill's
+// prerequisites, both direct and indirect.
+pub fn find_circular(earlier: Prerequisites) -> SkillIndex? {
+  claim if result is some(skill) {
+    skill < earlier.size
+  } else {
+    every skill, implied in earlier { not has(implied, skill) }
+  }
+
+  for skill, implied in earlier {
+    if has(implied, skill) { return skill }
   }
 
   none

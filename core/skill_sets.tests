@@ -17,9 +17,9 @@ test "fourteen skills have from 15 to 16,384 combinations" {
 }
 
 test "the skill that's named is on the circle, and not just after it" {
-  expect find_circular([0, 0b001, 0b011]) is none
-  expect find_circular([0, 0b010]) == 1
-  expect find_circular([0b0010, 0b0100, 0b1000, 0b0010]) == 1
+  expect find_circular(with_indirect([0, 0b001, 0b011])) is none
+  expect find_circular(with_indirect([0, 0b010])) == 1
+  expect find_circular(with_indirect([0b0010, 0b0100, 0b1000, 0b0010])) == 1
 }
 
 test "a skill that another in the set builds on is implied, even through a third" {

@@ -14,3 +14,84 @@ proof fn counts_of_marks(set: Combination, sheet: [Answer], needs: [Combination]
 
   if end > 0 { counts_of_marks(set, sheet, needs, end - 1) }
 }
+
+// Whether a combination's cell covers a question's exactly when it has the question's skills.
+spec fn are_cells_of(
+  cells: [Cell],
+  needs: [Combination],
+  grid: Grid,
+  combinations: [Combination],
+) -> Bool {
+  cells.size == needs.size
+    and are_within(cells, grid.row_skills + 3)
+    and every combination in combinations {
+      every at, set in needs {
+        ((cells[at] & ~grid.cell_of(combination)) == 0) == ((set & ~combination) == 0)
+      }
+    }
+}
+
+spec fn Course.has_marks(self, sheet: [Answer], marks: Marks) -> Bool {
+  sheet.size == @cells.size
+    and marks.wrong == sheets.needs_of(:wrong, sheet, @cells)
+    and marks.right == sheets.needs_of(:right, sheet, @cells)
+}
+
+// Combinations that have the skills for the same answered questions have the same counts.
+proof fn same_counts(
+  sheet: [Answer],
+  set: Combination,
+  needs: [Combination],
+  other: Combination,
+  other_needs: [Combination],
+) {
+  require sheet.size == needs.size == other_needs.size
+  require every at, answer in sheet {
+    if answer is :right | :wrong {
+      ((needs[at] & ~set) == 0) == ((other_needs[at] & ~other) == 0)
+    }
+  }
+
+  claim plain_slips(set, sheet, needs) == plain_slips(other, sheet, other_needs)
+  claim plain_guesses(set, sheet, needs) == plain_guesses(other, sheet, other_needs)
+}
+
+// Each combination is in the grid, where it has its plain counts.
+proof fn counts_in_grid(course: Course, sheet: [Answer], marks: Marks, set: Combination) {
+  require course.has_marks(sheet, marks), course.combinations.has(set)
+
+  spec cell = course.grid.cell_of(set)
+  claim course.grid.has(cell / 8, cell % 8) and course.grid.set_at(cell / 8, cell % 8) == set
+  claim belief.slips_at(cell / 8, cell % 8, marks) == plain_slips(set, sheet, course.needs)
+  claim belief.guesses_at(cell / 8, cell % 8, marks) == plain_guesses(set, sheet, course.needs)
+
+  prove set < 8 << course.grid.row_skills
+  grids.has_a_cell(course.grid, set)
+  counts_of_marks(cell, sheet, course.cells, sheet.size)
+  same_counts(sheet, set, course.needs, cell, course.cells)
+}
+
+proof fn has_every_skill(set: Combination, skill_count: Int) {
+  require 0 <= skill_count <= max_skills, set < 1 << skill_count
+
+  claim (set & ~u16((1 << skill_count) - 1)) == 0
+}
+
+proof fn an_expert_never_guesses(course: Course, sheet: [Answer], marks: Marks) {
+  require course.has_marks(sheet, marks)
+
+  claim short_sheets.needs_no_guesses(course.grid, marks)
+
+  expert = u16((1 << course.skills.size) - 1)
+  prove every set in course.prerequisites { (set & ~expert) == 0 } by {
+    has_every_skill(set, course.skills.size)
+  }
+
+  prove every set in course.needs { (set & ~expert) == 0 } by {
+    has_every_skill(set, course.skills.size)
+  }
+
+  prove skill_sets.keeps(expert, course.prerequisites)
+  counts_in_grid(course, sheet, marks, expert)
+  prove plain_guesses(expert, sheet, course.needs) == 0
+}
