@@ -285,6 +285,36 @@ pub fn Course.diagnose(self, sheet: [Answer]) -> Report fails WrongSheetSize {
   claim fails == (sheet.size != @questions.size)
   claim if succeeds { result.findings.size == @skills.size }
 
+  // A verdict is as likely as the settings ask, and holds in every combination that fits best.
+  claim if succeeds {
+    every at, finding in result.findings {
+      finding.skill == @skills[at].name
+        and (finding.verdict != :strength or finding.chance >= @settings.confidence)
+        and (finding.verdict != :gap or 1.0 - finding.chance >= @settings.confidence)
+    }
+  }
+
+  claim if succeeds {
+    every best in @combinations {
+      if @fits_best(best, sheet) { agrees_with(best, result.findings) }
+    }
+  }
+
+  // If the answered questions can't tell a best fit from another combination, each skill that the
+  // two differ in is undecided.
+  claim if succeeds {
+    every best in @combinations {
+      every other in @combinations {
+        if @fits_best(best, sheet) and answer_alike(best, other, sheet, @needs) {
+          every at in 0..@skills.size {
+            skill_sets.has(best, at) == skill_sets.has(other, at)
+              or result.findings[at].verdict == :undecided
+          }
+        }
+      }
+    }
+  }
+
   // The student is ready for the lesson, and gets one if they're ready for any.
   claim if succeeds {
     if result.lesson is some(lesson) {
@@ -322,6 +352,22 @@ pub fn Course.diagnose(self, sheet: [Answer]) -> Report fails WrongSheetSize {
     Finding { skill: @skills[at].name, verdict, chance: chances[at] }
   })
 
+  prove every best in @combinations {
+    if @fits_best(best, sheet) { verdicts.is_within(best, student.best_fits) }
+  } by {
+    best_in_grid(self, sheet, marks, best)
+  }
+
+  prove every best in @combinations {
+    every other in @combinations {
+      if @fits_best(best, sheet) and answer_alike(best, other, sheet, @needs) {
+        @fits_best(other, sheet)
+      }
+    }
+  } by {
+    same_counts(sheet, best, @needs, other, @needs)
+  }
+
   for at in 0..@skills.size {
     if chances[at] < belief.smallest_precise_chance {
       weaknesses[at] = student.weigh_again(at, @grid, @costs, marks)
@@ -346,4 +392,41 @@ spec fn plain_guesses(combination: Combination, sheet: [Answer], needs: [Combina
   require sheet.size == needs.size
 
   range_list(0, sheet.size).count(at => sheet[at] == :right and (needs[at] & ~combination) != 0)
+}
+
+// Whether no combination explains the sheet better than this one, apart from rounding.
+spec fn Course.fits_best(self, combination: Combination, sheet: [Answer]) -> Bool {
+  require sheet.size == @needs.size
+
+  every other in @combinations {
+    @misfit(combination, sheet) <= @misfit(other, sheet) * (1.0 + 1e-12)
+  }
+}
+
+spec fn Course.misfit(self, combination: Combination, sheet: [Answer]) -> F64 {
+  require sheet.size == @needs.size
+
+  @costs.per_slip * F64(plain_slips(combination, sheet, @needs))
+    + @costs.per_guess * F64(plain_guesses(combination, sheet, @needs))
+}
+
+// Whether no skill that a combination has is called a gap, and none that it lacks a strength.
+spec fn agrees_with(combination: Combination, findings: [Finding]) -> Bool {
+  findings.size <= max_skills and every at, finding in findings {
+    finding.verdict != if skill_sets.has(combination, at) { Verdict.gap } else { Verdict.strength }
+  }
+}
+
+// Whether two combinations expect the same answer to every question that was answered.
+spec fn answer_alike(
+  one: Combination,
+  other: Combination,
+  sheet: [Answer],
+  needs: [Combination],
+) -> Bool {
+  require sheet.size == needs.size
+
+  every at, answer in sheet {
+    if answer is :right | :wrong { ((needs[at] & ~one) == 0) == ((needs[at] & ~other) == 0) }
+  }
 }

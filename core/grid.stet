@@ -14,6 +14,7 @@ pub const max_rows = 2048
 pub type Row = [F64; 8]
 pub type Block = [Row; 16]
 pub type RowNumber = u16 where it < max_rows
+pub type Lane = u16 where it < lanes
 pub type BlockNumber = u8 where it < 128
 
 // A set's place in the grid: its row, followed by three bits for its lane. That only moves its bits
@@ -167,7 +168,7 @@ pub fn Grid.cell_of(self, set: SkillSet) -> Cell {
   ((set & ((u16(1) << @row_skills) - 1)) << 3) | (set >> @row_skills)
 }
 
-pub fn Grid.set_at(self, row: u16, lane: u16) -> SkillSet { row | (lane << @row_skills) }
+pub fn Grid.set_at(self, row: u16, lane: Lane) -> SkillSet { row | (lane << @row_skills) }
 
 // Returns how likely each combination is before any answers, up to a common factor.
 //

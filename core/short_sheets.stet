@@ -362,6 +362,7 @@ inline fn add_class(
   most = grid.set_at(in_any, lane_skills_in(in_row))
   best_fits.add(fewest)
   best_fits.add(most)
+  prove is_within(fewest, best_fits) and is_within(most, best_fits)
   prove every lane in 0..lanes {
     every row in 0..max_rows {
       if has_bit(in_row, lane) and classes.is_with(row, example) {
@@ -372,6 +373,7 @@ inline fn add_class(
     spans_lanes(in_row, lane)
     keeps_order(grid, in_all, 7 & ~lane_skills_in(in_row.reverse_bits()), u16(row), u16(lane))
     keeps_order(grid, u16(row), u16(lane), in_any, lane_skills_in(in_row))
+    between_fits(best_fits, fewest, grid.set_at(u16(row), u16(lane)), most)
   }
 }
 

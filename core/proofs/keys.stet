@@ -467,3 +467,12 @@ proof fn keeps_order(grid: Grid, row: u16, lane: u16, later_row: u16, later_lane
 
   claim has_all(grid.set_at(later_row, later_lane), grid.set_at(row, lane))
 }
+
+proof fn between_fits(best_fits: BestFits, fewest: u16, set: u16, most: u16) {
+  require is_within(fewest, best_fits),
+    is_within(most, best_fits),
+    has_all(set, fewest),
+    has_all(most, set)
+
+  claim is_within(set, best_fits)
+}

@@ -95,3 +95,31 @@ proof fn an_expert_never_guesses(course: Course, sheet: [Answer], marks: Marks) 
   counts_in_grid(course, sheet, marks, expert)
   prove plain_guesses(expert, sheet, course.needs) == 0
 }
+
+// A combination that fits best among the course's does so among the grid's.
+proof fn best_in_grid(course: Course, sheet: [Answer], marks: Marks, best: Combination) {
+  require course.has_marks(sheet, marks),
+    course.combinations.has(best),
+    course.fits_best(best, sheet)
+
+  spec cell = course.grid.cell_of(best)
+  claim belief.is_best(cell / 8, cell % 8, course.grid, course.costs, marks)
+  claim course.grid.set_at(cell / 8, cell % 8) == best
+
+  counts_in_grid(course, sheet, marks, best)
+  prove every row in 0..grids.max_rows {
+    every lane in 0..grids.lanes {
+      if course.grid.has(row, lane) {
+        verdicts.fits_best(
+          course.misfit(best, sheet),
+          belief.misfit_at(row, lane, course.costs, marks),
+        )
+      }
+    }
+  } by {
+    other = course.grid.set_at(u16(row), u16(lane))
+    grids.has_a_set(course.grid, row, lane)
+    counts_in_grid(course, sheet, marks, other)
+    prove identical(course.misfit(other, sheet), belief.misfit_at(row, lane, course.costs, marks))
+  }
+}
