@@ -127,6 +127,7 @@ pub type Course {
   claim are_within(@prerequisites, @skills.size) and @earlier.size == @skills.size
   claim @grid.row_skills == max(@skills.size - 3, 0) and @grid.is_of(@combinations)
   claim are_cells_of(@cells, @needs, @grid, @combinations)
+  claim @bank.sets.size == @questions.size and @skills.size < @bank.set_count == @plan.places.size
 
   // A student is compared with the combinations that keep the prerequisites, and with no others.
   claim every combination in @combinations { skill_sets.keeps(combination, @prerequisites) }
@@ -165,12 +166,9 @@ pub fn Course.new(
   grid = Grid.new(skills.size, combinations)
   cells = cells_for(needs, grid, earlier, proof_only(combinations))
 
-  // A belief has a chance for the empty set, then for each skill, and then for what questions need.
-  var numbers = Map.of_pairs([(Cell(0), u16(0))])
-  for at in 0..skills.size { numbers[grid.cell_of(skill_sets.only(at))] = u16(at + 1) }
-  sets = cells.map(cell => numbers.get_or_insert(cell, u16(numbers.size)))
-  plan = Plan.new(grid, numbers.keys())
-  bank = Bank.new(sets, numbers.size, rates)
+  (chosen, sets) = number_sets(cells, skills.size, grid)
+  plan = Plan.new(grid, chosen)
+  bank = Bank.new(sets, chosen.size, rates)
   Course {
     skills,
     questions,
@@ -215,6 +213,42 @@ fn cells_for(
   }
 
   cells
+}
+
+// A belief has a chance for the empty set, then for each skill, and then for what questions need.
+// This returns those sets' cells, and the position of each question's among them.
+fn number_sets(cells: [Cell], skill_count: Size, grid: Grid) -> (List<Cell>, List<u16>) {
+  proved require skill_count <= grid.row_skills + 3, are_within(cells, max_skills)
+
+  claim skill_count < result.0.size <= 1 << max_skills and are_within(result.0, max_skills)
+  claim result.1.size == cells.size
+    and every at, set in result.1 { set < result.0.size and result.0[set] == cells[at] }
+
+  var numbers = Map.of_pairs([(Cell(0), u16(0))])
+  for at in 0..skill_count {
+    invariant are_numbered(numbers) and numbers.size == at + 1
+    invariant every cell, number in numbers {
+      cell == 0 or (0 < number <= at and cell == grid.cell_of(skill_sets.only(number - 1)))
+    }
+
+    proof skills_have_own_cells(grid, at)
+    numbers[grid.cell_of(skill_sets.only(at))] = u16(at + 1)
+  }
+
+  var sets = List<u16>()
+  sets.reserve_exact(cells.size)
+  for done, cell in cells {
+    invariant are_numbered(numbers) and numbers.size > skill_count and sets.size == done
+    invariant every at, set in sets {
+      set < numbers.size and numbers.entry_list()[set].key == cells[at]
+    }
+
+    proof few_sets(numbers)
+    sets.push(numbers.get_or_insert(cell, u16(numbers.size)))
+  }
+
+  proof few_sets(numbers)
+  (numbers.keys(), sets)
 }
 
 fn set_of(names: [Text], skills: [Skill]) -> Combination fails CourseError {
@@ -326,6 +360,12 @@ pub fn Course.diagnose(self, sheet: [Answer]) -> Report fails WrongSheetSize {
     }
   }
 
+  // The next question is the first of the best among all that are unanswered, with its own bits.
+  claim if succeeds {
+    student = @weigh(Marks.of(sheet, sheets.asked_in(sheet), @cells))
+    @bank.is_first_of_best(result.next_question, sheet, student.weights)
+  }
+
   // Nobody is asked a question that they've answered or skipped.
   claim if succeeds and result.next_question is some(next) {
     next.index < sheet.size and sheet[next.index] == :unanswered
@@ -338,14 +378,7 @@ pub fn Course.diagnose(self, sheet: [Answer]) -> Report fails WrongSheetSize {
   asked = sheets.asked_in(sheet)
   marks = Marks.of(sheet, asked, @cells)
   proof an_expert_never_guesses(self, sheet, marks)
-
-  // A course of a few rows isn't worth sorting into classes.
-  student = if @grid.filled_rows.size > 8 and short_sheets.is_short(marks, @costs) {
-    short_sheets.weigh(@grid, @plan, @costs, marks)
-  } else {
-    Belief.new(@grid, @plan, @costs, marks)
-  }
-
+  student = @weigh(marks)
   var (chances, weaknesses) = student.of_skills(@skills.size)
   findings = List.filled_by(@skills.size, at => {
     verdict = verdicts.judge(at, chances[at], student.best_fits, @settings.confidence)
@@ -376,8 +409,22 @@ pub fn Course.diagnose(self, sheet: [Answer]) -> Report fails WrongSheetSize {
 
   lesson = lessons.choose(findings, weaknesses[..@skills.size], @prerequisites, @earlier)
     .map(at => findings[at])
-  next = next_question.choose(sheet, @bank.shortlist(sheet, asked, student))
+  next = @bank.choose(proof_only(sheet), asked, student.weights)
   Report { findings, lesson, next_question: next }
+}
+
+fn Course.weigh(self, marks: Marks) -> Belief {
+  proved require belief.are_cells(marks, @grid), short_sheets.needs_no_guesses(@grid, marks)
+
+  claim belief.has_every_best(result.best_fits, @grid, @costs, marks)
+  claim result.weights.size == @plan.places.size
+
+  // A course of a few rows isn't worth sorting into classes.
+  if @grid.filled_rows.size > 8 and short_sheets.is_short(marks, @costs) {
+    short_sheets.weigh(@grid, @plan, @costs, marks)
+  } else {
+    Belief.new(@grid, @plan, @costs, marks)
+  }
 }
 
 // The wrong answers to questions that a combination has the skills for.

@@ -253,6 +253,7 @@ pub simd fn Belief.new(grid: Grid, plan: Plan, costs: Costs, marks: Marks) -> Be
   proved require are_cells(marks, grid)
 
   claim has_every_best(result.best_fits, grid, costs, marks)
+  claim result.weights.size == plan.places.size
 
   simd512.enable()
   fits = Fits.new(grid, costs, marks)
@@ -272,6 +273,8 @@ pub simd fn Belief.new(grid: Grid, plan: Plan, costs: Costs, marks: Marks) -> Be
 simd fn Fits.add_up(self, grid: Grid, plan: Plan, least: F64) -> List<F64> {
   proved require @are_for(grid)
 
+  claim result.size == plan.places.size
+
   simd512.enable()
   plan.add_up(grid, first => {
     var block = [[0.0; 8]; 16]
@@ -288,6 +291,8 @@ simd fn Fits.add_up(self, grid: Grid, plan: Plan, least: F64) -> List<F64> {
 // The keys can't wrap, since the table is only used when they're few.
 simd fn Fits.add_up_by_table(self, grid: Grid, plan: Plan, least: F64, marks: Marks) -> List<F64> {
   proved require @are_for(grid)
+
+  claim result.size == plan.places.size
 
   simd512.enable()
   simd.enable_gathers()

@@ -1,12 +1,11 @@
 // Chooses the question whose answer would reveal the most.
 //
-// What a question reveals only depends on the chance that the student has its skills. It rises with
-// that chance up to a peak, and then falls. So only the questions that are nearest to the peak, on
-// either side, have to be scored.
-import masks
+// What a question reveals only depends on the chance that the student has its skills. So each set
+// of skills is scored once, and stands for the first unanswered question that needs it.
 import cpu/simd512
-import ./belief { Belief, Rates }
-import ./sheets { Answer }
+import ./belief { Rates }
+import ./counting { max_questions }
+import ./sheets { Answer, asked_before }
 
 // `index` is the question's position in the course. `bits` is how much its answer is expected to
 // reveal, from 0 for nothing to 1 for an answer that would rule out half of what's likely.
@@ -18,63 +17,265 @@ const negligible_bits = 1e-12
 // A question within this many bits of the most is tied with it.
 const tie_margin = 1e-12
 
-// Returns the first of the unanswered questions on the shortlist that tie for revealing the most,
-// if any would reveal something.
-pub fn choose(sheet: [Answer], shortlist: [NextQuestion]) -> NextQuestion? {
-  claim if result is some(next) {
-    is_worth_asking(next, sheet) and shortlist.any(listed => identical(listed, next))
+// Sets are scored this many at a time.
+const run_size = 16
+
+// This comes after every question's position.
+const no_question = u32.max_value()
+
+// A course's questions, by the set of skills that they need. Sets are numbered as in a Belief.
+pub type Bank {
+  rates: Rates,
+  slip_entropy: F64,
+  guess_entropy: F64,
+  pub readonly set_count: Size,
+
+  // Question q needs the set `sets[q]`.
+  pub readonly sets: List<u16>,
+
+  // The first question that needs each set, padded to a whole run, and for each question the next
+  // that needs the same set.
+  firsts: List<u32>,
+  nexts: List<u32>,
+}
+  claim @set_count > 0 and @firsts.size == @set_count.round_up(run_size)
+  claim @nexts.size == @sets.size and @sets.size <= max_questions
+  claim every set in @sets { set < @set_count }
+  claim every set, first in @firsts { is_first_from(0, first, set, @sets) }
+  claim every at, next in @nexts { is_first_from(at + 1, next, @sets[at], @sets) }
+
+// Whether this is the first question from `start` on that needs the set.
+spec fn is_first_from(start: Int, question: u32, set: Int, sets: [u16]) -> Bool {
+  (question == no_question or (start <= question < sets.size and sets[question] == set))
+    and every at, needs in sets { needs != set or at < start or question <= at }
+}
+
+pub fn Bank.new(sets: [u16], set_count: Size, rates: Rates) -> Bank {
+  proved require 0 < set_count <= 1 << 16,
+    sets.size <= max_questions,
+    every set in sets { set < set_count }
+
+  claim result.sets == sets and result.set_count == set_count
+
+  var firsts = List.filled(set_count.round_up(run_size), no_question)
+  var nexts = List.filled(sets.size, no_question)
+  for at in reverse 0..sets.size {
+    invariant firsts.size == set_count.round_up(run_size) and nexts.size == sets.size
+    invariant every set, first in firsts { is_first_from(at, first, set, sets) }
+    invariant every done in at..sets.size { is_first_from(done + 1, nexts[done], sets[done], sets) }
+
+    nexts[at] = firsts[sets[at]]
+    firsts[sets[at]] = u32(at)
   }
 
-  // There's a question exactly when one is worth asking, and being first never beats a better one.
-  claim every other in shortlist {
-    if is_worth_asking(other, sheet) {
-      result is some(next) and next.bits >= other.bits - tie_margin
+  (slip_entropy, guess_entropy) = (entropy(rates.slip), entropy(rates.guess))
+  Bank { rates, slip_entropy, guess_entropy, set_count, sets, firsts, nexts }
+}
+
+// What a question would reveal, given the weights of a Belief.
+pub spec fn Bank.bits_of(self, question: Int, weights: [F64]) -> F64 {
+  require 0 <= question < @sets.size, weights.size == @set_count
+
+  @expected_bits(weights[@sets[question]] / weights[0])
+}
+
+// Whether this is the first of the unanswered questions that tie for revealing the most, with its
+// own bits. It may only be none if none of them would reveal anything.
+pub spec fn Bank.is_first_of_best(
+  self,
+  chosen: NextQuestion?,
+  sheet: [Answer],
+  weights: [F64],
+) -> Bool {
+  if sheet.size != @sets.size or weights.size != @set_count { return false }
+  next = chosen else return every at in 0..sheet.size { not @is_worth_asking(at, sheet, weights) }
+  @is_worth_asking(next.index, sheet, weights)
+    and identical(next.bits, @bits_of(next.index, weights))
+    and not @is_outdone(next.index, sheet, weights)
+    and every earlier in 0..next.index {
+      if @is_worth_asking(earlier, sheet, weights) { @is_outdone(earlier, sheet, weights) }
     }
+}
+
+spec fn Bank.is_worth_asking(self, question: Int, sheet: [Answer], weights: [F64]) -> Bool {
+  require sheet.size == @sets.size, weights.size == @set_count
+
+  0 <= question < sheet.size
+    and sheet[question] == :unanswered
+    and @bits_of(question, weights) >= negligible_bits
+}
+
+spec fn Bank.is_outdone(self, question: Int, sheet: [Answer], weights: [F64]) -> Bool {
+  require 0 <= question < sheet.size == @sets.size, weights.size == @set_count
+
+  any other, answer in sheet {
+    answer == :unanswered and @bits_of(question, weights) < @bits_of(other, weights) - tie_margin
   }
+}
 
-  // Every earlier question is too slight to offer, or really worse than some other.
-  claim if result is some(next) {
-    every earlier in shortlist {
-      if earlier.index < next.index and is_worth_asking(earlier, sheet) {
-        any other in shortlist {
-          is_worth_asking(other, sheet) and earlier.bits < other.bits - tie_margin
-        }
-      }
-    }
-  }
+// Returns the question to ask next. `asked` has the positions of those that the sheet has answered
+// or skipped.
+pub simd fn Bank.choose(
+  self,
+  sheet: ProofOnly<List<Answer>>,
+  asked: [Size],
+  weights: [F64],
+) -> NextQuestion? {
+  proved require sheet.size == @sets.size,
+    asked == asked_before(sheet, sheet.size),
+    weights.size == @set_count
 
-  var most = 0.0
-  for at, listed in shortlist {
-    invariant every done in 0..at {
-      if is_worth_asking(shortlist[done], sheet) { shortlist[done].bits <= most }
-    }
+  claim @is_first_of_best(result, sheet, weights)
 
-    invariant most == 0.0 or any done in 0..at {
-      is_worth_asking(shortlist[done], sheet) and identical(shortlist[done].bits, most)
-    }
-
-    if is_worth_asking(listed, sheet) and listed.bits > most { most = listed.bits }
-  }
-
+  simd512.enable()
+  questions = @first_unanswered(sheet, asked)
+  scores = @scores(weights, questions)
+  most = highest(scores)
+  first = first_tied(scores, questions, most)
   proof margin_keeps_order(most)
-  var first: NextQuestion? = none
-  for at, listed in shortlist {
-    invariant if first is some(next) {
-      is_worth_asking(next, sheet)
-        and next.bits >= most - tie_margin
-        and any done in 0..at { identical(shortlist[done], next) }
+  prove every at, answer in sheet {
+    if answer == :unanswered {
+      questions[@sets[at]] <= at and identical(scores[@sets[at]], @bits_of(at, weights))
+    }
+  }
+
+  prove every set, question in questions {
+    if scores[set] != 0.0 {
+      question < sheet.size
+        and sheet[question] == :unanswered
+        and identical(scores[set], @bits_of(question, weights))
+    }
+  }
+
+  if first == no_question { return none }
+  NextQuestion { index: first, bits: scores[@sets[first]] }
+}
+
+// Returns the first unanswered question that needs each set.
+inline fn Bank.first_unanswered(self, sheet: ProofOnly<List<Answer>>, asked: [Size]) -> List<u32> {
+  proved require sheet.size == @sets.size, asked == asked_before(sheet, sheet.size)
+
+  claim result.size == @firsts.size
+  claim every set, question in result {
+    question == no_question
+      or (question < sheet.size and @sets[question] == set and sheet[question] == :unanswered)
+  }
+
+  claim every at, answer in sheet { answer != :unanswered or result[@sets[at]] <= at }
+
+  proof sheets.asked_in_order(sheet, sheet.size)
+  var questions = @firsts
+  for done, at in asked {
+    invariant questions.size == @firsts.size
+    invariant every set, question in questions {
+      question == no_question or (question < sheet.size and @sets[question] == set)
     }
 
-    invariant every done in 0..at {
-      if is_worth_asking(shortlist[done], sheet)
-          and not (shortlist[done].bits < most - tie_margin) {
-        first is some(next) and next.index <= shortlist[done].index
-      }
+    invariant every earlier in asked[..done] { questions[@sets[earlier]] != earlier }
+    invariant every other, answer in sheet {
+      answer != :unanswered or questions[@sets[other]] <= other
     }
 
-    if not is_worth_asking(listed, sheet) or listed.bits < most - tie_margin { continue }
-    if first is some(earlier) and earlier.index <= listed.index { continue }
-    first = listed
+    set = @sets[at]
+    questions[set] = if questions[set] == at { @nexts[at] } else { questions[set] }
+  }
+
+  questions
+}
+
+// Returns what each set's question would reveal, which is 0 if it has none left.
+inline fn Bank.scores(self, weights: [F64], questions: [u32]) -> List<F64> {
+  proved require 0 < weights.size, questions.size == weights.size.round_up(run_size)
+
+  claim result.size == questions.size
+  claim every set, question in questions {
+    if question == no_question {
+      result[set] == 0.0
+    } else if set < weights.size {
+      identical(result[set], @expected_bits(weights[set] / weights[0]))
+    }
+  }
+
+  total = weights[0]
+  var scores = List<F64>()
+  scores.reserve_exact(questions.size)
+  scores.extend(weights)
+  scores.grow_to(questions.size, total)
+  spec padded = scores
+  for first in 0..questions.size by run_size {
+    invariant scores.size == questions.size
+    invariant every set, question in questions {
+      identical(
+        scores[set],
+        if set >= first {
+          padded[set]
+        } else if question == no_question {
+          0.0
+        } else {
+          @expected_bits(padded[set] / total)
+        },
+      )
+    }
+
+    edit run = scores[first..first + run_size]
+    left = questions[first..first + run_size]
+    for k in 0..run_size {
+      bits = @expected_bits(run[k] / total)
+      run[k] = if left[k] == no_question { 0.0 } else { bits }
+    }
+  }
+
+  scores
+}
+
+// Returns the highest score, or 0 if none is above that.
+inline fn highest(scores: [F64]) -> F64 {
+  proved require scores.size % run_size == 0
+
+  claim result >= 0.0 and every score in scores { not (score > result) }
+  claim result == 0.0 or any score in scores { identical(score, result) }
+
+  var most = [0.0; 16]
+  for first in 0..scores.size by run_size {
+    invariant every k in 0..16 {
+      most[k] >= 0.0 and (most[k] == 0.0 or any score in scores { identical(score, most[k]) })
+    }
+
+    invariant every set in 0..first { not (scores[set] > most[set % 16]) }
+
+    run = scores[first..first + run_size]
+    for k in 0..run_size {
+      most[k] = if run[k] > most[k] { run[k] } else { most[k] }
+    }
+  }
+
+  var best = 0.0
+  for k, score in most {
+    invariant best >= 0.0 and every done in 0..k { most[done] <= best }
+    invariant best == 0.0 or any done in 0..k { identical(most[done], best) }
+
+    best = if score > best { score } else { best }
+  }
+
+  best
+}
+
+// Returns the first of the questions whose scores are tied with the most, and aren't negligible.
+inline fn first_tied(scores: [F64], questions: [u32], most: F64) -> u32 {
+  require scores.size == questions.size
+
+  claim every set, score in scores {
+    if score >= negligible_bits and score >= most - tie_margin { result <= questions[set] }
+  }
+
+  claim result == no_question or any set, score in scores {
+    questions[set] == result and score >= negligible_bits and score >= most - tie_margin
+  }
+
+  enough = max(most - tie_margin, negligible_bits)
+  var first = no_question
+  for set, score in scores {
+    first = min(first, if score >= enough { questions[set] } else { no_question })
   }
 
   first
@@ -88,147 +289,6 @@ proof fn margin_keeps_order(most: F64) {
   claim every lower: F64 {
     if lower <= most { lower - tie_margin <= most - tie_margin }
   }
-}
-
-fn is_worth_asking(question: NextQuestion, sheet: [Answer]) -> Bool {
-  question.index < sheet.size
-    and sheet[question.index] == :unanswered
-    and question.bits >= negligible_bits
-}
-
-// A course's questions, by the set of skills that they need. Sets are numbered as in a Belief.
-pub type Bank {
-  rates: Rates,
-  slip_entropy: F64,
-  guess_entropy: F64,
-
-  // The chance at which a question reveals the most.
-  peak: F64,
-
-  // A question that's this much further from the peak than another, on the same side, can't tie.
-  reach: F64,
-
-  // Question q needs the set `sets[q]`. Set s is needed by `counts[s]` questions, which are listed
-  // in order from `starts[s]`, and the sets that none needs are in `unneeded`.
-  sets: List<u16>,
-  unneeded: List<Size>,
-  questions: List<Size>,
-  starts: List<Size>,
-  counts: List<Int>,
-}
-
-pub fn Bank.new(sets: [u16], set_count: Size, rates: Rates) -> Bank {
-  var counts = List.filled(set_count, 0)
-  for set in sets { counts[set] += 1 }
-  var starts = List<Size>(), total = 0
-  for count in counts {
-    starts.push(total)
-    total += count
-  }
-
-  unneeded = List<Size>.filled_by(set_count, set => set).filter(set => counts[set] == 0)
-  var questions = List<Size>.filled_by(sets.size, at => at)
-  questions.sort_by_int(at => Int(sets[at]))
-
-  // The peak is where the slope of `expected_bits` is 0. At a distance d past any question, the
-  // bits have fallen by more than 2 (d * spread)^2, so at the reach that's many times the margin.
-  // If the rates leave too little spread to find the peak, the reach covers every question.
-  (slip_entropy, guess_entropy) = (entropy(rates.slip), entropy(rates.guess))
-  spread = 1.0 - rates.slip - rates.guess
-  (peak, reach) = if spread > 1e-4 {
-    right = 1.0 / (1.0 + ((slip_entropy - guess_entropy) / spread).exp2())
-    ((right - rates.guess) / spread, 2e-6 / spread)
-  } else {
-    (0.5, 2.0)
-  }
-
-  Bank {
-    rates,
-    slip_entropy,
-    guess_entropy,
-    peak,
-    reach,
-    sets,
-    unneeded,
-    questions,
-    starts,
-    counts,
-  }
-}
-
-// Returns the first unanswered question of each set that might tie for revealing the most. `asked`
-// has the positions of the sheet's other questions.
-pub simd fn Bank.shortlist(
-  self,
-  sheet: [Answer],
-  asked: [Size],
-  student: Belief,
-) -> List<NextQuestion> {
-  simd512.enable()
-
-  // A weight is a chance times the total, so the two are in the same order. A set that has no
-  // question left gets NaN, as does the padding, since that fails every comparison.
-  total = student.weights[0]
-  var weights = List<F64>(), left = @counts
-  weights.reserve_exact(student.weights.size.round_up(32))
-  weights.extend(student.weights)
-  weights.grow_to(student.weights.size.round_up(32), F64.nan())
-  for set in @unneeded { weights[set] = F64.nan() }
-  for at in asked {
-    set = @sets[at]
-    left[set] -= 1
-    weights[set] = if left[set] == 0 { F64.nan() } else { weights[set] }
-  }
-
-  (below, above) = nearest(weights, @peak * total)
-  (low, high) = (below - @reach * total, above + @reach * total)
-  var shortlist = List<NextQuestion>()
-  shortlist.reserve(8)
-  for first in 0..weights.size by 32 {
-    run = weights[first..first + 32]
-    var near = masks.bitmask_x32(k => (low <= run[k]) & (run[k] <= high))
-    for _ in 0..near.count_ones() {
-      set = first + masks.first_set_bit(near)
-      near &= near - 1
-      index = @questions[@starts[set]..].first_where(at => sheet[at] == :unanswered)
-        else panic("the set has a question left")
-      shortlist.push(NextQuestion { index, bits: weights[set] })
-    }
-  }
-
-  // So far `bits` has held the weight.
-  for first in 0..shortlist.size by 4 {
-    edit four = shortlist[first..].first_items(4)
-    var able = [0.0; 4]
-    for k in 0..4 { able[k] = four[min(k, four.size - 1)].bits / total }
-    var bits = [0.0; 4]
-    for k in 0..4 { bits[k] = @expected_bits(able[k]) }
-    for k in 0..four.size { four[k].bits = bits[k] }
-  }
-
-  shortlist
-}
-
-// Returns the nearest weights to the peak on each side. If a side has none, it gets an infinity.
-inline fn nearest(weights: [F64], peak: F64) -> (F64, F64) {
-  var below = [-F64.infinity(); 16], above = [F64.infinity(); 16]
-  for first in 0..weights.size by 16 {
-    run = weights[first..first + 16]
-    for k in 0..16 {
-      lower = if run[k] <= peak { run[k] } else { -F64.infinity() }
-      higher = if run[k] > peak { run[k] } else { F64.infinity() }
-      below[k] = if lower > below[k] { lower } else { below[k] }
-      above[k] = if higher < above[k] { higher } else { above[k] }
-    }
-  }
-
-  var highest = -F64.infinity(), lowest = F64.infinity()
-  for k in 0..16 {
-    highest = max(highest, below[k])
-    lowest = min(lowest, above[k])
-  }
-
-  (highest, lowest)
 }
 
 // Returns the mutual information between a question's answer and the student's combination. That's

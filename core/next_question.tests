@@ -1,11 +1,11 @@
 import random
-import ./verdicts
+import ./sheets
 
 fn choose_among(bits: [F64]) -> NextQuestion? {
-  choose(
-    List.filled(bits.size, Answer.unanswered),
-    List.filled_by(bits.size, index => NextQuestion { index, bits: bits[index] }),
-  )
+  var scores = copy bits
+  scores.grow_to(bits.size.round_up(run_size), 0.0)
+  first = first_tied(scores, List.filled_by(scores.size, at => u32(at)), highest(scores))
+  if first == no_question { none } else { NextQuestion { index: first, bits: bits[first] } }
 }
 
 test "a question within the margin of the best is tied with it, and keeps its own bits" {
@@ -24,26 +24,40 @@ test "a negligible question isn't offered, even if it's tied with one that is" {
   expect choose_among([0.5e-12, 0.9e-12]) is none
 }
 
-// Chooses among questions that each need a set of their own, with these chances.
-fn choose_by_chances(chances: [F64], rates: Rates) -> (NextQuestion?, NextQuestion?) {
-  bank = Bank.new(List.filled_by(chances.size, at => u16(at + 1)), chances.size + 1, rates)
-  student = Belief { weights: [1.0] + chances, best_fits: verdicts.BestFits.of_none() }
-  sheet = List.filled(chances.size, Answer.unanswered)
-  all = choose_among(chances.map(chance => bank.expected_bits(chance)))
-  (choose(sheet, bank.shortlist(sheet, [], student)), all)
+// Scores every question by itself, where the bank scores each set once.
+fn plain_choice(bank: Bank, sheet: [Answer], chances: [F64]) -> NextQuestion? {
+  bits = List.filled_by(sheet.size, at => {
+    if sheet[at] == :unanswered { bank.expected_bits(chances[bank.sets[at]]) } else { 0.0 }
+  })
+
+  most = try bits.max()
+  index = try bits.find_where(each => each >= 1e-12 and each >= most - 1e-12)
+  NextQuestion { index, bits: bits[index] }
 }
 
-test "the shortlist has the question that scoring them all would choose, however close they are" (
+// Returns the chance at which a question reveals the most, where close chances are likeliest to
+// tie.
+fn peak_of(rates: Rates) -> F64 {
+  spread = 1.0 - rates.slip - rates.guess
+  right = 1.0 / (1.0 + ((entropy(rates.slip) - entropy(rates.guess)) / spread).exp2())
+  (right - rates.guess) / spread
+}
+
+test "the bank chooses the question that scoring each one would, however close they are" (
   seed: u32,
 ) {
   var rng = random.new(seed)
   (slip, guess) =
     [(0.1, 0.2), (1e-300, 0.5), (0.5, 0.499), (0.5, 0.499_89), (0.5, 0.499_99)][rng.below(5)]
   rates = Rates { slip, guess }
-  middle = [Bank.new([], 0, rates).peak, 0.0, 1.0, rng.float()][rng.below(4)]
+  middle = [peak_of(rates), 0.0, 1.0, rng.float()][rng.below(4)]
   spread = 10.0.powi(-rng.below(15))
-  chances =
-    List.filled_by(rng.below(70), _ => (middle + spread * (rng.float() - 0.5)).clamp(0.0, 1.0))
-  (shortlisted, all) = choose_by_chances(chances, rates)
-  expect shortlisted == all
+  chances = [1.0]
+    + List.filled_by(rng.below(70), _ => (middle + spread * (rng.float() - 0.5)).clamp(0.0, 1.0))
+  sets = List.filled_by(rng.below(140), _ => u16(rng.below(chances.size)))
+  share = rng.float()
+  sheet = sets.map(_ => if rng.chance(share) { Answer.all[rng.below(4)] } else { :unanswered })
+  bank = Bank.new(sets, chances.size, rates)
+  expect bank.choose(proof_only(sheet), sheets.asked_in(sheet), chances)
+    == plain_choice(bank, sheet, chances)
 }

@@ -67,6 +67,7 @@ pub simd fn weigh(grid: Grid, plan: Plan, costs: Costs, marks: Marks) -> Belief 
   proved require belief.are_cells(marks, grid), needs_no_guesses(grid, marks)
 
   claim has_every_best(result.best_fits, grid, costs, marks)
+  claim result.weights.size == plan.places.size
 
   simd512.enable()
   classes = Classes.new(grid, marks)

@@ -26,10 +26,12 @@ pub type Plan {
   group_starts: [u16; 16],
 
   // Where each chosen set is among the rows that are kept in the end, counted in lanes.
-  places: List<u16>,
+  pub readonly places: List<u16>,
 }
 
 pub fn Plan.new(grid: Grid, chosen: [Cell]) -> Plan {
+  claim result.places.size == chosen.size
+
   var groups = List<Group>(), numbers = List<u8>()
   for at, block in grid.blocks {
     if numbers.last() != block / 8 {
@@ -78,6 +80,8 @@ pub fn Plan.new(grid: Grid, chosen: [Cell]) -> Plan {
 // Returns a sum for each chosen set. A combination's weight is its prior times its likelihood, and
 // `likelihoods_at` gives those for the block that starts at some row.
 pub inline fn Plan.add_up(self, grid: Grid, likelihoods_at: fn(FirstRow) -> Block) -> List<F64> {
+  claim result.size == @places.size
+
   var of_groups = List<Row>()
   of_groups.reserve_exact((@groups.size + 1) * @kept_of_all.size)
 
@@ -116,6 +120,8 @@ pub inline fn Plan.add_up(self, grid: Grid, likelihoods_at: fn(FirstRow) -> Bloc
 }
 
 simd fn Plan.add_up_groups(self, of_groups: [Row]) -> List<F64> {
+  claim result.size == @places.size
+
   simd.enable_gathers()
 
   var totals = List<Row>()

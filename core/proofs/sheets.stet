@@ -15,3 +15,17 @@ proof fn answered_are_asked(answer: Answer, sheet: [Answer], needs: [u16], end: 
 
   if end > 0 { answered_are_asked(answer, sheet, needs, end - 1) }
 }
+
+pub proof fn asked_in_order(sheet: [Answer], end: Int) {
+  require 0 <= end <= sheet.size
+
+  spec asked = asked_before(sheet, end)
+  claim every j in 0..asked.size {
+    every i in 0..j { asked[i] < asked[j] }
+  }
+
+  claim every at in asked { sheet[at] != :unanswered }
+  claim every at in 0..end { sheet[at] == :unanswered or asked.has(at) }
+
+  if end > 0 { asked_in_order(sheet, end - 1) }
+}

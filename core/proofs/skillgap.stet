@@ -123,3 +123,24 @@ proof fn best_in_grid(course: Course, sheet: [Answer], marks: Marks, best: Combi
     prove identical(course.misfit(other, sheet), belief.misfit_at(row, lane, course.costs, marks))
   }
 }
+
+// Whether each cell has its own position as its number.
+spec fn are_numbered(numbers: Map<Cell, u16>) -> Bool {
+  every at, entry in numbers.entry_list() { entry.value == at and entry.key < 1 << max_skills }
+}
+
+proof fn few_sets(numbers: Map<Cell, u16>) {
+  require are_numbered(numbers)
+
+  claim numbers.size <= 1 << max_skills
+
+  pigeonhole_in_range(numbers.entry_list(), entry => Int(entry.key), 0, 1 << max_skills)
+}
+
+proof fn skills_have_own_cells(grid: Grid, skill: Int) {
+  require 0 <= skill < grid.row_skills + 3
+
+  spec cell = grid.cell_of(skill_sets.only(skill))
+  claim 0 < cell < 1 << max_skills
+  claim every earlier in 0..skill { grid.cell_of(skill_sets.only(earlier)) != cell }
+}
