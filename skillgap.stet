@@ -3,6 +3,10 @@
 
 pub module
 
+// No course that `Course.new` accepts can panic, on any sheet. This covers the modules in core/
+// too.
+must not panic
+
 import ./core/belief { Belief, Costs, Rates }
 import ./core/counting
 import ./core/grid as grids { Cell, Grid }
@@ -125,7 +129,9 @@ pub type Course {
   claim @cells.size == @questions.size and @questions.size <= max_questions
   claim are_rising(@combinations, @skills.size) and are_within(@needs, @skills.size)
   claim are_within(@prerequisites, @skills.size) and @earlier.size == @skills.size
-  claim @grid.row_skills == max(@skills.size - 3, 0) and @grid.is_of(@combinations)
+  claim @grid.row_skills == max(@skills.size - 3, 0)
+    and @grid.is_of(@combinations)
+    and @plan.is_for(@grid)
   claim are_cells_of(@cells, @needs, @grid, @combinations)
   claim @bank.sets.size == @questions.size and @skills.size < @bank.set_count == @plan.places.size
 

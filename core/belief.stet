@@ -31,10 +31,27 @@ pub fn Costs.misfit(self, slips: F64, guesses: F64) -> F64 {
 
 // A pair of counts has the key `slips * width + guesses`, where the width is one more than the
 // right answers. This returns how many keys a sheet has.
-pub fn key_count(marks: Marks) -> Size { (marks.wrong.size + 1) * (marks.right.size + 1) }
+fn key_count(marks: Marks) -> Size {
+  proved require marks.wrong.size < max_keys, marks.right.size < max_keys
+
+  (marks.wrong.size + 1) * (marks.right.size + 1)
+}
+
+// No table of keys is larger than the grid.
+const max_keys = max_rows * lanes
+
+// Whether a sheet has no more than `limit` keys. Those of a huge one are too many to count.
+pub fn has_keys_within(limit: Int, marks: Marks) -> Bool {
+  proved require limit <= max_keys
+
+  marks.wrong.size < limit and marks.right.size < limit and key_count(marks) <= limit
+}
 
 // Fills in each key's likelihood, relative to the best fit's. It goes on to the end of a vector.
 pub inline fn Costs.tabulate(self, edit likelihoods: [F64], least: F64, marks: Marks) {
+  proved require has_keys_within(max_keys, marks),
+    key_count(marks).round_up(lanes) <= likelihoods.size
+
   width = F64(marks.right.size + 1)
   per_key = 1.0 / width
   for first in 0..key_count(marks) by lanes {
@@ -250,7 +267,7 @@ inline fn Fits.find_best(self, grid: Grid) -> (F64, BestFits) {
 }
 
 pub simd fn Belief.new(grid: Grid, plan: Plan, costs: Costs, marks: Marks) -> Belief {
-  proved require are_cells(marks, grid)
+  proved require are_cells(marks, grid), plan.is_for(grid)
 
   claim has_every_best(result.best_fits, grid, costs, marks)
   claim result.weights.size == plan.places.size
@@ -260,7 +277,7 @@ pub simd fn Belief.new(grid: Grid, plan: Plan, costs: Costs, marks: Marks) -> Be
   (least, best_fits) = fits.find_best(grid)
 
   // Looking a likelihood up costs about a quarter as much as working it out.
-  is_table_quicker = key_count(marks) < 6 * grid.filled_rows.size
+  is_table_quicker = has_keys_within(6 * grid.filled_rows.size - 1, marks)
   weights = if is_table_quicker {
     fits.add_up_by_table(grid, plan, least, marks)
   } else {
@@ -271,7 +288,7 @@ pub simd fn Belief.new(grid: Grid, plan: Plan, costs: Costs, marks: Marks) -> Be
 }
 
 simd fn Fits.add_up(self, grid: Grid, plan: Plan, least: F64) -> List<F64> {
-  proved require @are_for(grid)
+  proved require @are_for(grid), plan.is_for(grid)
 
   claim result.size == plan.places.size
 
@@ -290,7 +307,8 @@ simd fn Fits.add_up(self, grid: Grid, plan: Plan, least: F64) -> List<F64> {
 
 // The keys can't wrap, since the table is only used when they're few.
 simd fn Fits.add_up_by_table(self, grid: Grid, plan: Plan, least: F64, marks: Marks) -> List<F64> {
-  proved require @are_for(grid)
+  proved require @are_for(grid), plan.is_for(grid)
+  proved require identical(@marks, marks), has_keys_within(max_keys, marks)
 
   claim result.size == plan.places.size
 
@@ -305,8 +323,11 @@ simd fn Fits.add_up_by_table(self, grid: Grid, plan: Plan, least: F64, marks: Ma
       valid = grid.valid_in(first + row)
       if valid == 0 { continue }
       (slips, guesses) = @counts_at(grid, first + row)
-      var found = [0.0; 8]
-      for k in 0..lanes { found[k] = of_key[slips[k] *% width +% guesses[k]] }
+      prove every k in 0..lanes { slips[k] *% width +% guesses[k] < of_key.size } by {
+        key_is_counted(slips[k], guesses[k], marks)
+      }
+
+      found = look_up(of_key, slips, guesses, width)
       for k in 0..lanes {
         block[row][k] = if ((valid >> k) & 1) == 1 { found[k] } else { 0.0 }
       }
@@ -314,6 +335,14 @@ simd fn Fits.add_up_by_table(self, grid: Grid, plan: Plan, least: F64, marks: Ma
 
     block
   })
+}
+
+inline fn look_up(of_key: [F64], slips: [u32; 8], guesses: [u32; 8], width: u32) -> Row {
+  proved require every k in 0..lanes { slips[k] *% width +% guesses[k] < of_key.size }
+
+  var found = [0.0; 8]
+  for k in 0..lanes { found[k] = of_key[slips[k] *% width +% guesses[k]] }
+  found
 }
 
 // Returns each skill's chance, and its weakness, which is minus the natural log of that. The plan's
@@ -344,7 +373,7 @@ pub simd fn Belief.weigh_again(
   costs: Costs,
   marks: Marks,
 ) -> F64 {
-  proved require are_cells(marks, grid)
+  proved require are_cells(marks, grid), @weights.size > 0
 
   simd512.enable()
   fits = Fits.new(grid, costs, marks)

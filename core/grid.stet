@@ -13,6 +13,7 @@ pub const max_rows = 2048
 
 pub type Row = [F64; 8]
 pub type Block = [Row; 16]
+pub type RowIndex = Int where 0 <= it < max_rows
 pub type RowNumber = u16 where it < max_rows
 pub type Lane = u16 where it < lanes
 pub type BlockNumber = u8 where it < 128
@@ -160,7 +161,7 @@ spec fn are_lanes_of(valid: [u8; 2048], combinations: [SkillSet], row_skills: Ro
 }
 
 // Returns a mask of the lanes of a row that are combinations.
-pub fn Grid.valid_in(self, row: Int) -> u8 { @valid[row] }
+pub fn Grid.valid_in(self, row: RowIndex) -> u8 { @valid[row] }
 
 pub fn Grid.cell_of(self, set: SkillSet) -> Cell {
   claim if set < 8 << @row_skills { result < 8 << @row_skills }
@@ -177,7 +178,11 @@ pub fn Grid.set_at(self, row: u16, lane: Lane) -> SkillSet { row | (lane << @row
 // wrong answers wouldn't dent that. This way no skill starts at better or worse than 14 to 1.
 fn priors_of(combinations: [SkillSet]) -> [Row; 12] {
   var of_size = [0; 17]
-  for combination in combinations { of_size[combination.count_ones()] += 1 }
+  for done, combination in combinations {
+    invariant every count in of_size { count <= done }
+
+    of_size[combination.count_ones()] += 1
+  }
 
   var priors = [[0.0; 8]; 12]
   for size in 0..12 {

@@ -38,7 +38,7 @@ pub type Bank {
   firsts: List<u32>,
   nexts: List<u32>,
 }
-  claim @set_count > 0 and @firsts.size == @set_count.round_up(run_size)
+  claim 0 < @set_count <= @firsts.size < @set_count + run_size and @firsts.size % run_size == 0
   claim @nexts.size == @sets.size and @sets.size <= max_questions
   claim every set in @sets { set < @set_count }
   claim every set, first in @firsts { is_first_from(0, first, set, @sets) }

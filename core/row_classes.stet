@@ -55,7 +55,7 @@ pub spec fn Classes.are_for(self, grid: Grid, marks: Marks) -> Bool {
   @examples.size <= max_signature + 64
     and (every example in @examples { grid.valid_in(example) != 0 })
     and every row in 0..max_rows {
-      @signatures[row] < @classes.size
+      @has_class(row)
         and @class_of(row) <= @examples.size
         and if grid.valid_in(row) != 0 {
           @class_of(row) > 0
@@ -80,7 +80,15 @@ pub inline fn Classes.new(grid: Grid, marks: Marks) -> Classes {
   rows
 }
 
-pub inline fn Classes.class_of(self, row: Size) -> u16 { @classes[@signatures[row]] }
+pub inline fn Classes.class_of(self, row: Size) -> u16 {
+  proved require @has_class(row)
+
+  @classes[@signatures[row]]
+}
+
+pub spec fn Classes.has_class(self, row: Int) -> Bool {
+  0 <= row < max_rows and @signatures[row] < @classes.size
+}
 
 // Returns the skills that all the rows of an example's class have, and those that any of them has.
 pub simd fn Classes.span(self, example: RowNumber) -> (u16, u16) {

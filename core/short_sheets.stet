@@ -7,11 +7,11 @@ import cpu/simd
 import cpu/simd512
 import ./belief { Belief, Costs, guesses_at, has_every_best, is_best, slips_at }
 import ./counting { plain_count }
-import ./grid { Grid, Row, RowNumber, lanes, max_rows, rows_per_block }
+import ./grid { Block, Grid, Row, RowNumber, lanes, max_rows, rows_per_block }
 import ./row_classes { Classes }
 import ./sheets { Marks }
 import ./skill_sets { has_all }
-import ./sums { Plan }
+import ./sums { FirstRow, Plan }
 import ./verdicts { BestFits, fits_best, is_within }
 
 part proofs/keys
@@ -50,7 +50,7 @@ pub fn is_short(marks: Marks, costs: Costs) -> Bool {
   (wrong, right) = (marks.wrong.size, marks.right.size)
   wrong < worst_key
     and right < worst_key
-    and belief.key_count(marks) <= 256
+    and belief.has_keys_within(256, marks)
     and 1e-3 < costs.per_slip < 1e3
     and 1e-3 < costs.per_guess < 1e3
 }
@@ -64,7 +64,7 @@ pub spec fn needs_no_guesses(grid: Grid, marks: Marks) -> Bool {
 
 pub simd fn weigh(grid: Grid, plan: Plan, costs: Costs, marks: Marks) -> Belief {
   require is_short(marks, costs)
-  proved require belief.are_cells(marks, grid), needs_no_guesses(grid, marks)
+  proved require belief.are_cells(marks, grid), needs_no_guesses(grid, marks), plan.is_for(grid)
 
   claim has_every_best(result.best_fits, grid, costs, marks)
   claim result.weights.size == plan.places.size
@@ -95,12 +95,7 @@ pub simd fn weigh(grid: Grid, plan: Plan, costs: Costs, marks: Marks) -> Belief 
   var of_key = [0.0; 256]
   costs.tabulate(edit of_key, least, marks)
   of_class = look_up(keys, classes.examples, grid, of_key)
-  weights = plan.add_up(grid, first => {
-    var block = [[0.0; 8]; 16]
-    for row in 0..rows_per_block { block[row] = of_class[classes.class_of(first + row)] }
-    block
-  })
-
+  weights = plan.add_up(grid, first => block_at(first, classes, of_class))
   Belief { weights, best_fits }
 }
 
@@ -385,6 +380,10 @@ inline fn lane_skills_in(mask: u8) -> u16 {
 
 // Returns each class's row of likelihoods.
 simd fn look_up(keys: [Key], examples: [RowNumber], grid: Grid, of_key: [F64; 256]) -> List<Row> {
+  proved require examples.size * lanes <= keys.size
+
+  claim result.size == examples.size + 1
+
   simd512.enable()
   simd.enable_gathers()
   List.filled_by(examples.size + 1, class => {
@@ -399,4 +398,15 @@ simd fn look_up(keys: [Key], examples: [RowNumber], grid: Grid, of_key: [F64; 25
 
     row
   })
+}
+
+// Returns the likelihoods of the block that starts at some row.
+inline fn block_at(first: FirstRow, classes: Classes, of_class: [Row]) -> Block {
+  proved require every row in 0..max_rows {
+    classes.has_class(row) and classes.class_of(row) < of_class.size
+  }
+
+  var block = [[0.0; 8]; 16]
+  for row in 0..rows_per_block { block[row] = of_class[classes.class_of(first + row)] }
+  block
 }

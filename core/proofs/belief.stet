@@ -53,3 +53,11 @@ spec fn Fits.are_added(
     }
   }
 }
+
+proof fn key_is_counted(slips: u32, guesses: u32, marks: Marks) {
+  require has_keys_within(max_keys, marks), slips <= marks.wrong.size, guesses <= marks.right.size
+
+  claim slips *% u32(marks.right.size + 1) +% guesses < key_count(marks)
+
+  prove 0 <= slips * (marks.right.size + 1) + guesses < key_count(marks) <= max_keys
+}
