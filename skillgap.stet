@@ -135,6 +135,10 @@ pub type Course {
   claim are_cells_of(@cells, @needs, @grid, @combinations)
   claim @bank.sets.size == @questions.size and @skills.size < @bank.set_count == @plan.places.size
 
+  // The masks have the skills that the course names.
+  claim every at, skill in @skills { is_set_of(@prerequisites[at], skill.prerequisites, @skills) }
+  claim every at, question in @questions { is_set_of(@needs[at], question.needs, @skills) }
+
   // A student is compared with the combinations that keep the prerequisites, and with no others.
   claim every combination in @combinations { skill_sets.keeps(combination, @prerequisites) }
   claim every combination: Combination {
@@ -148,6 +152,12 @@ pub fn Course.new(
   questions: [Question],
   settings: Settings = Settings {},
 ) -> Course fails CourseError {
+  claim if succeeds { result.skills == skills and result.questions == questions }
+  claim if succeeds {
+    identical(result.settings, settings)
+      and identical(result.costs, Costs.of(Rates { slip: settings.slip, guess: settings.guess }))
+  }
+
   // A rate of 0 would leave some sheets with no explanation. At a sum of 1 or more, a right answer
   // would no longer speak for the student.
   if not (settings.slip > 0.0 and settings.guess > 0.0 and settings.slip + settings.guess < 1.0) {
@@ -158,6 +168,8 @@ pub fn Course.new(
   if skills.size > max_skills { fail :too_many_skills(skills.size) }
   if questions.size > max_questions { fail :too_many_questions(questions.size) }
   for at, skill in skills {
+    invariant have_own_names(skills[..at])
+
     if skills[..at].any(other => other.name == skill.name) { fail :duplicate_skill(skill.name) }
   }
 
@@ -259,11 +271,14 @@ fn number_sets(cells: [Cell], skill_count: Size, grid: Grid) -> (List<Cell>, Lis
 
 fn set_of(names: [Text], skills: [Skill]) -> Combination fails CourseError {
   require skills.size <= max_skills
+  proved require have_own_names(skills)
 
-  claim if succeeds { result < 1 << skills.size }
+  claim if succeeds { is_set_of(result, names, skills) }
 
   var set: Combination = 0
-  for name in names {
+  for done, name in names {
+    invariant is_set_of(set, names[..done], skills)
+
     at = skills.find_where(skill => skill.name == name) else fail :unknown_skill(name)
     set |= skill_sets.only(at)
   }
@@ -431,6 +446,19 @@ fn Course.weigh(self, marks: Marks) -> Belief {
   } else {
     Belief.new(@grid, @plan, @costs, marks)
   }
+}
+
+spec fn have_own_names(skills: [Skill]) -> Bool {
+  every at, skill in skills {
+    every other in skills[..at] { other.name != skill.name }
+  }
+}
+
+// Whether a set has the skills with these names, and no others.
+spec fn is_set_of(set: Combination, names: [Text], skills: [Skill]) -> Bool {
+  skills.size <= max_skills
+    and set < 1 << skills.size
+    and every at, skill in skills { skill_sets.has(set, at) == names.has(skill.name) }
 }
 
 // The wrong answers to questions that a combination has the skills for.
