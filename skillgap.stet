@@ -355,6 +355,13 @@ pub fn Course.diagnose(self, sheet: [Answer]) -> Report fails WrongSheetSize {
     }
   }
 
+  // Every sheet has a best fit. That the rates give such costs is only tested.
+  claim if succeeds and has_sane_costs(self) {
+    any best in @combinations { @fits_best(best, sheet) }
+  } by {
+    some_combination_fits_best(self, sheet)
+  }
+
   // If the answered questions can't tell a best fit from another combination, each skill that the
   // two differ in is undecided.
   claim if succeeds {
@@ -482,6 +489,10 @@ spec fn Course.fits_best(self, combination: Combination, sheet: [Answer]) -> Boo
   every other in @combinations {
     @misfit(combination, sheet) <= @misfit(other, sheet) * (1.0 + 1e-12)
   }
+}
+
+spec fn has_sane_costs(course: Course) -> Bool {
+  0.0 <= course.costs.per_slip < 1e3 and 0.0 <= course.costs.per_guess < 1e3
 }
 
 spec fn Course.misfit(self, combination: Combination, sheet: [Answer]) -> F64 {

@@ -144,3 +144,64 @@ proof fn skills_have_own_cells(grid: Grid, skill: Int) {
   claim 0 < cell < 1 << max_skills
   claim every earlier in 0..skill { grid.cell_of(skill_sets.only(earlier)) != cell }
 }
+
+proof fn misfit_is_a_number(course: Course, sheet: [Answer], set: Combination) {
+  require sheet.size == course.questions.size, has_sane_costs(course)
+
+  claim 0.0 <= course.misfit(set, sheet) <= course.misfit(set, sheet) * (1.0 + 1e-12)
+
+  counts_give_a_number(
+    course.costs,
+    u32(plain_slips(set, sheet, course.needs)),
+    u32(plain_guesses(set, sheet, course.needs)),
+  )
+  margin_never_lowers(course.misfit(set, sheet))
+}
+
+proof fn counts_give_a_number(costs: Costs, slips: u32, guesses: u32) {
+  require 0.0 <= costs.per_slip < 1e3, 0.0 <= costs.per_guess < 1e3
+
+  claim 0.0 <= costs.per_slip * F64(Int(slips)) + costs.per_guess * F64(Int(guesses))
+}
+
+proof fn margin_never_lowers(misfit: F64) {
+  require misfit >= 0.0
+
+  claim misfit <= misfit * (1.0 + 1e-12)
+}
+
+// Returns one of the first `end` combinations that has the least misfit.
+spec fn least_misfit_among(course: Course, sheet: [Answer], end: Int) -> Combination {
+  require sheet.size == course.questions.size,
+    has_sane_costs(course),
+    0 < end <= course.combinations.size
+
+  claim course.combinations.has(result)
+  claim every at in 0..end {
+    course.misfit(result, sheet) <= course.misfit(course.combinations[at], sheet)
+  }
+
+  last = course.combinations[end - 1]
+  proof misfit_is_a_number(course, sheet, last)
+  if end == 1 { return last }
+  best = least_misfit_among(course, sheet, end - 1)
+  if course.misfit(best, sheet) <= course.misfit(last, sheet) { best } else { last }
+}
+
+proof fn some_combination_fits_best(course: Course, sheet: [Answer]) {
+  require sheet.size == course.questions.size, has_sane_costs(course)
+
+  claim any best in course.combinations { course.fits_best(best, sheet) }
+
+  prove skill_sets.keeps(0, course.prerequisites)
+  prove course.combinations.has(0)
+
+  best = least_misfit_among(course, sheet, course.combinations.size)
+  prove every other in course.combinations {
+    course.misfit(best, sheet) <= course.misfit(other, sheet) * (1.0 + 1e-12)
+  } by {
+    misfit_is_a_number(course, sheet, other)
+  }
+
+  prove course.fits_best(best, sheet)
+}
