@@ -276,9 +276,7 @@ fn set_of(names: [Text], skills: [Skill]) -> Combination fails CourseError {
   claim if succeeds { is_set_of(result, names, skills) }
 
   var set: Combination = 0
-  for done, name in names {
-    invariant is_set_of(set, names[..done], skills)
-
+  for name in names {
     at = skills.find_where(skill => skill.name == name) else fail :unknown_skill(name)
     set |= skill_sets.only(at)
   }

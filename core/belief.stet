@@ -186,7 +186,6 @@ inline fn Fits.least_in(self, grid: Grid, block: BlockNumber) -> F64 {
 
   var least = [F64.infinity(); 8]
   first = Int(block) * rows_per_block
-  proof block_is_counted(block, grid)
   for row in first..first + rows_per_block {
     invariant every k in 0..lanes { @is_misfit(least[k], grid) and not least[k].is_nan() }
     invariant every r in first..row {
@@ -197,7 +196,6 @@ inline fn Fits.least_in(self, grid: Grid, block: BlockNumber) -> F64 {
 
     if grid.valid_in(row) == 0 { continue }
     misfits = @misfits_at(grid, row)
-    prove every k in 0..lanes { @is_misfit(misfits[k], grid) }
     for k in 0..lanes {
       least[k] = if misfits[k] < least[k] { misfits[k] } else { least[k] }
     }
@@ -221,10 +219,7 @@ inline fn Fits.add_best(
   claim @are_added(best_fits, least, grid, start, start + rows_per_block)
 
   first = Int(block) * rows_per_block
-  proof block_is_counted(block, grid)
   for row in first..first + rows_per_block {
-    invariant best_fits.extends(old best_fits) and @are_added(best_fits, least, grid, first, row)
-
     misfits = @misfits_at(grid, row)
     spec before = best_fits
     for lane, misfit in misfits {
@@ -323,10 +318,6 @@ simd fn Fits.add_up_by_table(self, grid: Grid, plan: Plan, least: F64, marks: Ma
       valid = grid.valid_in(first + row)
       if valid == 0 { continue }
       (slips, guesses) = @counts_at(grid, first + row)
-      prove every k in 0..lanes { slips[k] *% width +% guesses[k] < of_key.size } by {
-        key_is_counted(slips[k], guesses[k], marks)
-      }
-
       found = look_up(of_key, slips, guesses, width)
       for k in 0..lanes {
         block[row][k] = if ((valid >> k) & 1) == 1 { found[k] } else { 0.0 }

@@ -70,25 +70,9 @@ pub simd fn Tally.new(skill_count: Size, questions: [SkillSet]) -> Tally {
 
     // This can't wrap, since no count is more than the number of questions.
     counts = count_batch(size, questions[start..start + batch_size])
-    for at in 0..size {
-      invariant earlier.size == size
-      invariant every set in 0..size {
-        earlier[set]
-          == plain_count(questions[..if set < at { start + batch_size } else { start }], u16(set))
-      }
-
-      proof counts_add(questions, start, start + batch_size, u16(at))
-      earlier[at] = earlier[at] +% u32(counts[at])
-    }
+    for at in 0..size { earlier[at] = earlier[at] +% u32(counts[at]) }
 
     start += batch_size
-  }
-
-  prove every set in 0..size {
-    plain_count(questions, u16(set))
-      == plain_count(questions[..start], u16(set)) + plain_count(questions[start..], u16(set))
-  } by {
-    counts_add(questions, start, questions.size, u16(set))
   }
 
   Tally { last: count_batch(size, questions[start..]), earlier }
@@ -166,7 +150,6 @@ inline fn count_each(
   if combinations.size * questions.size < max(1 << skill_count, page_size) / 16 {
     var counts = List.filled(combinations.size, u32(0))
     for done, needs in questions {
-      invariant counts.size == combinations.size
       invariant every at, set in combinations { counts[at] == plain_count(questions[..done], set) }
 
       for at, set in combinations { counts[at] = counts[at] +% u32(Int((needs & ~set) == 0)) }
@@ -204,13 +187,9 @@ simd fn count_batch(size: Size, questions: [SkillSet]) -> List<u8> {
     invariant counts.size == size and have_had(counts, questions[..done], 0, 6)
 
     enter(edit counts, needs)
-    prove every set in 0..size { counts[set] == reached(questions[..done + 1], set, 6) } by {
-      one_more(questions, done, set, 6)
-    }
   }
 
   for at in 0..size by page_size {
-    invariant counts.size == size
     invariant every set in 0..size {
       counts[set] == reached(questions, set, if set < at { 10 } else { 6 })
     }
@@ -234,7 +213,6 @@ simd fn count_batch(size: Size, questions: [SkillSet]) -> List<u8> {
     else => 14
   }
 
-  prove have_had(counts, questions, 0, done)
   prove every set in 0..size { counts[set] == plain_count(questions, u16(set)) } by {
     last_pass(questions, set, done)
   }
@@ -248,8 +226,6 @@ inline fn enter(edit counts: [u8], needs: SkillSet) {
 
   claim every set in 0..counts.size {
     counts[set] == (old counts)[set] +% u8(Int(reaches(needs, set, 6)))
-  } by {
-    entering(needs, set)
   }
 
   first_six = u8(needs & 63)
@@ -341,11 +317,9 @@ inline fn add_pairs<n>(edit vectors: [[u8; 64]; n], skill: Int) {
     }
 
     if ((run >> skill) & 1) == 1 {
-      prove run ^ (1 << skill) == run - (1 << skill) by { cases skill }
-      prove (((run - (1 << skill)) >> skill) & 1) == 0 by { cases skill }
+      prove run ^ (1 << skill) == run - (1 << skill)
       spec before = vectors
       for k in 0..vector_size {
-        invariant every r in 0..n { r == run or vectors[r] == before[r] }
         invariant every j in 0..64 {
           vectors[run][j] == before[run][j] +% if j < k { before[run - (1 << skill)][j] } else { 0 }
         }

@@ -99,9 +99,6 @@ pub fn Grid.new(skill_count: Size, combinations: [SkillSet]) -> Grid {
   var blocks = List<BlockNumber>(), filled_rows = List<RowNumber>()
   var shapes = [u16(0); 2048], masks = List<u8>()
   for row in 0..1 << row_skills {
-    invariant are_rows_listed(valid, row, filled_rows)
-    invariant are_blocks_listed(valid, row, blocks)
-    invariant masks.size <= row
     invariant every r in 0..max_rows {
       if r < row and valid[r] != 0 {
         0 < shapes[r] <= masks.size and masks[shapes[r] - 1] == valid[r]
@@ -142,10 +139,8 @@ inline fn lanes_of(combinations: [SkillSet], row_skills: RowSkills) -> [u8; 2048
   var valid = [u8(0); 2048]
   for done, combination in combinations {
     invariant are_lanes_of(valid, combinations[..done], row_skills)
-    invariant every row in 0..max_rows { valid[row] == 0 or row < 1 << row_skills }
 
     proof one_place(combination, row_skills)
-    proof one_lane(valid[combination & ((u16(1) << row_skills) - 1)], combination >> row_skills)
     valid[combination & ((u16(1) << row_skills) - 1)] |= u8(1) << (combination >> row_skills)
   }
 
@@ -178,11 +173,7 @@ pub fn Grid.set_at(self, row: u16, lane: Lane) -> SkillSet { row | (lane << @row
 // wrong answers wouldn't dent that. This way no skill starts at better or worse than 14 to 1.
 fn priors_of(combinations: [SkillSet]) -> [Row; 12] {
   var of_size = [0; 17]
-  for done, combination in combinations {
-    invariant every count in of_size { count <= done }
-
-    of_size[combination.count_ones()] += 1
-  }
+  for combination in combinations { of_size[combination.count_ones()] += 1 }
 
   var priors = [[0.0; 8]; 12]
   for size in 0..12 {

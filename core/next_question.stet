@@ -60,9 +60,7 @@ pub fn Bank.new(sets: [u16], set_count: Size, rates: Rates) -> Bank {
   var firsts = List.filled(set_count.round_up(run_size), no_question)
   var nexts = List.filled(sets.size, no_question)
   for at in reverse 0..sets.size {
-    invariant firsts.size == set_count.round_up(run_size) and nexts.size == sets.size
     invariant every set, first in firsts { is_first_from(at, first, set, sets) }
-    invariant every done in at..sets.size { is_first_from(done + 1, nexts[done], sets[done], sets) }
 
     nexts[at] = firsts[sets[at]]
     firsts[sets[at]] = u32(at)
@@ -166,12 +164,13 @@ inline fn Bank.first_unanswered(self, sheet: ProofOnly<List<Answer>>, asked: [Si
   proof sheets.asked_in_order(sheet, sheet.size)
   var questions = @firsts
   for done, at in asked {
-    invariant questions.size == @firsts.size
     invariant every set, question in questions {
       question == no_question or (question < sheet.size and @sets[question] == set)
     }
 
     invariant every earlier in asked[..done] { questions[@sets[earlier]] != earlier }
+
+    // A set only moves past a question that was asked, so it never passes an unanswered one.
     invariant every other, answer in sheet {
       answer != :unanswered or questions[@sets[other]] <= other
     }
@@ -203,7 +202,6 @@ inline fn Bank.scores(self, weights: [F64], questions: [u32]) -> List<F64> {
   scores.grow_to(questions.size, total)
   spec padded = scores
   for first in 0..questions.size by run_size {
-    invariant scores.size == questions.size
     invariant every set, question in questions {
       identical(
         scores[set],
@@ -252,7 +250,6 @@ inline fn highest(scores: [F64]) -> F64 {
   var best = 0.0
   for k, score in most {
     invariant best >= 0.0 and every done in 0..k { most[done] <= best }
-    invariant best == 0.0 or any done in 0..k { identical(most[done], best) }
 
     best = if score > best { score } else { best }
   }

@@ -102,10 +102,6 @@ pub simd fn Classes.span(self, example: RowNumber) -> (u16, u16) {
   wanted = @signatures[example]
   var in_all = u16.max_value(), in_any: u16 = 0
   for row in 0..max_rows {
-    invariant every done in 0..row {
-      if @signatures[done] == wanted { has_all(u16(done), in_all) and has_all(in_any, u16(done)) }
-    }
-
     is_in_class = @signatures[row] == wanted
     in_all &= if is_in_class { u16(row) } else { u16.max_value() }
     in_any |= if is_in_class { u16(row) } else { 0 }
@@ -124,7 +120,6 @@ simd fn Classes.sort(edit self, grid: Grid, marks: Marks) {
   simd512.enable()
   count = sign(edit @signatures, grid, marks) else {
     for at, row in grid.filled_rows {
-      invariant not @is_sorted
       invariant every r in 0..max_rows {
         @signatures[r] <= at and (@signatures[r] == 0 or grid.filled_rows[@signatures[r] - 1] == r)
       }
@@ -142,7 +137,6 @@ simd fn Classes.sort(edit self, grid: Grid, marks: Marks) {
   // Each signature's place first gets one of its rows, and then the number of its class.
   var classes = List.filled((count + 1).round_up(64), unseen)
   for at, row in grid.filled_rows {
-    invariant classes.size == (count + 1).round_up(64)
     invariant every signature, found in classes {
       found == unseen
         or (found < max_rows and grid.valid_in(found) != 0 and @signatures[found] == signature)
@@ -182,10 +176,6 @@ inline fn number_classes(edit places: [u16], most: Size) -> List<RowNumber> {
 
       proof set_bits.count_down(seen)
       at = first + masks.first_set_bit(seen)
-      prove every skipped in from..at {
-        not has_bit(seen, skipped - first) and (old places)[skipped] == unseen
-      }
-
       spec from = at + 1
       examples.push(places[at])
       places[at] = u16(examples.size)
@@ -193,9 +183,6 @@ inline fn number_classes(edit places: [u16], most: Size) -> List<RowNumber> {
     }
 
     proof set_bits.count_down(seen)
-    prove every skipped in from..first + 64 {
-      not has_bit(seen, skipped - first) and (old places)[skipped] == unseen
-    }
   }
 
   examples
@@ -260,19 +247,7 @@ inline fn sign(edit signatures: [u16; 2048], grid: Grid, marks: Marks) -> Size? 
   }
 
   spread_all(edit signatures, proof_only(terms))
-  spec sums = signatures
   for row in 0..max_rows {
-    invariant every r in 0..max_rows {
-      signatures[r]
-        == if r >= row {
-          sums[r]
-        } else if grid.shapes[r] == 0 {
-          0
-        } else {
-          sums[r] +% grid.shapes[r]
-        }
-    }
-
     signatures[row] = if grid.shapes[row] == 0 { 0 } else { signatures[row] +% grid.shapes[row] }
   }
 
@@ -325,7 +300,6 @@ inline fn units_of(grid: Grid, marks: Marks) -> ([u16; 16], Size)? {
   var units = [u16(0); 16], count = grid.shape_count
   for group in 0..16 {
     invariant count <= max_signature and count == place_value(marks, grid.shape_count, group)
-    invariant every done in 0..group { units[done] == place_value(marks, grid.shape_count, done) }
 
     units[group] = u16(count)
     count *= alike[group] + 1
@@ -342,8 +316,6 @@ inline fn enter(edit signatures: [u16; 2048], needs: Cell, unit: u16) {
   claim every row in 0..max_rows {
     signatures[row]
       == (old signatures)[row] +% if needs > 7 and reaches(needs >> 3, row, 5) { unit } else { 0 }
-  } by {
-    entering(needs, row)
   }
 
   added = if needs > 7 { unit } else { 0 }
@@ -416,15 +388,6 @@ inline fn spread<done>(edit signatures: [u16; 2048], first: Size, terms: ProofOn
   }
 
   for at in 0..8 {
-    invariant every row in 0..max_rows {
-      signatures[row]
-        == if is_among(row - first, step, at) {
-          vectors[(row - first) / step][(row - first) % step]
-        } else {
-          (old signatures)[row]
-        }
-    }
-
     for k in 0..vector_size { signatures[first + at * step + k] = vectors[at][k] }
   }
 }
@@ -455,11 +418,9 @@ inline fn add_pairs(edit vectors: [[u16; 32]; 8], skill: Int) {
     }
 
     if ((at >> skill) & 1) == 1 {
-      prove at ^ (1 << skill) == at - (1 << skill) by { cases skill }
-      prove (((at - (1 << skill)) >> skill) & 1) == 0 by { cases skill }
+      prove at ^ (1 << skill) == at - (1 << skill)
       spec before = vectors
       for k in 0..vector_size {
-        invariant every r in 0..8 { r == at or vectors[r] == before[r] }
         invariant every j in 0..32 {
           vectors[at][j] == before[at][j] +% if j < k { before[at - (1 << skill)][j] } else { 0 }
         }

@@ -29,8 +29,6 @@ pub simd fn asked_in(sheet: [Answer]) -> List<Size> {
   asked.reserve(32)
   if sheet.size < 64 {
     for at, answer in sheet {
-      invariant asked == asked_before(sheet, at)
-
       if answer != :unanswered { asked.push(at) }
     }
 
@@ -39,8 +37,6 @@ pub simd fn asked_in(sheet: [Answer]) -> List<Size> {
 
   spec var done = 0
   for first in 0..sheet.size by 64 {
-    invariant done == first and asked == asked_before(sheet, done)
-
     push_asked(edit asked, sheet, first)
     spec done = min(first + 64, sheet.size)
   }

@@ -124,7 +124,6 @@ simd fn keys_of(rows: [RowNumber], grid: Grid, marks: Marks) -> List<Key> {
 
   var keys = List.filled(padded.size * lanes, Key(0))
   for first in 0..padded.size by rows_per_run {
-    invariant keys.size == padded.size * lanes
     invariant every at in 0..first {
       every lane in 0..lanes { keys[at * lanes + lane] == key_at(padded[at], lane, marks) }
     }
@@ -195,11 +194,7 @@ inline fn store_run(edit keys: [Key], sums: [[u64; 8]; 4]) {
   for j in 0..4 {
     invariant are_stored(keys, sums, 8 * j)
 
-    for k in 0..8 {
-      invariant are_stored(keys, sums, 8 * j + k)
-
-      store_row(edit keys, 8 * j + k, sums[j][k])
-    }
+    for k in 0..8 { store_row(edit keys, 8 * j + k, sums[j][k]) }
   }
 }
 
@@ -294,12 +289,7 @@ inline fn next_key(keys: [Key], start: Key) -> Int {
   claim every key in keys { key < start or key >= result }
 
   var nearest = worst_key
-  for at, key in keys {
-    invariant every done in keys[..at] { nearest <= done -% start }
-    invariant nearest == worst_key or keys.has(nearest +% start)
-
-    nearest = min(nearest, key -% start)
-  }
+  for key in keys { nearest = min(nearest, key -% start) }
 
   Int(start) + nearest
 }
@@ -317,11 +307,6 @@ inline fn add_fits(edit best_fits: BestFits, key: Key, keys: [Key], classes: Cla
 
     eight_rows = keys[first * lanes..][..64]
     found = masks.bitmask_x64(k => eight_rows[k] == key)
-    prove every at in first..first + 8 {
-      every lane in 0..lanes {
-        has_bit(found, (at - first) * lanes + lane) == (keys[at * lanes + lane] == key)
-      }
-    }
 
     if found == 0 { continue }
     for at, example in classes.examples[first..].first_items(8) {
@@ -329,10 +314,6 @@ inline fn add_fits(edit best_fits: BestFits, key: Key, keys: [Key], classes: Cla
         and are_added(best_fits, key, keys, classes, grid, first + at)
 
       in_row = u8.wrap(found >> (lanes * at))
-      proof bits_of_row(found, at)
-      prove every lane in 0..lanes {
-        has_bit(in_row, lane) == (keys[(first + at) * lanes + lane] == key)
-      }
 
       if in_row != 0 { add_class(edit best_fits, in_row, example, classes, grid) }
     }
@@ -358,7 +339,6 @@ inline fn add_class(
   most = grid.set_at(in_any, lane_skills_in(in_row))
   best_fits.add(fewest)
   best_fits.add(most)
-  prove is_within(fewest, best_fits) and is_within(most, best_fits)
   prove every lane in 0..lanes {
     every row in 0..max_rows {
       if has_bit(in_row, lane) and classes.is_with(row, example) {
@@ -368,7 +348,6 @@ inline fn add_class(
   } by {
     spans_lanes(in_row, lane)
     keeps_order(grid, in_all, 7 & ~lane_skills_in(in_row.reverse_bits()), u16(row), u16(lane))
-    keeps_order(grid, u16(row), u16(lane), in_any, lane_skills_in(in_row))
     between_fits(best_fits, fewest, grid.set_at(u16(row), u16(lane)), most)
   }
 }

@@ -41,8 +41,6 @@ pub fn valid_combinations(prerequisites: Prerequisites) -> List<SkillSet> {
 
   var valid = List<SkillSet>()
   for number in 0..1 << prerequisites.size {
-    invariant are_rising(valid, prerequisites.size) and every set in valid { set < number }
-
     combination = u16(number)
     if is_valid(combination, prerequisites) { valid.push(combination) }
   }
@@ -69,17 +67,7 @@ pub fn with_indirect(prerequisites: Prerequisites) -> Prerequisites {
 
   var earlier = prerequisites
   for middle in 0..earlier.size {
-    invariant earlier.size == prerequisites.size
-    invariant every combination: SkillSet {
-      if keeps(combination, prerequisites) { keeps(combination, earlier) }
-    }
-
     for skill in 0..earlier.size {
-      invariant earlier.size == prerequisites.size
-      invariant every combination: SkillSet {
-        if keeps(combination, prerequisites) { keeps(combination, earlier) }
-      }
-
       if has(earlier[skill], middle) { earlier[skill] |= earlier[middle] }
     }
   }
@@ -99,7 +87,6 @@ pub fn without_implied(skills: SkillSet, earlier: Prerequisites) -> SkillSet {
 
   var left = skills
   for skill, implied in earlier {
-    invariant left <= skills
     invariant every combination: SkillSet {
       if keeps(combination, earlier) { has_all(combination, left) == has_all(combination, skills) }
     }

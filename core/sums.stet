@@ -53,19 +53,13 @@ pub fn Plan.new(grid: Grid, chosen: [Cell]) -> Plan {
       has_bit(wanted[(earlier >> 3) & 127], earlier >> 10)
     }
 
-    proof adding_bit(wanted[(cell >> 3) & 127], cell >> 10)
     wanted[(cell >> 3) & 127] |= u16(1) << (cell >> 10)
   }
 
   (kept_of_group, kept_of_all, first_place) = rows_to_keep(wanted)
   var group_starts = [u16(0); 16]
   for number in 0..16 {
-    invariant every start in group_starts {
-      start + kept_of_all.size <= run_count(groups.size) * kept_of_all.size
-    }
-
     run = numbers.find(u8(number)) else numbers.size
-    proof run_fits(run, run_count(groups.size), kept_of_all.size)
     group_starts[number] = u16(run * kept_of_all.size)
   }
 
@@ -107,9 +101,7 @@ fn rows_to_keep(wanted: [u16; 128]) -> (List<Kept>, List<u16>, [Int; 128]) {
 
   var kept_of_group = List<Kept>(), kept_of_all = List<u16>(), first_place = [0; 128], count = 0
   for row in 0..rows_per_block {
-    invariant kept_of_all.size == rows_kept(kept_of_group) <= 8 * row and kept_of_group.size <= row
     invariant count == sums_kept(kept_of_all) and 0 <= count <= 16 * kept_of_all.size
-    invariant every r in 0..128 { r % 16 >= row or has_room(r, wanted, first_place, count) }
 
     var blocks: u8 = 0
     for block in 0..8 {

@@ -12,12 +12,6 @@ spec fn is_counted(row: Int, grid: Grid) -> Bool {
   0 <= row < max_rows and (row + 1) * lanes <= max(1 << (grid.row_skills + 3), 128)
 }
 
-proof fn block_is_counted(block: BlockNumber, grid: Grid) {
-  require Int(block) * rows_per_block < 1 << grid.row_skills
-
-  claim is_counted((Int(block) + 1) * rows_per_block - 1, grid) by { cases grid.row_skills }
-}
-
 // Whether this is some combination's misfit, or infinity.
 spec fn Fits.is_misfit(self, misfit: F64, grid: Grid) -> Bool {
   identical(misfit, F64.infinity()) or any row in 0..max_rows {
@@ -52,12 +46,4 @@ spec fn Fits.are_added(
       }
     }
   }
-}
-
-proof fn key_is_counted(slips: u32, guesses: u32, marks: Marks) {
-  require has_keys_within(max_keys, marks), slips <= marks.wrong.size, guesses <= marks.right.size
-
-  claim slips *% u32(marks.right.size + 1) +% guesses < key_count(marks)
-
-  prove 0 <= slips * (marks.right.size + 1) + guesses < key_count(marks) <= max_keys
 }

@@ -17,20 +17,6 @@ spec fn have_had(counts: [u8], questions: [SkillSet], first: Int, done: Int) -> 
   every at in 0..counts.size { counts[at] == reached(questions, first + at, done) }
 }
 
-proof fn one_more(questions: [SkillSet], end: Int, set: Int, done: Int) {
-  require 0 <= end < questions.size
-  claim reached(questions[..end + 1], set, done)
-    == reached(questions[..end], set, done) + Int(reaches(questions[end], set, done))
-}
-
-proof fn entering(needs: SkillSet, set: Int) {
-  require 0 <= set < 16_384
-  claim reaches(needs, set, 6)
-      == (set / 64 == needs >> 6 and (u8(set % 64) & u8(needs & 63)) == u8(needs & 63)) by {
-    unfold reaches(needs, set, 6)
-  }
-}
-
 proof fn one_pass(questions: [SkillSet], set: Int, skill: Int) {
   require 0 <= set < 16_384, 0 <= skill < 14
   decreases questions.size
@@ -42,9 +28,6 @@ proof fn one_pass(questions: [SkillSet], set: Int, skill: Int) {
     end = questions.size - 1
     one_pass(questions[..end], set, skill)
     passes.one_pass(questions[end], set, skill)
-    one_more(questions, end, set, skill + 1)
-    one_more(questions, end, set, skill)
-    one_more(questions, end, set - (1 << skill), skill)
   }
 }
 
@@ -76,11 +59,9 @@ proof fn place_in_run(first: Int, done: Int, more: Int, run: Int, at: Int, skill
   require 0 <= first < 16_384, first % (1 << (done + more)) == 0
 
   spec set = first + run * (1 << done) + at
-  claim 0 <= set < 16_384 by { cases done == 6, more }
-  claim ((set >> (done + skill)) & 1) == ((run >> skill) & 1) by { cases done == 6, more, skill }
-  claim set - (1 << (done + skill)) == first + (run - (1 << skill)) * (1 << done) + at by {
-    cases done == 6, skill
-  }
+  claim 0 <= set < 16_384
+  claim ((set >> (done + skill)) & 1) == ((run >> skill) & 1)
+  claim set - (1 << (done + skill)) == first + (run - (1 << skill)) * (1 << done) + at
 }
 
 proof fn last_pass(questions: [SkillSet], set: Int, done: Int) {
@@ -90,14 +71,6 @@ proof fn last_pass(questions: [SkillSet], set: Int, done: Int) {
   prove every needs in questions { reaches(needs, set, done) == ((needs & ~u16(set)) == 0) } by {
     passes.last_pass(needs, set, done)
   }
-
-  unfold reached(questions, set, done)
-}
-
-proof fn counts_add(questions: [SkillSet], start: Int, end: Int, set: SkillSet) {
-  require 0 <= start <= end <= questions.size
-  claim plain_count(questions[..end], set)
-    == plain_count(questions[..start], set) + plain_count(questions[start..end], set)
 }
 
 // If rising sets are as many as they can be, each is at its own position.
@@ -111,8 +84,5 @@ proof fn rising_sets(sets: [SkillSet], limit: Int) {
     every at, set in sets { set == at }
   }
 
-  if sets.size > 0 {
-    prove every at in 0..sets.size { sets[at] >= at }
-    rising_sets(sets[..sets.size - 1], sets[sets.size - 1])
-  }
+  if sets.size > 0 { rising_sets(sets[..sets.size - 1], sets[sets.size - 1]) }
 }

@@ -14,14 +14,6 @@ proof fn one_place(set: SkillSet, row_skills: RowSkills) {
   }
 }
 
-proof fn one_lane(mask: u8, added: Int) {
-  require 0 <= added < lanes
-
-  claim every lane in 0..8 {
-    ((((mask | (u8(1) << added)) >> lane) & 1) == 1) == (((mask >> lane) & 1) == 1 or lane == added)
-  }
-}
-
 // A set's cell is a lane of a row, and `set_at` gives the set back.
 pub proof fn has_a_cell(grid: Grid, set: SkillSet) {
   require set < 8 << grid.row_skills

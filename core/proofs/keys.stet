@@ -63,7 +63,6 @@ proof fn filling_holes(keys: [Key], at: Int, valid: u8) {
       == if ((valid >> lane) & 1) == 1 { keys[at * lanes + lane] } else { worst_key }
   } by {
     prove byte_of(lanes_outside[valid], lane) == if ((valid >> lane) & 1) == 1 { 0 } else { 255 }
-    prove byte_of(keys.load_le64(at * lanes), lane) == keys[at * lanes + lane]
   }
 }
 
@@ -99,15 +98,6 @@ spec fn key_after(done: Int, row: RowNumber, lane: Int, marks: Marks) -> Int {
     + (marks.right.size - plain_count(marks.right[..done - wrong], cell))
 }
 
-proof fn key_after_fits(done: Int, row: RowNumber, lane: Int, marks: Marks) {
-  require 0 <= done <= marks.wrong.size + marks.right.size, 0 <= lane < lanes, has_few_keys(marks)
-
-  claim 0 <= key_after(done, row, lane, marks) <= 255
-  claim if done == 0 { key_after(done, row, lane, marks) == marks.right.size }
-
-  unfold key_after(done, row, lane, marks)
-}
-
 proof fn next_answer(done: Int, row: RowNumber, lane: Int, marks: Marks) {
   require 0 <= done < marks.wrong.size + marks.right.size, 0 <= lane < lanes
 
@@ -117,16 +107,6 @@ proof fn next_answer(done: Int, row: RowNumber, lane: Int, marks: Marks) {
   claim key_after(done + 1, row, lane, marks)
     == key_after(done, row, lane, marks)
       + if not is_able { 0 } else if is_wrong { marks.right.size + 1 } else { -1 }
-
-  unfold key_after(done, row, lane, marks)
-  unfold key_after(done + 1, row, lane, marks)
-  cell = u16(Int(row) * lanes + lane)
-  prove if is_wrong {
-    plain_count(marks.wrong[..done + 1], cell)
-      == plain_count(marks.wrong[..done], cell) + Int(is_able)
-  }
-
-  cases is_wrong, is_able
 }
 
 proof fn row_and_lane(needs: u16, row: RowNumber, lane: Int) {
@@ -140,13 +120,9 @@ proof fn bytes_of_term(skills: u16, width: u8, lane: Int) {
   require skills < 8, 0 <= lane < lanes
 
   claim byte_of(lanes_with[skills] *% u64(width), lane)
-      == if (skills & ~u16(lane)) == 0 { width } else { 0 } by {
-    cases skills
-  }
+    == if (skills & ~u16(lane)) == 0 { width } else { 0 }
 
-  claim byte_of(lanes_with[skills], lane) == if (skills & ~u16(lane)) == 0 { 1 } else { 0 } by {
-    cases skills
-  }
+  claim byte_of(lanes_with[skills], lane) == if (skills & ~u16(lane)) == 0 { 1 } else { 0 }
 }
 
 // If no byte carries or borrows, a u64's bytes are added or subtracted one by one.
@@ -206,7 +182,6 @@ proof fn next_term(done: Int, before: u64, row: RowNumber, marks: Marks) {
             -Int(byte_of(change, lane))
           }
   } by {
-    key_after_fits(done + 1, row, lane, marks)
     next_answer(done, row, lane, marks)
     row_and_lane(needs, row, lane)
     bytes_of_term(needs & 7, width, lane)
@@ -225,11 +200,6 @@ proof fn terms_so_far(done: Int, terms: [(u64, u64)], start: u64, row: RowNumber
   if done > 0 {
     terms_so_far(done - 1, terms, start, row, marks)
     next_term(done - 1, sum_of(terms[..done - 1], start, row), row, marks)
-  } else {
-    prove every lane in 0..lanes { byte_of(start, lane) == key_after(0, row, lane, marks) } by {
-      key_after_fits(0, row, lane, marks)
-      bytes_of_term(0, u8(marks.right.size), lane)
-    }
   }
 }
 
@@ -239,7 +209,6 @@ proof fn terms_make_keys(terms: [(u64, u64)], start: u64, row: RowNumber, lane: 
   claim byte_of(sum_of(terms, start, row), lane) == key_at(row, lane, marks)
 
   terms_so_far(terms.size, terms, start, row, marks)
-  unfold key_after(terms.size, row, lane, marks)
 }
 
 // The best keys.
@@ -272,12 +241,6 @@ proof fn more_guesses_fit_worse(costs: Costs, slips: u8, guesses: u8, more: u8) 
   )
 }
 
-proof fn more_slips_fit_no_better(costs: Costs, slips: u8, more: u8, guesses: u8) {
-  require are_telling(costs), slips <= more
-
-  claim costs.misfit(F64(Int(slips)), 0.0) <= costs.misfit(F64(Int(more)), F64(Int(guesses)))
-}
-
 // A later key either has more guesses with the same slips, or has more slips.
 proof fn later_key(key: Key, later: Key, costs: Costs, width: Int) {
   require are_telling(costs), 0 < width <= 255, key < later
@@ -294,7 +257,6 @@ proof fn later_key(key: Key, later: Key, costs: Costs, width: Int) {
     more_guesses_fit_worse(costs, u8(slips), u8(Int(key) % width), u8(Int(later) % width))
   } else {
     prove slips + 1 <= Int(later) / width
-    more_slips_fit_no_better(costs, u8(slips + 1), u8(Int(later) / width), u8(Int(later) % width))
   }
 }
 
@@ -362,8 +324,6 @@ proof fn key_has_misfit(row: Int, lane: Int, costs: Costs, marks: Marks) {
     misfit_of(Key(key_at(row, lane, marks)), costs, marks.right.size + 1),
     belief.misfit_at(row, lane, costs, marks),
   )
-
-  key_fits(row, lane, marks)
 }
 
 proof fn best_has_best_key(
@@ -387,12 +347,8 @@ proof fn best_has_best_key(
 
   best_is_not_worst(row, lane, grid, costs, marks)
   key_has_misfit(row, lane, costs, marks)
-  prove grid.valid_in(row) != 0
-  prove 0 <= at < classes.examples.size
-    and row_classes.are_alike(row, classes.examples[at], grid, marks)
   prove grid.has(classes.examples[at], lane)
     and key_at(classes.examples[at], lane, marks) == key_at(row, lane, marks)
-  prove keys[at * lanes + lane] == key_at(row, lane, marks)
   prove every i, other in keys {
     if other < worst_key {
       fits_best(
@@ -407,8 +363,6 @@ proof fn best_has_best_key(
       classes.examples[0]
     }
 
-    prove keys[(i / lanes) * lanes + i % lanes] == other
-    prove grid.has(example, i % lanes) and other == key_at(example, i % lanes, marks)
     key_has_misfit(example, i % lanes, costs, marks)
   }
 }
@@ -443,14 +397,6 @@ spec fn are_added(
         has_class(best_fits, lane, classes.examples[at], classes, grid)
       }
     }
-  }
-}
-
-proof fn bits_of_row(found: u64, at: Int) {
-  require 0 <= at < 8
-
-  claim every lane in 0..8 {
-    has_bit(u8.wrap(found >> (lanes * at)), lane) == has_bit(found, at * lanes + lane)
   }
 }
 

@@ -14,18 +14,11 @@ pub spec fn reaches(needs: u16, set: Int, done: Int) -> Bool {
 pub proof fn one_pass(needs: u16, set: Int, skill: Int) {
   require 0 <= set < 16_384, 0 <= skill < 14
   claim Int(reaches(needs, set, skill + 1))
-      == Int(reaches(needs, set, skill))
-        + Int(((set >> skill) & 1) == 1 and reaches(needs, set - (1 << skill), skill)) by {
-    unfold reaches(needs, set, skill + 1)
-    unfold reaches(needs, set, skill)
-    unfold reaches(needs, set - (1 << skill), skill)
-    cases skill
-  }
+    == Int(reaches(needs, set, skill))
+      + Int(((set >> skill) & 1) == 1 and reaches(needs, set - (1 << skill), skill))
 }
 
 pub proof fn last_pass(needs: u16, set: Int, done: Int) {
   require 0 <= done <= 14, 0 <= set < 1 << done, needs < 1 << done
-  claim reaches(needs, set, done) == ((needs & ~u16(set)) == 0) by {
-    unfold reaches(needs, set, done)
-  }
+  claim reaches(needs, set, done) == ((needs & ~u16(set)) == 0)
 }

@@ -71,16 +71,6 @@ proof fn one_more(terms: Terms, cells: [Cell], at: Int, base: Int, done: Int, en
 
 // The passes.
 
-proof fn entering(needs: Cell, row: Int) {
-  require needs < max_rows * lanes, 0 <= row < max_rows
-
-  spec first_five = (needs >> 3) & 31
-  claim reaches(needs >> 3, row, 5)
-      == (row / 32 == needs >> 8 and (u16(row % 32) & first_five) == first_five) by {
-    unfold reaches(needs >> 3, row, 5)
-  }
-}
-
 proof fn one_pass(terms: Terms, cells: [Cell], base: Int, row: Int, skill: Int) {
   require 0 <= row < max_rows, 0 <= skill < 11
   decreases cells.size
@@ -95,11 +85,8 @@ proof fn one_pass(terms: Terms, cells: [Cell], base: Int, row: Int, skill: Int) 
 
   if cells.size > 0 {
     last = cells.size - 1
-    prove if ((row >> skill) & 1) == 1 { 0 <= row - (1 << skill) < max_rows } by { cases skill }
     one_pass(terms, cells[..last], base, row, skill)
     passes.one_pass(cells[last] >> 3, row, skill)
-    one_more(terms, cells, last, base, skill + 1, 16)
-    one_more(terms, cells, last, base, skill, 16)
   }
 }
 
@@ -119,11 +106,9 @@ proof fn place_in_vector(first: Int, done: Int, at: Int, k: Int, skill: Int) {
   require is_start(first, done), 0 <= at < 8, 0 <= k < 32, 0 <= skill < 3
 
   spec row = first + at * (1 << done) + k
-  claim 0 <= row < max_rows by { cases done == 5 }
-  claim ((row >> (done + skill)) & 1) == ((at >> skill) & 1) by { cases done == 5, skill }
-  claim row - (1 << (done + skill)) == first + (at - (1 << skill)) * (1 << done) + k by {
-    cases done == 5, skill
-  }
+  claim 0 <= row < max_rows
+  claim ((row >> (done + skill)) & 1) == ((at >> skill) & 1)
+  claim row - (1 << (done + skill)) == first + (at - (1 << skill)) * (1 << done) + k
 }
 
 proof fn pass_in_vectors(terms: Terms, first: Int, done: Int, skill: Int) {
@@ -159,9 +144,6 @@ proof fn next_group(terms: Terms, cells: [Cell], base: Int, row: Int, group: Int
     next_group(terms, cells[..last], base, row, group)
     one_more(terms, cells, last, base, 11, group + 1)
     one_more(terms, cells, last, base, 11, group)
-    is_counted = is_in_group(cells[last], base, group) and reaches(cells[last] >> 3, row, 11)
-    prove digit(cells, base, group, row) == digit(cells[..last], base, group, row) + Int(is_counted)
-    cases is_counted
   }
 }
 
@@ -180,13 +162,9 @@ proof fn next_digit(terms: Terms, row: Int, group: Int) {
     == terms.sum_before(group, row, 11) + terms.units[group] * terms.digit(group, row)
 
   next_group(terms, terms.marks.wrong, 0, row, group)
+
+  // The same goes for the right answers.
   next_group(terms, terms.marks.right, 8, row, group)
-}
-
-proof fn fits_in_place(low: Int, unit: Int, digit: Int, most: Int) {
-  require 0 < low <= unit, 0 <= digit <= most
-
-  claim 0 < low + unit * digit <= unit * (most + 1)
 }
 
 proof fn one_way_to_write(unit: Int, low: Int, digit: Int, other_low: Int, other_digit: Int) {
@@ -211,13 +189,6 @@ proof fn is_in_range(terms: Terms, shape_count: Int, shape: Int, row: Int, end: 
     group = end - 1
     is_in_range(terms, shape_count, shape, row, group)
     next_digit(terms, row, group)
-    size = group_size(terms.marks.wrong, 0, group) + group_size(terms.marks.right, 8, group)
-    fits_in_place(
-      shape + terms.sum_before(group, row, 11),
-      terms.units[group],
-      terms.digit(group, row),
-      size,
-    )
   }
 }
 
@@ -236,6 +207,8 @@ proof fn same_digits(terms: Terms, grid: Grid, row: Int, other: Int, end: Int) {
     is_in_range(terms, grid.shape_count, grid.shapes[row], row, group)
     is_in_range(terms, grid.shape_count, grid.shapes[other], other, group)
     next_digit(terms, row, group)
+
+    // Both rows' sums split into a low part and a digit, and there's only one way to do that.
     next_digit(terms, other, group)
     one_way_to_write(
       terms.units[group],
@@ -263,8 +236,6 @@ proof fn row_and_lane(needs: Cell, row: Int, lane: Int) {
   claim ((needs & ~u16(row * lanes + lane)) == 0)
     == (reaches(needs >> 3, row, 11) and ((needs & 7) & ~u16(lane)) == 0)
   claim ((needs & ~u16(lane)) == 0) == is_counted_before(needs, row, lane, 0)
-
-  passes.last_pass(needs >> 3, row, 11)
 }
 
 proof fn count_next_group(cells: [Cell], base: Int, row: Int, lane: Int, end: Int) {
@@ -298,13 +269,6 @@ proof fn same_counts(cells: [Cell], base: Int, row: Int, other: Int, lane: Int, 
     same_counts(cells, base, row, other, lane, end - 1)
     count_next_group(cells, base, row, lane, end)
     count_next_group(cells, base, other, lane, end)
-  } else {
-    prove every needs in cells {
-      is_counted_before(needs, row, lane, 0) == is_counted_before(needs, other, lane, 0)
-    } by {
-      row_and_lane(needs, row, lane)
-      row_and_lane(needs, other, lane)
-    }
   }
 }
 
@@ -318,10 +282,6 @@ proof fn same_plain_counts(cells: [Cell], base: Int, row: Int, other: Int, lane:
   claim plain_count(cells, u16(row * lanes + lane)) == plain_count(cells, u16(other * lanes + lane))
 
   same_counts(cells, base, row, other, lane, 8)
-  prove plain_count(cells, u16(row * lanes + lane))
-    == cells.count(needs => is_counted_before(needs, row, lane, 8))
-  prove plain_count(cells, u16(other * lanes + lane))
-    == cells.count(needs => is_counted_before(needs, other, lane, 8))
 }
 
 proof fn same_signature(terms: Terms, grid: Grid, row: Int, other: Int) {
@@ -333,13 +293,9 @@ proof fn same_signature(terms: Terms, grid: Grid, row: Int, other: Int) {
 
   same_digits(terms, grid, row, other, 16)
   (wrong, right) = (terms.marks.wrong, terms.marks.right)
-  prove every group in 0..8 { digit(wrong, 0, group, row) == digit(wrong, 0, group, other) } by {
-    prove group_size(right, 8, group) == 0 and terms.digit(group, row) == terms.digit(group, other)
-  }
+  prove every group in 0..8 { digit(wrong, 0, group, row) == digit(wrong, 0, group, other) }
 
-  prove every group in 8..16 { digit(right, 8, group, row) == digit(right, 8, group, other) } by {
-    prove group_size(wrong, 0, group) == 0 and terms.digit(group, row) == terms.digit(group, other)
-  }
+  prove every group in 8..16 { digit(right, 8, group, row) == digit(right, 8, group, other) }
 
   prove every lane in 0..lanes {
     slips_at(row, lane, terms.marks) == slips_at(other, lane, terms.marks)

@@ -65,16 +65,9 @@ proof fn counts_in_grid(course: Course, sheet: [Answer], marks: Marks, set: Comb
   claim belief.slips_at(cell / 8, cell % 8, marks) == plain_slips(set, sheet, course.needs)
   claim belief.guesses_at(cell / 8, cell % 8, marks) == plain_guesses(set, sheet, course.needs)
 
-  prove set < 8 << course.grid.row_skills
   grids.has_a_cell(course.grid, set)
   counts_of_marks(cell, sheet, course.cells, sheet.size)
   same_counts(sheet, set, course.needs, cell, course.cells)
-}
-
-proof fn has_every_skill(set: Combination, skill_count: Int) {
-  require 0 <= skill_count <= max_skills, set < 1 << skill_count
-
-  claim (set & ~u16((1 << skill_count) - 1)) == 0
 }
 
 proof fn an_expert_never_guesses(course: Course, sheet: [Answer], marks: Marks) {
@@ -83,15 +76,7 @@ proof fn an_expert_never_guesses(course: Course, sheet: [Answer], marks: Marks) 
   claim short_sheets.needs_no_guesses(course.grid, marks)
 
   expert = u16((1 << course.skills.size) - 1)
-  prove every set in course.prerequisites { (set & ~expert) == 0 } by {
-    has_every_skill(set, course.skills.size)
-  }
-
-  prove every set in course.needs { (set & ~expert) == 0 } by {
-    has_every_skill(set, course.skills.size)
-  }
-
-  prove skill_sets.keeps(expert, course.prerequisites)
+  prove every set in course.needs { (set & ~expert) == 0 }
   counts_in_grid(course, sheet, marks, expert)
   prove plain_guesses(expert, sheet, course.needs) == 0
 }
@@ -149,25 +134,6 @@ proof fn misfit_is_a_number(course: Course, sheet: [Answer], set: Combination) {
   require sheet.size == course.questions.size, has_sane_costs(course)
 
   claim 0.0 <= course.misfit(set, sheet) <= course.misfit(set, sheet) * (1.0 + 1e-12)
-
-  counts_give_a_number(
-    course.costs,
-    u32(plain_slips(set, sheet, course.needs)),
-    u32(plain_guesses(set, sheet, course.needs)),
-  )
-  margin_never_lowers(course.misfit(set, sheet))
-}
-
-proof fn counts_give_a_number(costs: Costs, slips: u32, guesses: u32) {
-  require 0.0 <= costs.per_slip < 1e3, 0.0 <= costs.per_guess < 1e3
-
-  claim 0.0 <= costs.per_slip * F64(Int(slips)) + costs.per_guess * F64(Int(guesses))
-}
-
-proof fn margin_never_lowers(misfit: F64) {
-  require misfit >= 0.0
-
-  claim misfit <= misfit * (1.0 + 1e-12)
 }
 
 // Returns one of the first `end` combinations that has the least misfit.
@@ -194,14 +160,9 @@ proof fn some_combination_fits_best(course: Course, sheet: [Answer]) {
   claim any best in course.combinations { course.fits_best(best, sheet) }
 
   prove skill_sets.keeps(0, course.prerequisites)
-  prove course.combinations.has(0)
 
   best = least_misfit_among(course, sheet, course.combinations.size)
   prove every other in course.combinations {
     course.misfit(best, sheet) <= course.misfit(other, sheet) * (1.0 + 1e-12)
-  } by {
-    misfit_is_a_number(course, sheet, other)
   }
-
-  prove course.fits_best(best, sheet)
 }

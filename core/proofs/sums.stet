@@ -32,17 +32,3 @@ proof fn next_bit(mask: u16, at: Int) {
 
   claim ones_below(mask, at + 1) == ones_below(mask, at) + Int((mask & (u16(1) << at)) != 0)
 }
-
-proof fn adding_bit(mask: u16, at: Int) {
-  require 0 <= at < 16
-
-  claim every k in 0..16 {
-    has_bit(mask | (u16(1) << at), k) == (has_bit(mask, k) or k == at)
-  }
-}
-
-proof fn run_fits(run: Int, count: Int, size: Int) {
-  require 0 <= run < count <= 16, 0 <= size <= 128
-
-  claim 0 <= run * size <= max_rows and run * size + size <= count * size
-}
