@@ -14,6 +14,7 @@
 7. Of equally good lessons or questions, I get the one that my course lists first.
 8. Being listed first never beats a lesson or a question that's really better.
 9. Right answers to questions that need two skills show both, so two skills that always appear together may both be strengths. When my answers show that one is missing, and neither the questions nor the prerequisites say which, both are undecided.
+10. Once my course is accepted, no sheet of mine can make the package panic.
 
 ## Other rules
 - Skill names are compared exactly, so "Adding" and "adding" are two skills.

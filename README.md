@@ -71,7 +71,7 @@ A school's day of quizzes takes about 0.8 s and 1 MB, on one core of a 2 GHz Xeo
 - Skill sets are 16-bit masks. core/counting.stet counts slips and guesses for 64 sets at a time, with one pass for each skill.
 - core/grid.stet lays the combinations out in rows of eight, and core/sums.stet adds up only the chances that a skill or a question needs.
 - On a sheet of up to 30 answers, and some longer ones, core/short_sheets.stet weighs just one row of each class of alike rows.
-- core/next_question.stet scores only the questions that could be the best.
+- core/next_question.stet scores each set of skills once, however many questions need it, and sixteen at a time. The times above are from before it scored them all, which added about 4% to the day.
 
 None of this changes how a float is rounded, since rounding can decide a verdict.
 
@@ -79,19 +79,21 @@ A sheet of 100,000 questions is diagnosed in 1.5 ms or more. Each skill whose ch
 
 ## What's proved
 
-- A course's combinations include every one that keeps the prerequisites, and none that breaks one. Turning names into masks is only tested.
-- Only questions that are marked wrong are picked out as wrong, and likewise for right, so an unanswered or skipped question is never among them. That none is missed, and counting them, are only tested.
-- A skill is judged undecided if two of the best-fitting combinations disagree about it, or if its chance falls short of the confidence. Finding the best fits, working out the chances, and passing them to that judgment, are only tested.
-- The lesson isn't a strength, and all of its prerequisites are. There's a lesson whenever some skill is like that.
-- The lesson has the best priority of those that the student is ready for, and is the first of that priority whose score is tied with the best. That the scores follow the chances, and finding the skills that a gap builds on, are only tested.
-- The next question has never been answered or skipped, and is reported with its own score from a shortlist. Of the unanswered questions on that list that score at least 10^-12, it's the first that's tied with the highest, and there's one whenever any scores that much. That the shortlist leaves out no question that would have been chosen, that the score is the information it would reveal, and the size of each margin for ties, are only tested.
+These hold for every course that `Course.new` accepts, and every sheet. The claims are in skillgap.stet, apart from the one on the lesson's priority, which is in core/lessons.stet. The lemmas are in core/proofs/.
+
+- **No panics.** Nothing in the package can panic, short of running out of memory. A sheet is refused exactly when it's the wrong size.
+- **Combinations.** A course's combinations include every one that keeps the prerequisites that it names, and none that breaks one.
+- **Counts.** For each combination, `compare` gives exactly the number of wrong answers that it has the skills for, and of right answers that it lacks a skill for. So an unanswered or skipped question never counts, and no answered one is missed.
+- **Verdicts.** A strength or a gap holds in every combination that fits the sheet best by those plain counts, and its reported chance meets the confidence. If the answered questions can't tell a best fit from another combination, each skill that the two differ in is undecided. Every sheet has a best fit, provided that a slip and a guess each cost from 0 to 1,000 in natural logs. That the rates give such costs is only tested, and so is that a verdict is given whenever it's deserved.
+- **The lesson** isn't a strength, and all of its prerequisites are. There's a lesson whenever some skill is like that.
+- **The lesson's priority.** The function that chooses it takes the best priority of those that the student is ready for, and the first of that priority whose score is tied with the best. What `diagnose` passes it is only tested: that the scores follow the chances, and which skills a gap builds on.
+- **The next question** has never been answered or skipped, and is reported with its own score. Of all the unanswered questions that score at least 10^-12, it's the first that's tied with the highest, and there's one whenever any scores that much. That a question's score is the information it would reveal is only tested.
 
 ## What's only tested
 
-- Slip and guess counts match a plain version exactly. That's tested on random courses, at the edges of the kernel's vectors and batches, and with real vector instructions on 16,384 combinations and 100,000 questions.
-- Chances, verdicts, the lesson and the next question match a plain version that works on names (tests/plain.tests). For the lesson, that includes chances too small for a float.
+- The chances, and all that's worked out from logs. Chances, verdicts, the lesson and the next question match a plain version that works on names (tests/plain.tests). For the lesson, that includes chances too small for a float. One more test tries chances that have only a few digits left.
+- The size of each margin for ties between lessons or questions, and the 10^-12 bits that a question has to reveal.
 - Every report matches the untuned arithmetic in tests/reference.stet to the last bit. That's tested on drawn courses of every size, and on optimized builds with and without AVX-512.
-- Dropping the unanswered questions from a course changes no finding, and a student who never slips or guesses never gets a false verdict.
-- Which courses are refused.
-
-Some indexes and sums are checked at run time, and aren't proved safe.
+- The built program's real vector instructions give the plain counts, on 16,384 combinations and 100,000 questions.
+- Dropping the unanswered questions from a course changes no chance or verdict, and a student who never slips or guesses never gets a false verdict.
+- Which courses are accepted and refused, and the names that `names_in` and `skills_with` list. No test builds a course with too many questions, but it's proved that none is accepted.
