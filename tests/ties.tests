@@ -146,3 +146,12 @@ test "a lower chance decides the lesson, even when both have lost digits" {
   report = course_of("a b c", questions).diagnose(sheet_of("-".repeat(2 * count + 5)))
   expect report.lesson?.skill == "b"
 }
+
+// Each wrong answer takes a third off the odds, so around 1,420 of them a's chance is just above
+// 10^-250 and b's is just below. Only b is then weighed again, and the two still have to compare.
+test "a lower chance decides the lesson, even when only one of them is weighed again" {
+  count = each(1410..=1430)
+  questions = "a ".repeat(count) + "b ".repeat(count + 1)
+  course = course_of("a b c d e f g h", questions, Settings { slip: 0.4, guess: 0.4 })
+  expect course.diagnose(sheet_of("-".repeat(2 * count + 1))).lesson?.skill == "b"
+}
