@@ -1,8 +1,11 @@
 # Notes
 
 ## Open questions about the spec
-- **Should a chance that's exactly at the confidence always get its verdict?** Today rounding decides. With slip and guess at 0.1, skills a to d with two questions each, and the sheet `-+.+.-.+`, b and d both have a chance of 0.9, but b is a strength and d is undecided. That can affect the lesson, since verdicts set the priorities. The owner has asked that verdicts stay as they are, so there's no margin here.
-- **Should the margin between questions grow on a very long sheet?** At about 100,000 answers, rounding in the chances can itself pass 10^-12 bits. Two questions that are equal only by coincidence, on skills with different answers, may then not count as tied. We keep the margin and the chances as the owner gave them.
+- **Should a chance that's exactly at the confidence get its verdict?** Today rounding decides, and that can break rule 7. Any cure changes some verdicts, which the owner has asked to stay as they are, so the two wishes conflict.
+  - Take unrelated skills a to d with two questions each, slip and guess at 0.1, and the sheet `..-.+.-.`. Nothing separates b from d, and both have a chance of exactly 0.1. But b is undecided and d is a gap, so the lesson is d, and not b.
+  - The default settings reach it too. If b builds on a, one right answer on a gives it a chance of exactly 0.9. It's undecided, so the lesson is a, and not b.
+  - On the first course, 208 of the 1,296 different sheets have such a chance, and 80 of them lose a verdict to rounding. We'd count a chance within one part in a billion of the confidence as meeting it, which changes those 80. The cautious alternative is to leave every such chance undecided, which changes 132.
+- **Should the margin between questions grow on a very long sheet?** At about 100,000 answers, rounding in the chances can itself pass 10^-12 bits, which can also break rule 7. Take slip and guess at 0.1, with 20,416 right and 20,417 wrong on a, and 29,584 right and 29,585 wrong on b. Another question on either would reveal the same, but b's is offered though a's comes first. We saw none up to 40,000 answers, and the two questions are equally useful, so we keep the margin and the chances as the owner gave them.
 
 ## Rules that must always hold
 1. My slips and lucky guesses are counted exactly as a plain version would count them.

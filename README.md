@@ -57,6 +57,7 @@ The settings are optional, and start as `Settings { slip: 0.1, guess: 0.2, confi
 - **The lesson** is a skill that isn't a strength, but whose prerequisites all are. Gaps come first, then undecided skills that a gap builds on, and then the rest. Within a priority, the lowest chance comes first.
 - **The next question** is the unanswered one whose answer is expected to reveal the most bits about the student's combination. A skipped one isn't offered again. To keep a quiz short, stop when `bits` gets small, as the demo does.
 - **Ties** go to the lesson or question that the course lists first, so list them in the order that you teach them. A chance within one part in a billion of the lowest is tied with it, and so is a question within 10^-12 bits of the most. Any larger difference decides, even between chances so small that they're reported as 0.
+- **Rounding** decides the verdict when a chance is exactly at `confidence`, as round rates can make it. Two skills with the same answers may then get different verdicts, and the later one may be the lesson. On a sheet of about 100,000 answers, rounding can also break a tie between questions. NOTES.md has examples of both.
 
 ## Speed
 
