@@ -85,14 +85,14 @@ These hold for every course that `Course.new` accepts, and every sheet. The clai
 - **No panics.** Nothing in the package can panic, short of running out of memory. A sheet is refused exactly when it's the wrong size.
 - **Combinations.** A course's combinations include every one that keeps the prerequisites that it names, and none that breaks one.
 - **Counts.** For each combination, `compare` gives exactly the number of wrong answers that it has the skills for, and of right answers that it lacks a skill for. So an unanswered or skipped question never counts, and no answered one is missed.
-- **Verdicts.** A strength or a gap holds in every combination that fits the sheet best by those plain counts, and its reported chance meets the confidence. If the answered questions can't tell a best fit from another combination, each skill that the two differ in is undecided. Every sheet has a best fit, provided that a slip and a guess each cost from 0 to 1,000 in natural logs. That the rates give such costs is only tested, and so is that a verdict is given whenever it's deserved.
+- **Verdicts.** A strength or a gap holds in every best fit, and its reported chance meets the confidence. A best fit is a combination whose slips and guesses cost the least, and every sheet has one if each cost is from 0 to 1,000. If the answered questions can't tell a best fit from another combination, each skill that the two differ in is undecided. Working out the two costs from the rates is only tested, and so is that a verdict is given whenever it's deserved.
 - **The lesson** isn't a strength, and all of its prerequisites are. There's a lesson whenever some skill is like that.
 - **The lesson's priority.** The function that chooses it takes the best priority of those that the student is ready for, and the first of that priority whose score is tied with the best. What `diagnose` passes it is only tested: that the scores follow the chances, and which skills a gap builds on.
-- **The next question** has never been answered or skipped, and is reported with its own score. Of all the unanswered questions that score at least 10^-12, it's the first that's tied with the highest, and there's one whenever any scores that much. That a question's score is the information it would reveal is only tested.
+- **The next question** has never been answered or skipped, and is reported with its own score. Of all the unanswered questions that score at least 10^-12, it's the first that's tied with the highest, and there's one whenever any scores that much. It's only tested that a question is scored on the skills that it needs, and that its score is the information it would reveal.
 
 ## What's only tested
 
-- The chances, and all that's worked out from logs. Chances, verdicts, the lesson and the next question match a plain version that works on names (tests/plain.tests). For the lesson, that includes chances too small for a float. One more test tries chances that have only a few digits left.
+- The chances, and all that's worked out from logs. Chances, verdicts, the lesson and the next question match a plain version that works on names (tests/plain.tests). For the lesson, that includes chances too small for a float. Two more tests try chances near 10^-250, and those that have only a few digits left. Verdicts are checked against the reported chances, so no test says what's right for a chance that's exactly at the confidence.
 - The size of each margin for ties between lessons or questions, and the 10^-12 bits that a question has to reveal.
 - Every report matches the untuned arithmetic in tests/reference.stet to the last bit. That's tested on drawn courses of every size, and on optimized builds with and without AVX-512.
 - The built program's real vector instructions give the plain counts, on 16,384 combinations and 100,000 questions.
