@@ -1,6 +1,6 @@
 // Courses and answer sheets that the tests share.
 import random
-import skillgap { Answer, Course, Question, Settings, Skill }
+import skillgap { Answer, Course, Question, Report, Settings, Skill, Verdict }
 
 // Returns a course whose skills are letters. The skill "c<ab" is c, with a and b as prerequisites,
 // and the question "ab" needs a and b.
@@ -26,6 +26,11 @@ pub fn sheet_of(marks: Str) -> List<Answer> {
     's' => Answer.skipped
     else => panic("unknown mark")
   })
+}
+
+// Returns the strengths, the gaps and the undecided skills, as in "ab/c/d".
+pub fn verdicts_in(report: Report) -> Text {
+  Verdict.all.map(verdict => report.skills_with(verdict).join("")).join("/")
 }
 
 // The skills are shuffled, so a prerequisite may be listed after the skill that needs it. Some

@@ -1,13 +1,9 @@
 import random
-import skillgap { Answer, Course, Question, Settings, Skill, Verdict }
-import ./helpers { course_of, random_course, random_settings, random_sheet, sheet_of }
+import skillgap { Answer, Course, Question, Settings, Skill }
+import ./helpers { course_of, random_course, random_settings, random_sheet, sheet_of, verdicts_in }
 import ./plain
 
-// Returns the strengths, the gaps and the undecided skills, as in "ab/c/d".
-fn summary(course: Course, marks: Str) -> Text {
-  report = course.diagnose(sheet_of(marks))
-  Verdict.all.map(verdict => report.skills_with(verdict).join("")).join("/")
-}
+fn summary(course: Course, marks: Str) -> Text { verdicts_in(course.diagnose(sheet_of(marks))) }
 
 test "enough answers settle a skill, and too few don't" {
   course = course_of("a b", "a a a b b b")
