@@ -353,6 +353,18 @@ pub fn Course.diagnose(self, sheet: [Answer]) -> Report fails WrongSheetSize {
     }
   }
 
+  // A skill that's likely enough gets its verdict, if the best fits that were found all agree.
+  claim if succeeds {
+    found = @weigh(Marks.of(sheet, sheets.asked_in(sheet), @cells)).best_fits
+    every at, finding in result.findings {
+      if skill_sets.has(found.in_all, at) {
+        (finding.verdict == :strength) == @is_likely_enough(finding.chance)
+      } else if not skill_sets.has(found.in_any, at) {
+        (finding.verdict == :gap) == @is_likely_enough(1.0 - finding.chance)
+      }
+    }
+  }
+
   // Every sheet has a best fit. That the rates give such costs is only tested.
   claim if succeeds and has_sane_costs(self) {
     any best in @combinations { @fits_best(best, sheet) }
@@ -478,6 +490,11 @@ spec fn plain_guesses(combination: Combination, sheet: [Answer], needs: [Combina
   require sheet.size == needs.size
 
   range_list(0, sheet.size).count(at => sheet[at] == :right and (needs[at] & ~combination) != 0)
+}
+
+// Whether a chance is at least the confidence, or short by no more than a billionth of it.
+spec fn Course.is_likely_enough(self, chance: F64) -> Bool {
+  chance >= @settings.confidence or @settings.confidence - chance <= @settings.confidence * 1e-9
 }
 
 // Whether no combination explains the sheet better than this one, apart from rounding.

@@ -1,6 +1,10 @@
 // Verdicts on chances that are at the confidence, or just short of it.
-import skillgap { Report, Settings }
-import ./helpers { course_of, is_close, sheet_of, verdicts_in }
+import random
+import skillgap { Course, Report, Settings }
+import ./helpers {
+  course_of, is_close, random_course, random_settings, random_sheet, sheet_of, verdicts_in,
+}
+import ./plain
 
 fn has_chances(report: Report, chances: [F64]) -> Bool {
   List
@@ -48,4 +52,57 @@ test "a chance at the confidence is undecided if the best fits disagree" {
   report = course_of("a b<a c<b", "a", Settings { confidence: 0.75 }).diagnose(sheet_of("."))
   expect has_chances(report, [0.75, 0.5, 0.25])
   expect verdicts_in(report) == "//abc" and report.lesson?.skill == "a"
+}
+
+// Here an even chance meets the confidence both ways, so the best fits say which verdict it gets.
+test "the margin holds at the lowest confidence" {
+  confidence = 0.500_000_000_000_000_1
+  right = course_of("a b<a", "b", Settings { slip: 0.2, guess: 0.4, confidence }).diagnose([:right])
+  expect has_chances(right, [0.75, 0.5]) and verdicts_in(right) == "ab//"
+  wrong = course_of("a b<a", "a", Settings { slip: 0.4, guess: 0.2, confidence }).diagnose([:wrong])
+  expect has_chances(wrong, [0.5, 0.25]) and verdicts_in(wrong) == "/ab/"
+  blank = course_of("a", "a", Settings { confidence }).diagnose([:unanswered])
+  expect has_chances(blank, [0.5]) and verdicts_in(blank) == "//a"
+}
+
+test "the margin holds at the highest confidence" {
+  (rate, if_right, if_wrong) = each((0.99e-9, "a//", "/a/"), (1.01e-9, "//a", "//a"))
+  course = course_of("a", "a", Settings { slip: rate, guess: rate, confidence: 1.0 - 1e-16 })
+  expect verdicts_in(course.diagnose([:right])) == if_right
+  expect verdicts_in(course.diagnose([:wrong])) == if_wrong
+}
+
+// A drawn confidence never lands on a chance, so this sets it from each skill's own.
+test "verdicts match the plain version at the confidence, and each side of the margin" (seed: u32) {
+  var rng = random.new(seed)
+  settings = random_settings(edit rng)
+  drawn = random_course(edit rng, rng.below(9), rng.below(40))
+  sheet = random_sheet(edit rng, drawn)
+  likely = plain.students(drawn.skills, drawn.questions, sheet, settings)
+  best = plain.best_fits(drawn.skills, drawn.questions, sheet, settings)
+  for at, skill in drawn.skills {
+    chance = plain.chance_of_skill(likely, skill.name)
+    for shortfall in [0.0, 0.99e-9, 1.01e-9] {
+      confidence = max(chance, 1.0 - chance) / (1.0 - shortfall)
+      if not (0.5 < confidence < 1.0) { continue }  // No course accepts it.
+      course = Course.new(drawn.skills, drawn.questions, Settings { ..settings, confidence })
+      deserved = plain.verdict(skill.name, likely, best, confidence)
+      expect course.diagnose(sheet).findings[at].verdict == deserved
+    }
+  }
+}
+
+// Of these 1,296 sheets, 208 have a chance that's exactly at the confidence.
+test "skills with the same answers get the same verdict, and the later is never the lesson" {
+  course = course_of("a b c d", "a a b b c c d d", Settings { slip: 0.1, guess: 0.1 })
+  pairs = ["..", "+.", "-.", "++", "+-", "--"]
+  for number in 0..1296 {
+    marks = [1, 6, 36, 216].map(place => pairs[number / place % 6])
+    report = course.diagnose(sheet_of(marks.join("")))
+    for at, finding in report.findings {
+      earlier = marks[..at].find(marks[at]) else continue
+      expect finding.verdict == report.findings[earlier].verdict
+      expect report.lesson?.skill != finding.skill
+    }
+  }
 }

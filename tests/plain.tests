@@ -1,5 +1,5 @@
 // A plain version of the package, which works on names and shares no code with it.
-import skillgap { Answer, Question, Report, Settings, Skill }
+import skillgap { Answer, Question, Report, Settings, Skill, Verdict }
 
 pub type Names = List<Text>
 
@@ -106,6 +106,16 @@ pub fn best_fits(
 
   best = scored.max_by(each => each.chance) else panic("the empty combination is always valid")
   scored.filter(each => each.chance > best.chance * 0.999_999).map(each => each.mastered)
+}
+
+// Returns the verdict that a skill deserves, given the likely students and the best fits.
+pub fn verdict(skill: Text, likely: [Student], best: [Names], confidence: F64) -> Verdict {
+  enough = confidence * 0.999_999_999
+  having = chance_of_skill(likely, skill)
+  lacking = likely.sum(student => if student.mastered.has(skill) { 0.0 } else { student.chance })
+  if having >= enough and best.all(mastered => mastered.has(skill)) { return :strength }
+  if lacking >= enough and not best.any(mastered => mastered.has(skill)) { return :gap }
+  :undecided
 }
 
 // Returns the natural log of each skill's chance, plus some constant. It keeps to logs throughout,

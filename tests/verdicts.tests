@@ -54,12 +54,9 @@ test "verdicts match the plain version" (seed: u32) {
   course = random_course(edit rng, rng.below(8), rng.below(30), settings)
   sheet = random_sheet(edit rng, course)
   best = plain.best_fits(course.skills, course.questions, sheet, settings)
+  likely = plain.students(course.skills, course.questions, sheet, settings)
   for finding in course.diagnose(sheet).findings {
-    holders = best.count(mastered => mastered.has(finding.skill))
-    is_strength = holders == best.size and finding.chance >= settings.confidence
-    is_gap = holders == 0 and finding.chance <= 1.0 - settings.confidence
-    expect (finding.verdict == :strength) == is_strength
-    expect (finding.verdict == :gap) == is_gap
+    expect finding.verdict == plain.verdict(finding.skill, likely, best, settings.confidence)
   }
 }
 
