@@ -44,7 +44,8 @@ pub data Settings {
   slip: F64 = 0.1,
   guess: F64 = 0.2,
 
-  // How likely a strength or a gap has to be to be reported as one. It's between 0.5 and 1.
+  // How likely a strength or a gap has to be to be reported as one. It's between 0.5 and 1. A
+  // chance that falls short by no more than one part in a billion of it still counts.
   confidence: F64 = 0.9,
 }
 
@@ -134,6 +135,7 @@ pub type Course {
     and @plan.is_for(@grid)
   claim are_cells_of(@cells, @needs, @grid, @combinations)
   claim @bank.sets.size == @questions.size and @skills.size < @bank.set_count == @plan.places.size
+  claim 0.5 < @settings.confidence < 1.0
 
   // The masks have the skills that the course names.
   claim every at, skill in @skills { is_set_of(@prerequisites[at], skill.prerequisites, @skills) }
@@ -342,8 +344,8 @@ pub fn Course.diagnose(self, sheet: [Answer]) -> Report fails WrongSheetSize {
   claim if succeeds {
     every at, finding in result.findings {
       finding.skill == @skills[at].name
-        and (finding.verdict != :strength or finding.chance >= @settings.confidence)
-        and (finding.verdict != :gap or 1.0 - finding.chance >= @settings.confidence)
+        and (finding.verdict != :strength or @is_likely_enough(finding.chance))
+        and (finding.verdict != :gap or @is_likely_enough(1.0 - finding.chance))
     }
   }
 

@@ -26,6 +26,14 @@ pub fn BestFits.add(edit self, combination: SkillSet) {
 // The margin keeps rounding from breaking a tie, as between a slip and a guess at equal rates.
 pub fn fits_best(misfit: F64, least_misfit: F64) -> Bool { misfit <= least_misfit * (1.0 + 1e-12) }
 
+// Round rates often put a chance exactly at the confidence. The margin keeps rounding from costing
+// it its verdict.
+fn meets(chance: F64, confidence: F64) -> Bool {
+  claim if 0.5 < confidence < 1.0 and chance >= confidence { result }
+
+  confidence - chance <= confidence * 1e-9
+}
+
 pub fn judge(skill: SkillIndex, chance: F64, best: BestFits, confidence: F64) -> Verdict {
   // If two of the best fits disagree about a skill, it's undecided, whatever its chance.
   claim every combination: SkillSet {
@@ -34,12 +42,12 @@ pub fn judge(skill: SkillIndex, chance: F64, best: BestFits, confidence: F64) ->
     }
   }
 
-  claim if result == :strength { chance >= confidence }
-  claim if result == :gap { 1.0 - chance >= confidence }
+  claim if result == :strength { meets(chance, confidence) }
+  claim if result == :gap { meets(1.0 - chance, confidence) }
 
   // These are worked out without branches, which couldn't be predicted.
-  is_strength = (chance >= confidence) & has(best.in_all, skill)
-  is_gap = (1.0 - chance >= confidence) & (not has(best.in_any, skill))
+  is_strength = meets(chance, confidence) & has(best.in_all, skill)
+  is_gap = meets(1.0 - chance, confidence) & (not has(best.in_any, skill))
   [Verdict.undecided, :strength, :gap, :strength][Int(is_strength) + 2 * Int(is_gap)]
 }
 

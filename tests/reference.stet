@@ -1,5 +1,5 @@
 // The package's arithmetic as it was before it was tuned, one number at a time and in the same
-// order. The package has to agree with it to the last bit, since rounding can decide a verdict.
+// order. The package has to agree with it to the last bit, so that tuning changes no report.
 import skillgap { Answer, Comparison, Course, Finding, NextQuestion, Report, Settings, Verdict }
 
 fn set_of(names: [Text], course: Course) -> u16 {
@@ -49,12 +49,14 @@ pub fn diagnose(course: Course, settings: Settings, sheet: [Answer]) -> Report {
     if misfit <= worst_of_best { best.push(combinations[at]) }
   }
 
+  margin = settings.confidence * 1e-9
   findings = List.filled_by(course.skills.size, skill => {
     chance = sums[1 << skill] / sums[0]
     var verdict = Verdict.undecided
-    if chance >= settings.confidence and best.all(each => has(each, skill)) {
+    if settings.confidence - chance <= margin and best.all(each => has(each, skill)) {
       verdict = :strength
-    } else if 1.0 - chance >= settings.confidence and not best.any(each => has(each, skill)) {
+    } else if settings.confidence - (1.0 - chance) <= margin
+        and not best.any(each => has(each, skill)) {
       verdict = :gap
     }
 
