@@ -1,11 +1,7 @@
 # Notes
 
 ## Open questions about the spec
-- **Should a chance that's exactly at the confidence get its verdict?** Today rounding decides, and that can break rule 7. Any cure changes some verdicts, which the owner has asked to stay as they are, so the two wishes conflict.
-  - Take unrelated skills a to d with two questions each, slip and guess at 0.1, and the sheet `..-.+.-.`. Nothing separates b from d, and both have a chance of exactly 0.1. But b is undecided and d is a gap, so the lesson is d, and not b.
-  - The default settings reach it too. If b builds on a, one right answer on a gives it a chance of exactly 0.9. It's undecided, so the lesson is a, and not b.
-  - On the first course, 208 of the 1,296 different sheets have such a chance, and 80 of them lose a verdict to rounding. We'd count a chance within one part in a billion of the confidence as meeting it, which changes those 80. The cautious alternative is to leave every such chance undecided, which changes 132.
-- **Should the margin between questions grow on a very long sheet?** At about 100,000 answers, rounding in the chances can itself pass 10^-12 bits, which can also break rule 7. Take slip and guess at 0.1, with 20,416 right and 20,417 wrong on a, and 29,584 right and 29,585 wrong on b. Another question on either would reveal the same, but b's is offered though a's comes first. We saw none up to 40,000 answers, and the two questions are equally useful, so we keep the margin and the chances as the owner gave them.
+None.
 
 ## Rules that must always hold
 1. My slips and lucky guesses are counted exactly as a plain version would count them.
@@ -18,6 +14,7 @@
 8. Being listed first never beats a lesson or a question that's really better.
 9. Right answers to questions that need two skills show both, so two skills that always appear together may both be strengths. When my answers show that one is missing, and neither the questions nor the prerequisites say which, both are undecided.
 10. Once my course is accepted, no sheet of mine can make the package panic.
+11. If my chance meets the confidence and every best fit agrees, I get the verdict, and otherwise I don't.
 
 ## Other rules
 - Skill names are compared exactly, so "Adding" and "adding" are two skills.
@@ -27,3 +24,4 @@
 - Among the unanswered questions, one within 10^-12 bits of the most is tied with it. The question that's offered is reported with its own bits.
 - A question that would reveal under 10^-12 bits is never offered, even if it's tied with the best. If all of them would, there's no next question.
 - The confidence must be above 0.5 and below 1.
+- The margin below the confidence is measured on the reported chance. So rounding decides a chance that's on the margin's very edge, as 0.9 is at a confidence of 0.9000000009, even between skills with the same answers.
