@@ -47,6 +47,10 @@ pub data Settings {
   // How likely a strength or a gap has to be to be reported as one. It's between 0.5 and 1. A
   // chance that falls short by no more than one part in a billion of it still counts.
   confidence: F64 = 0.9,
+
+  // How often a lesson teaches its skill to a student who lacks it and has all its prerequisites.
+  // It has to be more than 0 and less than 1.
+  learning_rate: F64 = 0.6,
 }
 
 pub type CourseError =
@@ -65,7 +69,8 @@ CourseError is Shown {
       :duplicate_skill(name) => "the course has two skills named \"{name}\""
       :unknown_skill(name) => "the course has no skill named \"{name}\""
       :circular_prerequisite(name) => "the skill \"{name}\" is among its own prerequisites"
-      :bad_rates => "slip and guess have to be more than 0, and add up to less than 1"
+      :bad_rates => "slip and guess have to be more than 0, and add up to less than 1, "
+        + "and the learning rate has to be more than 0 and less than 1"
       :bad_confidence => "confidence has to be more than 0.5 and less than 1"
       :too_many_questions(count) =>
         "the course has {count} questions, and the limit is {max_questions}"
@@ -135,7 +140,7 @@ pub type Course {
     and @plan.is_for(@grid)
   claim are_cells_of(@cells, @needs, @grid, @combinations)
   claim @bank.sets.size == @questions.size and @skills.size < @bank.set_count == @plan.places.size
-  claim 0.5 < @settings.confidence < 1.0
+  claim 0.5 < @settings.confidence < 1.0 and 0.0 < @settings.learning_rate < 1.0
 
   // The masks have the skills that the course names.
   claim every at, skill in @skills { is_set_of(@prerequisites[at], skill.prerequisites, @skills) }
@@ -166,6 +171,7 @@ pub fn Course.new(
     fail :bad_rates
   }
 
+  if not (0.0 < settings.learning_rate < 1.0) { fail :bad_rates }
   if not (0.5 < settings.confidence < 1.0) { fail :bad_confidence }
   if skills.size > max_skills { fail :too_many_skills(skills.size) }
   if questions.size > max_questions { fail :too_many_questions(questions.size) }

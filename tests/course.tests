@@ -1,5 +1,5 @@
 import random
-import skillgap { Course, Question, Skill, WrongSheetSize }
+import skillgap { Course, Question, Settings, Skill, WrongSheetSize }
 import ./helpers { course_of, random_course, random_sheet, sheet_of }
 import ./plain
 
@@ -13,7 +13,17 @@ test "a course that makes no sense is refused" {
   expect course_of("d<a a<c b<a c<b", "") fails :circular_prerequisite("a")
 }
 
+test "the learning rate starts at 0.6, and has to be above 0 and below 1" {
+  expect Settings {}.learning_rate == 0.6
+  bad = each(0.0, 1.0, F64.nan(), -0.1, 1.1, F64.infinity())
+  expect course_of("a", "a a a a", Settings { learning_rate: bad }) fails :bad_rates
+  expect course_of("a", "a a a a", Settings { learning_rate: each(5e-324, 1.0 - 1e-16) }) succeeds
+}
+
 test "a refusal says what's wrong" {
+  expect "{skillgap.CourseError.bad_rates}".ends_with(
+    "and the learning rate has to be more than 0 and less than 1"
+  )
   expect "{skillgap.CourseError.too_many_skills(15)}"
     == "the course has 15 skills, and the limit is 14"
   expect "{skillgap.CourseError.too_many_questions(1 << 32)}"
