@@ -395,7 +395,7 @@ pub simd fn Belief.weigh_again(
   (least_with_skill - least) - (weight / @weights[0]).ln()
 }
 
-inline fn lowest(misfits: [F64]) -> F64 {
+pub inline fn lowest(misfits: [F64]) -> F64 {
   claim not result.is_nan() and every misfit in misfits { not (misfit < result) }
   claim identical(result, F64.infinity()) or any misfit in misfits { identical(misfit, result) }
 

@@ -166,6 +166,14 @@ pub fn Grid.cell_of(self, set: SkillSet) -> Cell {
 
 pub fn Grid.set_at(self, row: u16, lane: Lane) -> SkillSet { row | (lane << @row_skills) }
 
+// Returns how likely a combination is before any answers, up to a common factor.
+pub fn Grid.prior_of(self, set: SkillSet) -> F64 {
+  proved require set < 1 << max_skills
+
+  // Only its number of skills matters, so any three of them can stand for the lane.
+  @priors[(set >> 3).count_ones()][set & 7]
+}
+
 // Returns how likely each combination is before any answers, up to a common factor.
 //
 // Every number of mastered skills is equally likely, and so is every combination of that size. If

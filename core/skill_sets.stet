@@ -29,6 +29,16 @@ pub fn has_all(skills: SkillSet, needed: SkillSet) -> Bool {
   (skills & needed) == needed
 }
 
+// Whether a student lacks a skill, and has all its prerequisites.
+pub fn can_learn(skills: SkillSet, skill: SkillIndex, prerequisites: Prerequisites) -> Bool {
+  require skill < prerequisites.size
+
+  // Learning never breaks a prerequisite.
+  claim if result and keeps(skills, prerequisites) { keeps(skills | only(skill), prerequisites) }
+
+  not has(skills, skill) and has_all(skills, prerequisites[skill])
+}
+
 // Returns every set of skills that keeps the prerequisites, in rising order.
 pub fn valid_combinations(prerequisites: Prerequisites) -> List<SkillSet> {
   claim are_rising(result, prerequisites.size)
