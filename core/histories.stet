@@ -1,6 +1,6 @@
 // What a student has done so far, oldest first.
 import ./sheets { Answer }
-import ./skill_sets { SkillIndex }
+import ./skill_sets { SkillIndex, SkillSet, has, only }
 
 // An event whose skill or question has been found in the course.
 pub type Step = lesson(SkillIndex) | answer(Size, Answer)
@@ -12,4 +12,50 @@ pub spec fn are_in_course(steps: [Step], skill_count: Int, question_count: Int) 
       :answer(question, _) => question < question_count
     }
   }
+}
+
+// Whether a question may be offered, and how many times it has been answered or skipped.
+pub data Standing { is_open: Bool, times: Size }
+
+pub spec fn asks(step: Step, question: Int) -> Bool {
+  step is :answer(asked, answer) and asked == question and answer != :unanswered
+}
+
+// Whether there's a lesson on any of these skills, from `start` on.
+pub spec fn is_taught_from(start: Int, skills: SkillSet, steps: [Step]) -> Bool {
+  any at, step in steps {
+    at >= start and step is :lesson(skill) and has(skills, skill)
+  }
+}
+
+// Returns each question's standing. `needs` has the skills that the questions list, and not their
+// prerequisites.
+pub fn standings(steps: [Step], needs: [SkillSet]) -> List<Standing> {
+  proved require are_in_course(steps, skill_sets.max_skills, needs.size)
+
+  claim result.size == needs.size
+  claim every question, standing in result {
+    standing.times == steps.count(step => asks(step, question))
+  }
+
+  claim every question, standing in result {
+    standing.is_open == every at, step in steps {
+      if asks(step, question) { is_taught_from(at + 1, needs[question], steps) }
+    }
+  }
+
+  var found = List.filled(needs.size, Standing { is_open: true, times: 0 })
+  var taught_since: SkillSet = 0
+  for step in reverse steps {
+    match step {
+      :lesson(skill) => taught_since |= only(skill)
+      :answer(_, :unanswered) => {}
+      :answer(question, _) => {
+        found[question].times += 1
+        if (needs[question] & taught_since) == 0 { found[question].is_open = false }
+      }
+    }
+  }
+
+  found
 }

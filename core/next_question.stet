@@ -5,6 +5,7 @@
 import cpu/simd512
 import ./belief { Rates }
 import ./counting { max_questions }
+import ./histories { Standing }
 import ./sheets { Answer, asked_before }
 
 // `index` is the question's position in the course. `bits` is how much its answer is expected to
@@ -147,6 +148,63 @@ pub simd fn Bank.choose(
 
   if first == no_question { return none }
   NextQuestion { index: first, bits: scores[@sets[first]] }
+}
+
+// Whether this is an open question that ties for revealing the most, with its own bits, and of
+// those the least asked and then the first. It may only be none if no open one would reveal
+// anything.
+pub spec fn Bank.is_least_asked_of_best(
+  self,
+  chosen: NextQuestion?,
+  standings: [Standing],
+  weights: [F64],
+) -> Bool {
+  if standings.size != @sets.size or weights.size != @set_count { return false }
+  next = chosen else return every at, standing in standings {
+    not (standing.is_open and @bits_of(at, weights) >= negligible_bits)
+  }
+
+  @is_among_best(next.index, standings, weights)
+    and identical(next.bits, @bits_of(next.index, weights))
+    and every other, standing in standings {
+      if @is_among_best(other, standings, weights) {
+        (standings[next.index].times, next.index) <= (standing.times, other)
+      }
+    }
+}
+
+spec fn Bank.is_among_best(self, question: Int, standings: [Standing], weights: [F64]) -> Bool {
+  require standings.size == @sets.size, weights.size == @set_count
+
+  0 <= question < standings.size
+    and standings[question].is_open
+    and @bits_of(question, weights) >= negligible_bits
+    and every other, standing in standings {
+      not (standing.is_open and @bits_of(question, weights) < @bits_of(other, weights) - tie_margin)
+    }
+}
+
+// Returns the question to ask next in a history, where one may have been asked before.
+pub fn Bank.choose_open(self, standings: [Standing], weights: [F64]) -> NextQuestion? {
+  proved require standings.size == @sets.size, weights.size == @set_count
+
+  claim @is_least_asked_of_best(result, standings, weights)
+
+  of_sets = weights.map(weight => @expected_bits(weight / weights[0]))
+  var most = 0.0
+  for at, standing in standings {
+    if standing.is_open and of_sets[@sets[at]] > most { most = of_sets[@sets[at]] }
+  }
+
+  var chosen: NextQuestion? = none
+  for at, standing in standings {
+    bits = of_sets[@sets[at]]
+    if not (standing.is_open and bits >= negligible_bits and bits >= most - tie_margin) { continue }
+    if chosen is some(earlier) and standings[earlier.index].times <= standing.times { continue }
+    chosen = NextQuestion { index: at, bits }
+  }
+
+  chosen
 }
 
 // Returns the first unanswered question that needs each set.

@@ -60,4 +60,12 @@ test "the bank chooses the question that scoring each one would, however close t
   bank = Bank.new(sets, chances.size, rates)
   expect bank.choose(proof_only(sheet), sheets.asked_in(sheet), chances)
     == plain_choice(bank, sheet, chances)
+
+  // In a history it's the same, but with the questions sorted by how often they've been asked.
+  standings = sheet.map(answer => Standing { is_open: answer == :unanswered, times: rng.below(3) })
+  order = List.filled_by(sets.size, at => at).sorted_by(at => standings[at].times)
+  sorted_bank = Bank.new(order.map(at => sets[at]), chances.size, rates)
+  expect bank.choose_open(standings, chances)
+    == plain_choice(sorted_bank, order.map(at => sheet[at]), chances)
+      .map(next => NextQuestion { ..next, index: order[next.index] })
 }
