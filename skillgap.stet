@@ -3,20 +3,22 @@
 
 pub module
 
-// No course that `Course.new` accepts can panic, on any sheet. This covers the modules in core/
-// too.
+// No course that `Course.new` accepts can panic, on any sheet or history. This covers the modules
+// in core/ too.
 must not panic
 
 import ./core/belief { Belief, Costs, Rates }
 import ./core/counting
 import ./core/grid as grids { Cell, Grid }
+import ./core/histories { Step }
 import ./core/lessons
 import ./core/next_question { Bank }
+import ./core/paths { Paths, Rules }
 import ./core/sheets { Marks }
 import ./core/short_sheets
 import ./core/skill_sets { Prerequisites, are_rising, are_within }
 import ./core/sums { Plan }
-import ./core/verdicts
+import ./core/verdicts { BestFits }
 
 part core/proofs/skillgap
 
@@ -34,6 +36,10 @@ pub data Question { text: Text, needs: List<Text> }
 // An answer is :right, :wrong, :unanswered or :skipped. The last two say nothing about the student,
 // and differ only in that a skipped question isn't offered again.
 pub type Answer = sheets.Answer
+
+// A history is a list of these, oldest first. A lesson has its skill's name, and an answer has its
+// question's index. An answer that's :unanswered is ignored.
+pub type Event = lesson(Text) | answer(Int, Answer)
 
 // Bit i is set if the combination has the course's skill i.
 pub type Combination = skill_sets.SkillSet
@@ -88,6 +94,21 @@ WrongSheetSize is Shown {
   }
 }
 
+// The first event of a history that the course has no skill or question for. Its `position` counts
+// from 0.
+pub data BadEvent { position: Int, problem: EventProblem }
+
+pub type EventProblem = unknown_skill(Text) | unknown_question(Int)
+
+BadEvent is Shown {
+  fn text(self) -> Text {
+    match @problem {
+      :unknown_skill(name) => "event {@position}: the course has no skill named \"{name}\""
+      :unknown_question(index) => "event {@position}: the course has no question at index {index}"
+    }
+  }
+}
+
 // Each list has an item for each of the course's combinations, in the same order.
 pub data Comparison {
   slips: List<u32>,    // Wrong answers that the combination has the skills for.
@@ -106,7 +127,7 @@ pub type NextQuestion = next_question.NextQuestion
 pub data Report {
   findings: List<Finding>,  // One for each skill, in the course's order.
   lesson: Finding?,  // The skill to study next. It's none only if every skill is a strength.
-  next_question: NextQuestion?,  // None if no unanswered question would reveal anything.
+  next_question: NextQuestion?,  // None if no open question would reveal anything.
 }
 
 // Returns the names of the skills that have this verdict.
@@ -426,10 +447,7 @@ pub fn Course.diagnose(self, sheet: [Answer]) -> Report fails WrongSheetSize {
   proof an_expert_never_guesses(self, sheet, marks)
   student = @weigh(marks)
   var (chances, weaknesses) = student.of_skills(@skills.size)
-  findings = List.filled_by(@skills.size, at => {
-    verdict = verdicts.judge(at, chances[at], student.best_fits, @settings.confidence)
-    Finding { skill: @skills[at].name, verdict, chance: chances[at] }
-  })
+  findings = @findings_of(chances, student.best_fits)
 
   prove every best in @combinations {
     if @fits_best(best, sheet) { verdicts.is_within(best, student.best_fits) }
@@ -471,6 +489,72 @@ fn Course.weigh(self, marks: Marks) -> Belief {
   } else {
     Belief.new(@grid, @plan, @costs, marks)
   }
+}
+
+// Works out what a history says about each skill after its last event, and what the student should
+// do next.
+pub fn Course.diagnose_history(self, history: [Event]) -> Report fails BadEvent {
+  steps = @steps_of(history)
+  rules = @rules()
+  followed = Paths.through(steps, rules, @grid)
+  student = followed.belief(rules, @grid, @plan)
+  var (chances, weaknesses) = student.of_skills(@skills.size)
+  findings = @findings_of(chances, student.best_fits)
+  for at in 0..@skills.size {
+    if chances[at] < belief.smallest_precise_chance {
+      weaknesses[at] = followed.weakness(at, rules)
+    }
+  }
+
+  lesson = lessons.choose(findings, weaknesses[..@skills.size], @prerequisites, @earlier)
+    .map(at => findings[at])
+  next = @bank.choose_open(histories.standings(steps, @needs), student.weights)
+  Report { findings, lesson, next_question: next }
+}
+
+fn Course.steps_of(self, history: [Event]) -> List<Step> fails BadEvent {
+  claim if succeeds {
+    histories.are_in_course(result, @skills.size, @questions.size)
+  }
+
+  var steps = List<Step>()
+  steps.reserve_exact(history.size)
+  for position, event in history {
+    match event {
+      :lesson(name) => {
+        at = @skills.find_where(skill => skill.name == name)
+          else fail BadEvent { position, problem: :unknown_skill(name) }
+        steps.push(:lesson(at))
+      }
+      :answer(index, answer) => {
+        if not (0 <= index < @questions.size) {
+          fail BadEvent { position, problem: :unknown_question(index) }
+        }
+
+        steps.push(:answer(index, answer))
+      }
+    }
+  }
+
+  steps
+}
+
+fn Course.rules(self) -> Rules {
+  Rules {
+    combinations: @combinations,
+    prerequisites: @prerequisites,
+    needs: @needs,
+    rates: Rates { slip: @settings.slip, guess: @settings.guess },
+    costs: @costs,
+    learning_rate: @settings.learning_rate,
+  }
+}
+
+inline fn Course.findings_of(self, chances: [F64; 16], best_fits: BestFits) -> List<Finding> {
+  List.filled_by(@skills.size, at => {
+    verdict = verdicts.judge(at, chances[at], best_fits, @settings.confidence)
+    Finding { skill: @skills[at].name, verdict, chance: chances[at] }
+  })
 }
 
 spec fn have_own_names(skills: [Skill]) -> Bool {

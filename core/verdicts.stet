@@ -7,7 +7,8 @@ import ./skill_sets { SkillIndex, SkillSet, has, has_all }
 
 pub type Verdict = strength | gap | undecided
 
-// What a sheet says about one skill. `chance` is the probability that the student has mastered it.
+// What a sheet or a history says about one skill. `chance` is the probability that the student has
+// mastered it.
 pub data Finding { skill: Text, verdict: Verdict, chance: F64 }
 
 // The skills that all of the best-fitting combinations have, and those that any of them has.

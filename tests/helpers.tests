@@ -1,6 +1,6 @@
 // Courses and answer sheets that the tests share.
 import random
-import skillgap { Answer, Course, Question, Report, Settings, Skill, Verdict }
+import skillgap { Answer, Course, Event, Question, Report, Settings, Skill, Verdict }
 
 // Returns a course whose skills are letters. The skill "c<ab" is c, with a and b as prerequisites,
 // and the question "ab" needs a and b.
@@ -25,6 +25,14 @@ pub fn sheet_of(marks: Str) -> List<Answer> {
     '.' => Answer.unanswered
     's' => Answer.skipped
     else => panic("unknown mark")
+  })
+}
+
+// Reads "0- a 1+" as question 0 wrong, a lesson on a, and question 1 right.
+pub fn history_of(events: Str) -> List<Event> {
+  events.words().map(word => {
+    index = word[..word.size - 1].to_int() else return Event.lesson(word)
+    Event.answer(index, sheet_of(word[word.size - 1..])[0])
   })
 }
 
