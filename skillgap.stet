@@ -495,6 +495,12 @@ fn Course.weigh(self, marks: Marks) -> Belief {
 // do next.
 pub fn Course.diagnose_history(self, history: [Event]) -> Report fails BadEvent {
   steps = @steps_of(history)
+
+  // Paths round differently, and a history that's just a sheet has to get its report exactly.
+  if histories.as_sheet(steps, @questions.size) is some(sheet) {
+    return @diagnose(sheet) catch _ { panic("the sheet has an answer for each question") }
+  }
+
   rules = @rules()
   followed = Paths.through(steps, rules, @grid)
   student = followed.belief(rules, @grid, @plan)

@@ -14,6 +14,26 @@ pub spec fn are_in_course(steps: [Step], skill_count: Int, question_count: Int) 
   }
 }
 
+// Returns the sheet that says all that these steps do. There's none if they have a lesson, or
+// answer a question twice.
+pub fn as_sheet(steps: [Step], question_count: Size) -> List<Answer>? {
+  proved require are_in_course(steps, skill_sets.max_skills, question_count)
+
+  claim if result is some(sheet) { sheet.size == question_count }
+
+  var sheet = List.filled(question_count, Answer.unanswered)
+  for step in steps {
+    :answer(question, answer) = step else return none
+    if sheet[question] is :right | :wrong {
+      if answer is :right | :wrong { return none }
+    } else if answer != :unanswered {
+      sheet[question] = answer
+    }
+  }
+
+  sheet
+}
+
 // Whether a question may be offered, and how many times it has been answered or skipped.
 pub data Standing { is_open: Bool, times: Size }
 

@@ -1,5 +1,8 @@
+import random
 import skillgap { BadEvent, Event, Report }
-import ./helpers { course_of, history_of, verdicts_in }
+import ./helpers {
+  course_of, history_of, random_course, random_settings, random_sheet, verdicts_in,
+}
 
 fn report_on(skills: Str, questions: Str, events: Str) -> Report {
   course_of(skills, questions).diagnose_history(history_of(events))
@@ -119,4 +122,32 @@ test "a refused history says what's wrong, and where" {
     == `event 1: the course has no skill named "A"`
   expect "{BadEvent { position: 2, problem: :unknown_question(-1) }}"
     == "event 2: the course has no question at index -1"
+}
+
+test "an empty history gets the blank sheet's report" {
+  course = each(course_of("a", "a a a a"), course_of("", ""))
+  expect course.diagnose_history([]) == course.diagnose(course.blank_sheet())
+}
+
+test "a sheet's answers get exactly its report, in any order" (seed: u32) {
+  var rng = random.new(seed)
+  settings = random_settings(edit rng)
+  course = random_course(edit rng, rng.below(12), rng.below(80), settings)
+  sheet = random_sheet(edit rng, course)
+  var history = List.filled_by(sheet.size, at => Event.answer(at, sheet[at]))
+    + List.filled_by(sheet.size / 2, at => Event.answer(at, :unanswered))
+  rng.shuffle(edit history)
+  expect course.diagnose_history(history) == course.diagnose(sheet)
+}
+
+test "a repeated answer counts again, even with no lesson" {
+  report = report_on("a", "a a", "0- 0-")
+  expect_findings(report, "/a/", [(1, 65)])
+  expect report.next_question?.index == 1
+  expect_findings(report_on("a", "a", "0- 0- 0+ 0+"), "//a", [(81, 337)])
+}
+
+test "skipping a question doesn't take back its answer" {
+  expect report_on("a b", "a ab b", each("0s 0- 1+", "0- 1+ 0s 1s", "0- 0. 1+ 2."))
+    == report_on("a b", "a ab b", "0- 1+")
 }
