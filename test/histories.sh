@@ -1,0 +1,7 @@
+#!/bin/sh
+# Checks an optimized build's speed on histories, and its reports on very long ones.
+set -e
+folder=$(mktemp -d)
+trap 'rm -r "$folder"' EXIT
+stet build bench/histories.stet -o "$folder/histories"
+"$folder/histories"
