@@ -74,6 +74,28 @@ pub fn random_sheet(edit rng: random.Rng, course: Course) -> List<Answer> {
   })
 }
 
+// Returns any lessons and answers, whether or not they'd have been offered.
+pub fn random_history(
+  edit rng: random.Rng,
+  course: Course,
+  lessons: Size,
+  answers: Size,
+) -> List<Event> {
+  share_right = rng.float()
+  var history = List.filled_by(answers, _ => {
+    answer = if rng.chance(share_right) { Answer.right } else { Answer.wrong }
+    index = rng.below(course.questions.size)
+    Event.answer(index, if rng.chance(0.3) { Answer.all[rng.below(4)] } else { answer })
+  })
+
+  for _ in 0..lessons {
+    history.push(:lesson(course.skills[rng.below(course.skills.size)].name))
+  }
+
+  rng.shuffle(edit history)
+  history
+}
+
 pub fn random_settings(edit rng: random.Rng) -> Settings {
   rates = [0.01, 0.1, 0.2, 0.45]
   Settings {
