@@ -1,6 +1,9 @@
 import random
-import skillgap { Settings }
-import ./helpers { random_course, random_history, random_settings }
+import skillgap { Course, Event, Settings }
+import ./helpers {
+  course_of, history_of, is_close, random_course, random_history, random_settings, random_sheet,
+  verdicts_in,
+}
 import ./plain
 import ./plain_paths
 
@@ -53,4 +56,98 @@ test "it matches however small the chances get" (seed: u32) {
   }
 
   expect_plain_report(edit rng, settings)
+}
+
+test "the chances match on the largest courses" {
+  skill_count = each(8, 11, 14)
+  var rng = random.new(u32(skill_count))
+  course = random_course(edit rng, skill_count, 20)
+  history = random_history(edit rng, course, 6, 20)
+  all = plain_paths.journeys(course.skills, course.questions, history, Settings {})
+  (logs, total) = (plain_paths.log_chances(course.skills, all), plain_paths.log_total(all))
+  for finding in course.diagnose_history(history).findings {
+    expect is_close(finding.chance.ln(), logs[finding.skill] - total)
+  }
+}
+
+test "answering the questions twice is like a sheet that has two of each" (seed: u32) {
+  var rng = random.new(seed)
+  settings = random_settings(edit rng)
+  course = random_course(edit rng, rng.below(15), 1 + rng.below(30), settings)
+  doubled = Course.new(course.skills, course.questions + course.questions, settings)
+  sheet = random_sheet(edit rng, doubled)
+  history = List.filled_by(sheet.size, at => Event.answer(at % course.questions.size, sheet[at]))
+  (report, expected) = (course.diagnose_history(history), doubled.diagnose(sheet))
+  expect verdicts_in(report) == verdicts_in(expected)
+  expect report.lesson?.skill == expected.lesson?.skill
+  for at, finding in report.findings {
+    expect is_close(finding.chance, expected.findings[at].chance)
+  }
+}
+
+test "lessons alone only raise their own skills' chances, and never make a gap a strength" (
+  seed: u32,
+) {
+  var rng = random.new(seed)
+  settings = Settings {
+    ..random_settings(edit rng),
+    learning_rate: [0.1, 0.6, 0.999][rng.below(3)],
+  }
+
+  course = random_course(edit rng, 1 + rng.below(6), 1 + rng.below(30), settings)
+  var history = random_history(edit rng, course, rng.below(3), rng.below(20))
+  var before = course.diagnose_history(history)
+  gaps = before.skills_with(:gap)
+  for _ in 0..20 {
+    taught = course.skills[rng.below(course.skills.size)].name
+    history.push(:lesson(taught))
+    after = course.diagnose_history(history)
+    for at, finding in after.findings {
+      rise = finding.chance / before.findings[at].chance - 1.0
+      expect rise > -1e-12 and (finding.skill == taught or rise < 1e-12)
+      expect not (gaps.has(finding.skill) and finding.verdict == :strength)
+    }
+
+    before = after
+  }
+}
+
+// At equal rates, lacking the skill throughout fits exactly as well as having it throughout. The
+// lessons at the end lift its chance above the confidence.
+test "rounding doesn't separate equal fits, however long the history" {
+  rate = each(0.1, 0.3, 0.499_999)
+  course = course_of("a b", "a", Settings { slip: rate, guess: rate })
+  count = each(1, 7, 3000)
+  events = "0+ b ".repeat(count) + "0- ".repeat(count) + "a a a a"
+  finding = course.diagnose_history(history_of(events)).findings[0]
+  expect is_close(finding.chance, 1.0 - 0.5 * 0.4.powi(4)) and finding.verdict == :undecided
+}
+
+// Eighteen right answers about cancel thirteen wrong ones, so both questions stay worth asking.
+test "rounding doesn't break a tie between skills whose events came at different times" {
+  count = each(1, 300)
+  of_a = ("0+ ".repeat(18) + "0- ".repeat(13) + "c ").repeat(count) + "0- ".repeat(7) + "a "
+  of_b = of_a.replace("0", "1").replace("a", "b")
+  history = history_of(each(of_a + of_b, of_b + of_a))
+  report = course_of("a b c", "a b").diagnose_history(history)
+  expect report.lesson?.skill == "a" and report.next_question?.index == 0
+}
+
+test "wrong answers can outweigh any number of lessons" {
+  report = course_of("a", "a").diagnose_history(history_of("a ".repeat(5000) + "0- ".repeat(2205)))
+  odds = 2.0 * (2205.0 * 0.125.ln() - 5000.0 * 0.4.ln()).exp()
+  expect is_close(report.findings[0].chance, odds / (1.0 + odds)) and verdicts_in(report) == "/a/"
+}
+
+test "a lower chance decides a history's lesson, even when both are reported as 0" {
+  events = "a b " + "0- ".repeat(400) + "1- ".repeat(401)
+  report = course_of("a b", "a b").diagnose_history(history_of(events))
+  expect report.findings.all(finding => finding.chance == 0.0) and report.lesson?.skill == "b"
+}
+
+test "the smallest rates keep their digits" {
+  course = course_of("a", "a", Settings { slip: 5e-324, guess: 0.3, learning_rate: 5e-324 })
+  finding = course.diagnose_history(history_of("0- a " + "0+ ".repeat(618))).findings[0]
+  odds = (1.0 + 1.0 / 0.7) * (5e-324.ln() - 618.0 * 0.3.ln()).exp()
+  expect is_close(finding.chance, odds / (1.0 + odds))
 }

@@ -51,7 +51,7 @@ fn after_lesson(journey: Journey, skill: Skill, rate: F64) -> List<Journey> {
   ]
 }
 
-fn log_total(all: [Journey]) -> F64 {
+pub fn log_total(all: [Journey]) -> F64 {
   logs = all.map(journey => journey.log_prior + journey.log_fit)
   most = logs.max() else panic("some path ends in each combination")
   most + logs.sum(log => (log - most).exp()).ln()

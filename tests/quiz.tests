@@ -1,5 +1,5 @@
 import random
-import skillgap { Answer }
+import skillgap { Answer, Event }
 import ./helpers { course_of }
 import ./plain
 
@@ -29,4 +29,39 @@ test "twenty chosen questions settle most skills of students who slip and guess"
   // There are 700 findings. A confidence of 0.9 allows one verdict in ten to be false.
   expect true_verdicts > 560
   expect 10 * false_verdicts < true_verdicts + false_verdicts
+}
+
+test "students who take the lessons and questions that they're offered finish the course" {
+  course = course_of("a b c<a d<a e<bc f<e g", "a b c d e f g ab cd eg dg bf ".repeat(3))
+  var rng = random.new(1), lessons = 0, needless_lessons = 0, unlearned = 0
+  for _ in 0..50 {
+    var mastered = course.names_in(course.combinations[rng.below(course.combinations.size)])
+    var history = List<Event>()
+    loop {
+      expect history.size < 300
+      report = course.diagnose_history(history)
+      lesson = report.lesson else break
+      if report.next_question is some(next) and next.bits >= 0.05 {
+        is_able = plain.has_all(mastered, course.questions[next.index].needs)
+        is_right = rng.chance(if is_able { 0.9 } else { 0.2 })
+        history.push(:answer(next.index, if is_right { Answer.right } else { Answer.wrong }))
+        continue
+      }
+
+      history.push(:lesson(lesson.skill))
+      lessons += 1
+      skill =
+        course.skills.first_where(each => each.name == lesson.skill) else panic("no such skill")
+      if mastered.has(skill.name) {
+        needless_lessons += 1
+      } else if plain.has_all(mastered, skill.prerequisites) and rng.chance(0.6) {
+        mastered.push(skill.name)
+      }
+    }
+
+    unlearned += course.skills.size - mastered.size
+  }
+
+  // They end with 350 strengths. A confidence of 0.9 allows one verdict in ten to be false.
+  expect unlearned < 35 and 10 * needless_lessons < lessons
 }
