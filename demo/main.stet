@@ -1,6 +1,7 @@
 // Maya gets six questions wrong on a fractions quiz. We report what that shows, and then follow up
-// with the questions that would reveal the most.
-import skillgap { Answer, Course, Question, Report, Skill }
+// with the questions that would reveal the most. Then she takes two lessons, and is checked on
+// each.
+import skillgap { Answer, Course, Event, Question, Report, Skill }
 
 const skills: List<Skill> = [
   Skill { name: "times tables" },
@@ -45,9 +46,8 @@ const questions: List<Question> = [
   Question { text: "Write 1/2 and 3/7 over one denominator", needs: ["common denominators"] },
 ]
 
-// This stands in for the student. The package never sees these skills, but only her answers.
-fn ask_maya(question: Question) -> Answer {
-  missing: List<Text> = ["common denominators", "adding unlike fractions", "reciprocals"]
+// This stands in for the student. The package never sees what she's missing, but only her answers.
+fn ask_maya(question: Question, missing: [Text]) -> Answer {
   answer = if question.needs.any(skill => missing.has(skill)) { Answer.wrong } else { Answer.right }
   Console.print("  {answer.name}  {question.text}")
   answer
@@ -65,18 +65,38 @@ fn print_report(report: Report) {
 fn main() {
   course = Course.new(skills, questions)
   var sheet = course.blank_sheet()
+  var missing: List<Text> = ["common denominators", "adding unlike fractions", "reciprocals"]
 
   Console.print("The quiz")
-  for at in 0..10 { sheet[at] = ask_maya(questions[at]) }
+  for at in 0..10 { sheet[at] = ask_maya(questions[at], missing) }
   Console.print("\nWhat it shows")
   print_report(course.diagnose(sheet))
 
   // We stop once a question would reveal too little to be worth her time.
   Console.print("\nFollow-up questions")
   while course.diagnose(sheet).next_question is some(next) and next.bits >= 0.05 {
-    sheet[next.index] = ask_maya(questions[next.index])
+    sheet[next.index] = ask_maya(questions[next.index], missing)
   }
 
   Console.print("\nWhat they show")
   print_report(course.diagnose(sheet))
+
+  // A sheet would hold her old wrong answers against her for ever, so from here we keep a history.
+  var history = List.filled_by(sheet.size, at => Event.answer(at, sheet[at]))
+  for _ in 0..2 {
+    lesson = course.diagnose_history(history).lesson else break
+    Console.print("\nA lesson on {lesson.skill}, and a check on it")
+    missing.retain(skill => skill != lesson.skill)
+    history.push(:lesson(lesson.skill))
+
+    // The check ends as soon as the skill has a verdict.
+    var report = course.diagnose_history(history)
+    while report.skills_with(:undecided).has(lesson.skill) and report.next_question is some(next) {
+      history.push(:answer(next.index, ask_maya(questions[next.index], missing)))
+      report = course.diagnose_history(history)
+    }
+
+    Console.print("\nWhere she is now")
+    print_report(report)
+  }
 }
