@@ -5,7 +5,7 @@
 // reached, so each combination just keeps the total weight and the best fit of the paths that end
 // in it.
 import ./belief { Belief, Costs, Rates }
-import ./counting
+import ./counting { plain_count }
 import ./grid { Grid, lanes, max_rows, rows_per_block }
 import ./histories { Step, are_in_course }
 import ./sheets { Marks }
@@ -15,6 +15,8 @@ import ./skill_sets {
 import ./sums { Plan }
 import ./verdicts { BestFits, fits_best }
 import ./weights { Weight }
+
+part proofs/paths
 
 // The parts of a course that paths depend on.
 pub data Rules {
@@ -34,6 +36,11 @@ pub spec fn Rules.are_valid(self) -> Bool {
     }
 }
 
+// Whether the steps are in the course. The limit is just the most that any list can hold.
+pub spec fn Rules.apply_to(self, steps: [Step]) -> Bool {
+  are_in_course(steps, @prerequisites.size, @needs.size) and steps.size <= 1 << 48
+}
+
 // A path's slips and guesses. They're kept as counts, so that rounding can't build up and separate
 // equal fits.
 data Fit { slips: Size, guesses: Size }
@@ -48,10 +55,78 @@ pub spec fn Paths.are_for(self, rules: Rules) -> Bool {
   @weights.size == rules.combinations.size and @fits.size == rules.combinations.size
 }
 
+// The slips and guesses of the best path that ends in a set of skills, one step at a time.
+pub spec fn best_counts(set: SkillSet, steps: [Step], rules: Rules) -> (Int, Int) {
+  require rules.apply_to(steps)
+
+  claim 0 <= result.0 <= steps.size and 0 <= result.1 <= steps.size
+
+  last = steps.last() else return (0, 0)
+  earlier = steps[..steps.size - 1]
+  own = best_counts(set, earlier, rules)
+  match last {
+    :answer(question, :wrong) if (rules.needs[question] & ~set) == 0 => (own.0 + 1, own.1)
+    :answer(question, :right) if (rules.needs[question] & ~set) != 0 => (own.0, own.1 + 1)
+    :lesson(skill) if could_have_gained(set, skill, rules.prerequisites) => {
+      gaining = best_counts(set & ~only(skill), earlier, rules)
+      if rules.misfit_of(gaining) < rules.misfit_of(own) { gaining } else { own }
+    }
+    else => own
+  }
+}
+
+// Whether a set has a skill, and without it would be a combination with the skill's prerequisites.
+spec fn could_have_gained(set: SkillSet, skill: SkillIndex, prerequisites: Prerequisites) -> Bool {
+  before = set & ~only(skill)
+  has(set, skill)
+    and keeps(before, prerequisites)
+    and skill < prerequisites.size
+    and skill_sets.has_all(before, prerequisites[skill])
+}
+
+spec fn Rules.misfit_of(self, counts: (Int, Int)) -> F64 {
+  @costs.per_slip * F64(counts.0) + @costs.per_guess * F64(counts.1)
+}
+
+// Whether one of the paths that fit best ends in this set.
+pub spec fn is_best_end(set: SkillSet, steps: [Step], rules: Rules) -> Bool {
+  require rules.apply_to(steps)
+
+  every other in rules.combinations {
+    rules.misfit_of(best_counts(set, steps, rules))
+      <= rules.misfit_of(best_counts(other, steps, rules)) * (1.0 + 1e-12)
+  }
+}
+
+// Whether these have the best counts after the steps, once the marks are counted too.
+spec fn Paths.have_followed(
+  self,
+  steps: [Step],
+  wrong: [SkillSet],
+  right: [SkillSet],
+  rules: Rules,
+) -> Bool {
+  require rules.apply_to(steps)
+
+  @are_for(rules) and every at, set in rules.combinations {
+    best_counts(set, steps, rules).0 == @fits[at].slips + plain_count(wrong, set)
+      and best_counts(set, steps, rules).1
+        == @fits[at].guesses + right.size - plain_count(right, set)
+  }
+}
+
+pub spec fn Paths.is_best(self, at: Int, costs: Costs) -> Bool {
+  0 <= at < @fits.size
+    and every other in @fits { fits_best(@fits[at].misfit(costs), other.misfit(costs)) }
+}
+
 pub fn Paths.through(steps: [Step], rules: Rules, grid: Grid) -> Paths {
-  proved require rules.are_valid(), are_in_course(steps, rules.prerequisites.size, rules.needs.size)
+  proved require rules.are_valid(), rules.apply_to(steps)
 
   claim result.are_for(rules)
+  claim every at, set in rules.combinations {
+    if is_best_end(set, steps, rules) { result.is_best(at, rules.costs) }
+  }
 
   positions = positions_of(rules)
   var paths = Paths {
@@ -61,14 +136,25 @@ pub fn Paths.through(steps: [Step], rules: Rules, grid: Grid) -> Paths {
 
   // No path changes its combination between two lessons, so those answers are counted together.
   var marks = Marks { wrong: [], right: [] }
-  for step in steps {
+  for done, step in steps {
+    invariant paths.have_followed(steps[..done], marks.wrong, marks.right, rules)
+    invariant marks.wrong.size + marks.right.size <= batch_size
+    invariant are_within(marks.wrong, rules.prerequisites.size)
+    invariant are_within(marks.right, rules.prerequisites.size)
+
     if step is :lesson(_) or marks.wrong.size + marks.right.size == batch_size {
       paths.count(marks, rules)
       marks = Marks { wrong: [], right: [] }
     }
 
+    prove paths.have_followed(steps[..done], marks.wrong, marks.right, rules)
+    prove steps[..done + 1][..done] == steps[..done]
+    spec before = paths
     match step {
-      :lesson(skill) => paths.take_lesson(skill, rules, positions)
+      :lesson(skill) => {
+        paths.take_lesson(skill, rules, positions)
+        proof lesson_is_followed(before, paths, steps[..done + 1], skill, rules, positions)
+      }
       :answer(question, :wrong) => marks.wrong.push(rules.needs[question])
       :answer(question, :right) => marks.right.push(rules.needs[question])
       :answer(_, :skipped | :unanswered) => {}
@@ -76,6 +162,7 @@ pub fn Paths.through(steps: [Step], rules: Rules, grid: Grid) -> Paths {
   }
 
   paths.count(marks, rules)
+  proof best_ends_are_found(paths, steps, rules)
   paths
 }
 
@@ -90,14 +177,21 @@ fn positions_of(rules: Rules) -> List<Size> {
   claim are_positions(result, rules)
 
   var positions = List.filled(1 << rules.prerequisites.size, Size(0))
-  for at, set in rules.combinations { positions[set] = at }
+  for at, set in rules.combinations {
+    invariant positions.size == 1 << rules.prerequisites.size
+    invariant every done in 0..at {
+      positions[rules.combinations[done]] == done
+        and rules.combinations[done] <= rules.combinations[at - 1]
+    }
+
+    positions[set] = at
+  }
+
   positions
 }
 
 spec fn are_positions(positions: [Size], rules: Rules) -> Bool {
-  every set in rules.combinations {
-    set < positions.size and rules.combinations.get(positions[set]) == set
-  }
+  every at, set in rules.combinations { set < positions.size and positions[set] == at }
 }
 
 // Judges some answers by the combinations that the paths have reached.
@@ -106,8 +200,14 @@ fn Paths.count(edit self, marks: Marks, rules: Rules) {
   proved require rules.are_valid(), @are_for(rules)
   proved require are_within(marks.wrong, skill_count), are_within(marks.right, skill_count)
   proved require marks.wrong.size + marks.right.size <= batch_size
+  proved require every fit in @fits { fit.slips <= 1 << 48 and fit.guesses <= 1 << 48 }
 
   claim @are_for(rules)
+  claim every at, set in rules.combinations {
+    @fits[at].slips == (old @fits)[at].slips + plain_count(marks.wrong, set)
+      and @fits[at].guesses
+        == (old @fits)[at].guesses + marks.right.size - plain_count(marks.right, set)
+  }
 
   slips = counting.count_expected(rules.prerequisites.size, rules.combinations, marks.wrong)
   guesses = counting.count_unexpected(rules.prerequisites.size, rules.combinations, marks.right)
@@ -140,9 +240,18 @@ fn Paths.take_lesson(edit self, skill: SkillIndex, rules: Rules, positions: [Siz
   proved require skill < rules.prerequisites.size
 
   claim @are_for(rules)
+  claim every at in 0..rules.combinations.size {
+    @fits[at] == fit_after_lesson(at, skill, old @fits, rules, positions, rules.combinations.size)
+  }
 
   (gained, missed) = (Weight.of(rules.learning_rate), Weight.of(1.0 - rules.learning_rate))
   for from, set in rules.combinations {
+    invariant @are_for(rules)
+    invariant every at in 0..rules.combinations.size {
+      @fits[at] == fit_after_lesson(at, skill, old @fits, rules, positions, from)
+    }
+
+    proof one_way_to_gain(from, skill, rules, positions)
     if not skill_sets.can_learn(set, skill, rules.prerequisites) { continue }
     to = positions[set | only(skill)]
     @weights[to] = @weights[to].plus(@weights[from].times(gained))
@@ -157,6 +266,7 @@ pub fn Paths.belief(self, rules: Rules, grid: Grid, plan: Plan) -> Belief {
   proved require are_within(rules.combinations, grid.row_skills + 3)
 
   claim result.weights.size == plan.places.size
+  claim @have_best_fits(result.best_fits, rules)
 
   // The plan multiplies by the priors, which the weights already have in them.
   total = @weight_of(0, rules)
@@ -193,8 +303,17 @@ fn Paths.weight_of(self, skills: SkillSet, rules: Rules) -> Weight {
   total
 }
 
+// Whether the end of every path that fits best is within these best fits.
+pub spec fn Paths.have_best_fits(self, best: BestFits, rules: Rules) -> Bool {
+  every at, set in rules.combinations {
+    if @is_best(at, rules.costs) { verdicts.is_within(set, best) }
+  }
+}
+
 fn Paths.best_fits(self, rules: Rules) -> BestFits {
   proved require @are_for(rules)
+
+  claim @have_best_fits(result, rules)
 
   misfits = @fits.map(fit => fit.misfit(rules.costs))
   least = belief.lowest(misfits)
