@@ -48,6 +48,13 @@ pub spec fn is_taught_from(start: Int, skills: SkillSet, steps: [Step]) -> Bool 
   }
 }
 
+// Whether a question is asked from `start` on, with no later lesson on a skill that it lists.
+pub spec fn is_closed_from(start: Int, question: Int, listed: SkillSet, steps: [Step]) -> Bool {
+  any at, step in steps {
+    at >= start and asks(step, question) and not is_taught_from(at + 1, listed, steps)
+  }
+}
+
 // Returns each question's standing. `needs` has the skills that the questions list, and not their
 // prerequisites.
 pub fn standings(steps: [Step], needs: [SkillSet]) -> List<Standing> {
@@ -59,14 +66,25 @@ pub fn standings(steps: [Step], needs: [SkillSet]) -> List<Standing> {
   }
 
   claim every question, standing in result {
-    standing.is_open == every at, step in steps {
-      if asks(step, question) { is_taught_from(at + 1, needs[question], steps) }
-    }
+    standing.is_open != is_closed_from(0, question, needs[question], steps)
   }
 
   var found = List.filled(needs.size, Standing { is_open: true, times: 0 })
   var taught_since: SkillSet = 0
-  for step in reverse steps {
+  for at, step in reverse steps {
+    invariant found.size == needs.size
+    invariant every listed in needs {
+      ((listed & taught_since) != 0) == is_taught_from(at, listed, steps)
+    }
+
+    invariant every question, standing in found {
+      standing.times == steps[at..].count(each => asks(each, question))
+    }
+
+    invariant every question, standing in found {
+      standing.is_open != is_closed_from(at, question, needs[question], steps)
+    }
+
     match step {
       :lesson(skill) => taught_since |= only(skill)
       :answer(_, :unanswered) => {}

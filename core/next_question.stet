@@ -191,13 +191,42 @@ pub fn Bank.choose_open(self, standings: [Standing], weights: [F64]) -> NextQues
   claim @is_least_asked_of_best(result, standings, weights)
 
   of_sets = weights.map(weight => @expected_bits(weight / weights[0]))
+  prove every at in 0..standings.size { identical(of_sets[@sets[at]], @bits_of(at, weights)) }
   var most = 0.0
   for at, standing in standings {
+    invariant most >= 0.0 and every done in 0..at {
+      not (standings[done].is_open and of_sets[@sets[done]] > most)
+    }
+
+    invariant most == 0.0 or any done in 0..at {
+      standings[done].is_open and identical(of_sets[@sets[done]], most)
+    }
+
     if standing.is_open and of_sets[@sets[at]] > most { most = of_sets[@sets[at]] }
+  }
+
+  proof margin_keeps_order(most)
+  prove every at, standing in standings {
+    bits = of_sets[@sets[at]]
+    @is_among_best(at, standings, weights)
+      == (standing.is_open and bits >= negligible_bits and bits >= most - tie_margin)
   }
 
   var chosen: NextQuestion? = none
   for at, standing in standings {
+    invariant if chosen is some(next) {
+      next.index < at
+        and @is_among_best(next.index, standings, weights)
+        and identical(next.bits, of_sets[@sets[next.index]])
+    }
+
+    invariant every done in 0..at {
+      if @is_among_best(done, standings, weights) {
+        chosen is some(next)
+          and (standings[next.index].times, next.index) <= (standings[done].times, done)
+      }
+    }
+
     bits = of_sets[@sets[at]]
     if not (standing.is_open and bits >= negligible_bits and bits >= most - tie_margin) { continue }
     if chosen is some(earlier) and standings[earlier.index].times <= standing.times { continue }
