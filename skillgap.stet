@@ -20,7 +20,7 @@ import ./core/skill_sets { Prerequisites, are_rising, are_within }
 import ./core/sums { Plan }
 import ./core/verdicts { BestFits }
 
-part core/proofs/skillgap
+part core/proofs/skillgap, core/proofs/histories
 
 pub const max_skills = skill_sets.max_skills
 
@@ -494,6 +494,44 @@ fn Course.weigh(self, marks: Marks) -> Belief {
 // Works out what a history says about each skill after its last event, and what the student should
 // do next.
 pub fn Course.diagnose_history(self, history: [Event]) -> Report fails BadEvent {
+  // A history is refused for its first event that isn't in the course, and for nothing else.
+  claim fails == any event in history { not @knows(event) }
+  claim if fails BadEvent(bad) { @is_first_bad(bad, history) }
+
+  // A verdict is as likely as the settings ask.
+  claim if succeeds { result.findings.size == @skills.size }
+  claim if succeeds {
+    every at, finding in result.findings {
+      finding.skill == @skills[at].name
+        and (finding.verdict != :strength or @is_likely_enough(finding.chance))
+        and (finding.verdict != :gap or @is_likely_enough(1.0 - finding.chance))
+    }
+  }
+
+  // The student is ready for the lesson, and gets one if they're ready for any.
+  claim if succeeds {
+    if result.lesson is some(lesson) {
+      any at, finding in result.findings {
+        identical(finding, lesson) and lessons.ready_for(at, result.findings, @prerequisites)
+      }
+    } else {
+      every at in 0..@skills.size { not lessons.ready_for(at, result.findings, @prerequisites) }
+    }
+  }
+
+  // Nobody is offered a question again, unless they've since had a lesson on a skill that it lists.
+  claim if succeeds and result.next_question is some(next) { @may_ask(next.index, history) }
+
+  // A history with no lesson and no repeated question gets exactly the report of the sheet with
+  // those answers, whatever their order.
+  claim if succeeds {
+    every sheet: List<Answer> {
+      if sheet.size == @questions.size and lists_sheet(history, sheet) {
+        identical(result, @diagnose(sheet))
+      }
+    }
+  }
+
   steps = @steps_of(history)
 
   // Paths round differently, and a history that's just a sheet has to get its report exactly.
@@ -515,10 +553,17 @@ pub fn Course.diagnose_history(self, history: [Event]) -> Report fails BadEvent 
   lesson = lessons.choose(findings, weaknesses[..@skills.size], @prerequisites, @earlier)
     .map(at => findings[at])
   next = @bank.choose_open(histories.standings(steps, @needs), student.weights)
+  prove if next is some(chosen) { @may_ask(chosen.index, history) } by {
+    if next is some(chosen) { open_may_be_asked(self, history, steps, chosen.index) }
+  }
+
   Report { findings, lesson, next_question: next }
 }
 
 fn Course.steps_of(self, history: [Event]) -> List<Step> fails BadEvent {
+  claim fails == any event in history { not @knows(event) }
+  claim if fails BadEvent(bad) { @is_first_bad(bad, history) }
+  claim if succeeds { @are_steps_of(history, result) }
   claim if succeeds {
     histories.are_in_course(result, @skills.size, @questions.size)
   }
@@ -526,6 +571,9 @@ fn Course.steps_of(self, history: [Event]) -> List<Step> fails BadEvent {
   var steps = List<Step>()
   steps.reserve_exact(history.size)
   for position, event in history {
+    invariant every done in 0..position { @knows(history[done]) }
+    invariant @are_steps_of(history[..position], steps)
+
     match event {
       :lesson(name) => {
         at = @skills.find_where(skill => skill.name == name)
@@ -561,6 +609,51 @@ inline fn Course.findings_of(self, chances: [F64; 16], best_fits: BestFits) -> L
     verdict = verdicts.judge(at, chances[at], best_fits, @settings.confidence)
     Finding { skill: @skills[at].name, verdict, chance: chances[at] }
   })
+}
+
+// Whether a history has each of a sheet's answers once, and nothing else but unanswered ones.
+spec fn lists_sheet(history: [Event], sheet: [Answer]) -> Bool {
+  has_no_others = every at, event in history {
+    event is :answer(index, answer)
+      and 0 <= index < sheet.size
+      and (answer == :unanswered
+        or (answer == sheet[index] and every earlier in 0..at { history[earlier] != event }))
+  }
+
+  has_no_others and every index, answer in sheet {
+    answer == :unanswered or any event in history {
+      event is :answer(asked, given) and asked == index and given == answer
+    }
+  }
+}
+
+spec fn Course.knows(self, event: Event) -> Bool {
+  match event {
+    :lesson(name) => any skill in @skills { skill.name == name }
+    :answer(index, _) => 0 <= index < @questions.size
+  }
+}
+
+spec fn Course.is_first_bad(self, bad: BadEvent, history: [Event]) -> Bool {
+  event = history.get(bad.position) else return false
+  is_named = match event {
+    :lesson(name) => bad.problem is :unknown_skill(unknown) and unknown == name
+    :answer(index, _) => bad.problem is :unknown_question(unknown) and unknown == index
+  }
+
+  is_named and not @knows(event) and every earlier in 0..bad.position { @knows(history[earlier]) }
+}
+
+// Whether each time that a question was answered or skipped, a lesson on a skill that it lists came
+// later.
+spec fn Course.may_ask(self, index: Int, history: [Event]) -> Bool {
+  0 <= index < @questions.size and every at, event in history {
+    if event is :answer(asked, answer) and asked == index and answer != :unanswered {
+      any later in at + 1..history.size {
+        history[later] is :lesson(name) and @questions[index].needs.has(name)
+      }
+    }
+  }
 }
 
 spec fn have_own_names(skills: [Skill]) -> Bool {

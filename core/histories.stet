@@ -14,15 +14,41 @@ pub spec fn are_in_course(steps: [Step], skill_count: Int, question_count: Int) 
   }
 }
 
+// Whether these steps have no lesson, and the sheet has an answer of theirs for just the questions
+// that they ask.
+pub spec fn is_sheet_of(steps: [Step], sheet: [Answer]) -> Bool {
+  (every step in steps {
+    step is :answer(question, answer)
+      and question < sheet.size
+      and (answer == :unanswered or sheet[question] != :unanswered)
+  })
+    and every question, answer in sheet {
+      answer == :unanswered or any step in steps { gives(step, question, answer) }
+    }
+}
+
+pub spec fn gives(step: Step, question: Int, answer: Answer) -> Bool {
+  step is :answer(asked, given) and asked == question and given == answer
+}
+
 // Returns the sheet that says all that these steps do. There's none if they have a lesson, or
 // answer a question twice.
 pub fn as_sheet(steps: [Step], question_count: Size) -> List<Answer>? {
   proved require are_in_course(steps, skill_sets.max_skills, question_count)
 
-  claim if result is some(sheet) { sheet.size == question_count }
+  claim if result is some(sheet) { sheet.size == question_count and is_sheet_of(steps, sheet) }
+  claim if result is none {
+    any at, step in steps {
+      step is :lesson(_)
+        or (step is :answer(question, :right | :wrong)
+          and any earlier in steps[..at] { asks(earlier, question) })
+    }
+  }
 
   var sheet = List.filled(question_count, Answer.unanswered)
-  for step in steps {
+  for done, step in steps {
+    invariant sheet.size == question_count and is_sheet_of(steps[..done], sheet)
+
     :answer(question, answer) = step else return none
     if sheet[question] is :right | :wrong {
       if answer is :right | :wrong { return none }
