@@ -498,7 +498,14 @@ pub fn Course.diagnose_history(self, history: [Event]) -> Report fails BadEvent 
   claim fails == any event in history { not @knows(event) }
   claim if fails BadEvent(bad) { @is_first_bad(bad, history) }
 
-  // A verdict is as likely as the settings ask.
+  // A verdict holds at the end of every path that fits best, and is as likely as the settings ask.
+  claim if succeeds {
+    (steps, rules) = (@steps_of(history), @rules())
+    every end in @combinations {
+      if paths.is_best_end(end, steps, rules) { agrees_with(end, result.findings) }
+    }
+  }
+
   claim if succeeds { result.findings.size == @skills.size }
   claim if succeeds {
     every at, finding in result.findings {
@@ -533,13 +540,14 @@ pub fn Course.diagnose_history(self, history: [Event]) -> Report fails BadEvent 
   }
 
   steps = @steps_of(history)
+  rules = @rules()
 
   // Paths round differently, and a history that's just a sheet has to get its report exactly.
   if histories.as_sheet(steps, @questions.size) is some(sheet) {
+    proof best_ends_fit_best(self, steps, sheet, rules)
     return @diagnose(sheet) catch _ { panic("the sheet has an answer for each question") }
   }
 
-  rules = @rules()
   followed = Paths.through(steps, rules, @grid)
   student = followed.belief(rules, @grid, @plan)
   var (chances, weaknesses) = student.of_skills(@skills.size)
@@ -558,6 +566,38 @@ pub fn Course.diagnose_history(self, history: [Event]) -> Report fails BadEvent 
   }
 
   Report { findings, lesson, next_question: next }
+}
+
+// Lessons alone never turn a gap into a strength. That the rates give such costs is only tested.
+pub proof fn lessons_alone_show_nothing(course: Course, before: [Event], after: [Event]) {
+  require has_sane_costs(course), before.size <= after.size, after[..before.size] == before
+  require every event in after[before.size..] { event is :lesson(_) }
+
+  claim if course.diagnose_history(before) returns earlier
+      and course.diagnose_history(after) returns later {
+    every at in 0..course.skills.size {
+      earlier.findings[at].verdict != :gap or later.findings[at].verdict != :strength
+    }
+  }
+
+  if course.steps_of(before) returns first
+      and course.steps_of(after) returns steps
+      and course.rules() returns rules {
+    prove every at, step in steps {
+      if at < first.size { step == first[at] } else { step is :lesson(_) }
+    } by {
+      prove course.is_step_of(after[at], step)
+      prove if at < first.size {
+        course.is_step_of(after[at], first[at])
+      } else {
+        after[at] is :lesson(_)
+      }
+    }
+
+    prove steps[..first.size] == first
+    best = paths.best_end_among(rules.combinations.size, first, rules)
+    paths.lessons_keep_best_ends(best, first.size, steps, rules)
+  }
 }
 
 fn Course.steps_of(self, history: [Event]) -> List<Step> fails BadEvent {

@@ -27,6 +27,14 @@ pub spec fn is_sheet_of(steps: [Step], sheet: [Answer]) -> Bool {
     }
 }
 
+// Whether the steps give each of the sheet's right and wrong answers once, and no others.
+pub spec fn counts_alike(steps: [Step], sheet: [Answer]) -> Bool {
+  every question, answer in sheet {
+    steps.count(step => gives(step, question, :right)) == Int(answer == :right)
+      and steps.count(step => gives(step, question, :wrong)) == Int(answer == :wrong)
+  }
+}
+
 pub spec fn gives(step: Step, question: Int, answer: Answer) -> Bool {
   step is :answer(asked, given) and asked == question and given == answer
 }
@@ -37,6 +45,7 @@ pub fn as_sheet(steps: [Step], question_count: Size) -> List<Answer>? {
   proved require are_in_course(steps, skill_sets.max_skills, question_count)
 
   claim if result is some(sheet) { sheet.size == question_count and is_sheet_of(steps, sheet) }
+  claim if result is some(sheet) { counts_alike(steps, sheet) }
   claim if result is none {
     any at, step in steps {
       step is :lesson(_)
@@ -48,6 +57,7 @@ pub fn as_sheet(steps: [Step], question_count: Size) -> List<Answer>? {
   var sheet = List.filled(question_count, Answer.unanswered)
   for done, step in steps {
     invariant sheet.size == question_count and is_sheet_of(steps[..done], sheet)
+    invariant counts_alike(steps[..done], sheet)
 
     :answer(question, answer) = step else return none
     if sheet[question] is :right | :wrong {

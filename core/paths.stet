@@ -84,7 +84,7 @@ spec fn could_have_gained(set: SkillSet, skill: SkillIndex, prerequisites: Prere
     and skill_sets.has_all(before, prerequisites[skill])
 }
 
-spec fn Rules.misfit_of(self, counts: (Int, Int)) -> F64 {
+pub spec fn Rules.misfit_of(self, counts: (Int, Int)) -> F64 {
   @costs.per_slip * F64(counts.0) + @costs.per_guess * F64(counts.1)
 }
 

@@ -30,3 +30,77 @@ proof fn open_may_be_asked(course: Course, history: [Event], steps: [Step], inde
     }
   }
 }
+
+// Where a history is just a sheet, its best fits are the sheet's.
+proof fn best_ends_fit_best(course: Course, steps: [Step], sheet: [Answer], rules: Rules) {
+  require rules.needs == course.needs, rules.combinations == course.combinations
+  require identical(rules.costs, course.costs), are_answers_of(steps, sheet, rules)
+
+  claim every end in course.combinations {
+    if paths.is_best_end(end, steps, rules) { course.fits_best(end, sheet) }
+  }
+
+  prove every set in course.combinations {
+    identical(rules.misfit_of(paths.best_counts(set, steps, rules)), course.misfit(set, sheet))
+  } by {
+    counts_of_steps(set, steps, sheet, rules)
+  }
+}
+
+spec fn are_answers_of(steps: [Step], sheet: [Answer], rules: Rules) -> Bool {
+  rules.apply_to(steps)
+    and sheet.size == rules.needs.size
+    and histories.counts_alike(steps, sheet)
+    and every step in steps { step is :answer(_, _) }
+}
+
+proof fn counts_of_steps(set: Combination, steps: [Step], sheet: [Answer], rules: Rules) {
+  require are_answers_of(steps, sheet, rules)
+  decreases steps.size
+
+  claim paths.best_counts(set, steps, rules).0 == plain_slips(set, sheet, rules.needs)
+  claim paths.best_counts(set, steps, rules).1 == plain_guesses(set, sheet, rules.needs)
+
+  if steps.size == 0 { return }
+  earlier = steps[..steps.size - 1]
+  if steps[steps.size - 1] is :answer(question, :right | :wrong) {
+    without = sheet[..question] + [Answer.unanswered] + sheet[question + 1..]
+    prove every at, answer in without {
+      answer == if at == question { Answer.unanswered } else { sheet[at] }
+    }
+
+    prove histories.gives(steps[steps.size - 1], question, sheet[question])
+    counts_of_steps(set, earlier, without, rules)
+    one_more_answer(set, question, without, sheet, rules.needs, sheet.size)
+  } else {
+    counts_of_steps(set, earlier, sheet, rules)
+  }
+}
+
+proof fn one_more_answer(
+  set: Combination,
+  question: Int,
+  without: [Answer],
+  sheet: [Answer],
+  needs: [Combination],
+  end: Int,
+) {
+  require without.size == sheet.size == needs.size,
+    0 <= question < sheet.size,
+    0 <= end <= sheet.size
+  require every at, answer in without {
+    answer == if at == question { Answer.unanswered } else { sheet[at] }
+  }
+
+  spec positions = range_list(0, end)
+  claim positions.count(at => sheet[at] == :wrong and (needs[at] & ~set) == 0)
+    == positions.count(at => without[at] == :wrong and (needs[at] & ~set) == 0)
+      + Int(question < end and sheet[question] == :wrong and (needs[question] & ~set) == 0)
+  claim positions.count(at => sheet[at] == :right and (needs[at] & ~set) != 0)
+    == positions.count(at => without[at] == :right and (needs[at] & ~set) != 0)
+      + Int(question < end and sheet[question] == :right and (needs[question] & ~set) != 0)
+
+  if end > 0 {
+    one_more_answer(set, question, without, sheet, needs, end - 1)
+  }
+}

@@ -116,3 +116,59 @@ proof fn best_ends_are_found(paths: Paths, steps: [Step], rules: Rules) {
     same_misfit(paths, at, steps, rules)
   }
 }
+
+// A path that gains nothing at some lessons fits as well as it did, and no other fits better.
+pub proof fn lessons_keep_best_ends(set: SkillSet, start: Int, steps: [Step], rules: Rules) {
+  require rules.are_valid(), rules.apply_to(steps), 0 <= start <= steps.size
+  require is_best_end(set, steps[..start], rules)
+  require every at in start..steps.size { steps[at] is :lesson(_) }
+  decreases steps.size
+
+  claim is_best_end(set, steps, rules)
+
+  if start < steps.size and steps[steps.size - 1] is :lesson(skill) {
+    earlier = steps[..steps.size - 1]
+    prove earlier[..start] == steps[..start]
+    lessons_keep_best_ends(set, start, earlier, rules)
+    prove every other in rules.combinations {
+      rules.misfit_of(best_counts(set, earlier, rules))
+        <= rules.misfit_of(best_counts(other, steps, rules)) * (1.0 + 1e-12)
+    } by {
+      gaining_undone(other, other, skill)
+      prove if could_have_gained(other, skill, rules.prerequisites) {
+        rules.combinations.has(other & ~only(skill))
+      }
+    }
+  }
+}
+
+// Returns one of the first `end` combinations, whose best path fits as well as any of theirs.
+pub spec fn best_end_among(end: Int, steps: [Step], rules: Rules) -> SkillSet {
+  require rules.apply_to(steps), 0 < end <= rules.combinations.size
+  require 0.0 <= rules.costs.per_slip < 1e3, 0.0 <= rules.costs.per_guess < 1e3
+
+  claim rules.combinations.has(result)
+  claim every at in 0..end {
+    least = rules.misfit_of(best_counts(result, steps, rules))
+    other = rules.misfit_of(best_counts(rules.combinations[at], steps, rules))
+    least <= other <= other * (1.0 + 1e-12)
+  }
+
+  last = rules.combinations[end - 1]
+  proof margin_never_lowers(best_counts(last, steps, rules), rules)
+  if end == 1 { return last }
+  best = best_end_among(end - 1, steps, rules)
+  if rules.misfit_of(best_counts(best, steps, rules))
+      <= rules.misfit_of(best_counts(last, steps, rules)) {
+    best
+  } else {
+    last
+  }
+}
+
+proof fn margin_never_lowers(counts: (Int, Int), rules: Rules) {
+  require 0 <= counts.0 <= 1 << 48, 0 <= counts.1 <= 1 << 48
+  require 0.0 <= rules.costs.per_slip < 1e3, 0.0 <= rules.costs.per_guess < 1e3
+
+  claim 0.0 <= rules.misfit_of(counts) <= rules.misfit_of(counts) * (1.0 + 1e-12)
+}
