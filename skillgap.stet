@@ -585,16 +585,11 @@ pub proof fn lessons_alone_show_nothing(course: Course, before: [Event], after: 
       and course.rules() returns rules {
     prove every at, step in steps {
       if at < first.size { step == first[at] } else { step is :lesson(_) }
-    } by {
-      prove course.is_step_of(after[at], step)
-      prove if at < first.size {
-        course.is_step_of(after[at], first[at])
-      } else {
-        after[at] is :lesson(_)
-      }
     }
 
     prove steps[..first.size] == first
+
+    // Some best fit ends without any of the gaps, and it's still a best fit after the lessons.
     best = paths.best_end_among(rules.combinations.size, first, rules)
     paths.lessons_keep_best_ends(best, first.size, steps, rules)
   }
@@ -611,9 +606,6 @@ fn Course.steps_of(self, history: [Event]) -> List<Step> fails BadEvent {
   var steps = List<Step>()
   steps.reserve_exact(history.size)
   for position, event in history {
-    invariant every done in 0..position { @knows(history[done]) }
-    invariant @are_steps_of(history[..position], steps)
-
     match event {
       :lesson(name) => {
         at = @skills.find_where(skill => skill.name == name)

@@ -55,10 +55,7 @@ pub fn as_sheet(steps: [Step], question_count: Size) -> List<Answer>? {
   }
 
   var sheet = List.filled(question_count, Answer.unanswered)
-  for done, step in steps {
-    invariant sheet.size == question_count and is_sheet_of(steps[..done], sheet)
-    invariant counts_alike(steps[..done], sheet)
-
+  for step in steps {
     :answer(question, answer) = step else return none
     if sheet[question] is :right | :wrong {
       if answer is :right | :wrong { return none }
@@ -108,13 +105,8 @@ pub fn standings(steps: [Step], needs: [SkillSet]) -> List<Standing> {
   var found = List.filled(needs.size, Standing { is_open: true, times: 0 })
   var taught_since: SkillSet = 0
   for at, step in reverse steps {
-    invariant found.size == needs.size
     invariant every listed in needs {
       ((listed & taught_since) != 0) == is_taught_from(at, listed, steps)
-    }
-
-    invariant every question, standing in found {
-      standing.times == steps[at..].count(each => asks(each, question))
     }
 
     invariant every question, standing in found {

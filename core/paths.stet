@@ -138,17 +138,12 @@ pub fn Paths.through(steps: [Step], rules: Rules, grid: Grid) -> Paths {
   var marks = Marks { wrong: [], right: [] }
   for done, step in steps {
     invariant paths.have_followed(steps[..done], marks.wrong, marks.right, rules)
-    invariant marks.wrong.size + marks.right.size <= batch_size
-    invariant are_within(marks.wrong, rules.prerequisites.size)
-    invariant are_within(marks.right, rules.prerequisites.size)
 
     if step is :lesson(_) or marks.wrong.size + marks.right.size == batch_size {
       paths.count(marks, rules)
       marks = Marks { wrong: [], right: [] }
     }
 
-    prove paths.have_followed(steps[..done], marks.wrong, marks.right, rules)
-    prove steps[..done + 1][..done] == steps[..done]
     spec before = paths
     match step {
       :lesson(skill) => {
@@ -177,16 +172,7 @@ fn positions_of(rules: Rules) -> List<Size> {
   claim are_positions(result, rules)
 
   var positions = List.filled(1 << rules.prerequisites.size, Size(0))
-  for at, set in rules.combinations {
-    invariant positions.size == 1 << rules.prerequisites.size
-    invariant every done in 0..at {
-      positions[rules.combinations[done]] == done
-        and rules.combinations[done] <= rules.combinations[at - 1]
-    }
-
-    positions[set] = at
-  }
-
+  for at, set in rules.combinations { positions[set] = at }
   positions
 }
 

@@ -16,19 +16,6 @@ proof fn open_may_be_asked(course: Course, history: [Event], steps: [Step], inde
   require not histories.is_closed_from(0, index, course.needs[index], steps)
 
   claim course.may_ask(index, history)
-
-  prove every at, event in history {
-    if event is :answer(asked, answer) and asked == index and answer != :unanswered {
-      histories.asks(steps[at], index)
-    }
-  }
-
-  prove is_set_of(course.needs[index], course.questions[index].needs, course.skills)
-  prove every at, step in steps {
-    if step is :lesson(skill) and skill_sets.has(course.needs[index], skill) {
-      history[at] is :lesson(name) and course.questions[index].needs.has(name)
-    }
-  }
 }
 
 // Where a history is just a sheet, its best fits are the sheet's.
@@ -54,6 +41,7 @@ spec fn are_answers_of(steps: [Step], sheet: [Answer], rules: Rules) -> Bool {
     and every step in steps { step is :answer(_, _) }
 }
 
+// The counts are the sheet's, since the last answer can be taken off both.
 proof fn counts_of_steps(set: Combination, steps: [Step], sheet: [Answer], rules: Rules) {
   require are_answers_of(steps, sheet, rules)
   decreases steps.size
@@ -65,10 +53,6 @@ proof fn counts_of_steps(set: Combination, steps: [Step], sheet: [Answer], rules
   earlier = steps[..steps.size - 1]
   if steps[steps.size - 1] is :answer(question, :right | :wrong) {
     without = sheet[..question] + [Answer.unanswered] + sheet[question + 1..]
-    prove every at, answer in without {
-      answer == if at == question { Answer.unanswered } else { sheet[at] }
-    }
-
     prove histories.gives(steps[steps.size - 1], question, sheet[question])
     counts_of_steps(set, earlier, without, rules)
     one_more_answer(set, question, without, sheet, rules.needs, sheet.size)

@@ -36,18 +36,12 @@ proof fn one_way_to_gain(from: Int, skill: SkillIndex, rules: Rules, positions: 
       == (is_ready and set == start | only(skill))
   }
 
-  prove rules.combinations.has(start)
-  prove (start | only(skill)) < 1 << rules.prerequisites.size
   prove every set in rules.combinations {
     (could_have_gained(set, skill, rules.prerequisites)
         and positions.get(set & ~only(skill)) == from)
       == (is_ready and set == start | only(skill))
   } by {
     gaining_undone(start, set, skill)
-    prove rules.combinations.has(set)
-    prove if could_have_gained(set, skill, rules.prerequisites) {
-      rules.combinations.has(set & ~only(skill))
-    }
   }
 }
 
@@ -75,29 +69,14 @@ proof fn lesson_is_followed(
 
   claim after.have_followed(steps, [], [], rules)
 
-  earlier = steps[..steps.size - 1]
   prove every at, set in rules.combinations {
     best_counts(set, steps, rules).0 == after.fits[at].slips
       and best_counts(set, steps, rules).1 == after.fits[at].guesses
   } by {
-    same_misfit(before, at, earlier, rules)
     if could_have_gained(set, skill, rules.prerequisites) {
-      gaining_undone(set, set, skill)
       prove rules.combinations.has(set & ~only(skill))
-      from = positions[set & ~only(skill)]
-      prove rules.combinations[from] == set & ~only(skill)
-      same_misfit(before, from, earlier, rules)
     }
   }
-}
-
-proof fn same_misfit(paths: Paths, at: Int, steps: [Step], rules: Rules) {
-  require rules.apply_to(steps), paths.have_followed(steps, [], [], rules)
-  require 0 <= at < rules.combinations.size
-
-  spec counts = best_counts(rules.combinations[at], steps, rules)
-  claim counts.0 == paths.fits[at].slips and counts.1 == paths.fits[at].guesses
-  claim identical(paths.fits[at].misfit(rules.costs), rules.misfit_of(counts))
 }
 
 proof fn best_ends_are_found(paths: Paths, steps: [Step], rules: Rules) {
@@ -105,15 +84,6 @@ proof fn best_ends_are_found(paths: Paths, steps: [Step], rules: Rules) {
 
   claim every at, set in rules.combinations {
     if is_best_end(set, steps, rules) { paths.is_best(at, rules.costs) }
-  }
-
-  prove every at, fit in paths.fits {
-    identical(
-      fit.misfit(rules.costs),
-      rules.misfit_of(best_counts(rules.combinations[at], steps, rules)),
-    )
-  } by {
-    same_misfit(paths, at, steps, rules)
   }
 }
 
@@ -128,7 +98,6 @@ pub proof fn lessons_keep_best_ends(set: SkillSet, start: Int, steps: [Step], ru
 
   if start < steps.size and steps[steps.size - 1] is :lesson(skill) {
     earlier = steps[..steps.size - 1]
-    prove earlier[..start] == steps[..start]
     lessons_keep_best_ends(set, start, earlier, rules)
     prove every other in rules.combinations {
       rules.misfit_of(best_counts(set, earlier, rules))
