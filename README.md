@@ -1,6 +1,6 @@
 # skillgap
 
-A student got six questions wrong. What should they study? This Stet package compares their answer sheet with the answers expected from every valid combination of up to fourteen skills, allowing for slips and lucky guesses. It returns their likely strengths and gaps, a lesson that they're ready for, and the question that would reveal the most.
+A student got six questions wrong. What should they study? This Stet package compares their answer sheet with the answers expected from every valid combination of up to fourteen skills, allowing for slips and lucky guesses. It returns their likely strengths and gaps, a lesson that they're ready for, and the question that would reveal the most. Given a history of lessons and answers, it follows the student through a whole course as they learn.
 
 ## Using it
 
@@ -37,18 +37,69 @@ Study multiplying
 Try 7 x 8
 ```
 
-demo/main.stet goes further, and follows up a fractions quiz one question at a time. Build and run it with `stet build demo/main.stet -o tmp/demo && tmp/demo`.
+A sheet holds old wrong answers against a student for ever. Once they start taking lessons, keep a history instead:
+
+```stet
+import school/skillgap { Course, Event, Question, Report, Skill }
+
+fn show(report: Report) {
+  adding = report.findings[0]
+  Console.print("adding: {adding.verdict.name} ({adding.chance.to_fixed(2)})")
+}
+
+fn main() {
+  course = Course.new(
+    [Skill { name: "adding" }, Skill { name: "multiplying", prerequisites: ["adding"] }],
+    [
+      Question { text: "3 + 4", needs: ["adding"] },
+      Question { text: "8 + 5", needs: ["adding"] },
+      Question { text: "3 x 4", needs: ["multiplying"] },
+    ],
+  )
+
+  var history: List<Event> = [:answer(0, :wrong), :answer(1, :wrong)]
+  show(course.diagnose_history(history))
+
+  // The student takes the lesson, which opens its questions again.
+  history.push(:lesson("adding"))
+  var report = course.diagnose_history(history)
+  show(report)
+
+  // They're checked on it until it has a verdict. This student gets everything right.
+  while report.skills_with(:undecided).has("adding") and report.next_question is some(next) {
+    Console.print("Try {course.questions[next.index].text}")
+    history.push(:answer(next.index, :right))
+    report = course.diagnose_history(history)
+  }
+
+  show(report)
+  if report.lesson is some(lesson) { Console.print("Study {lesson.skill}") }
+}
+```
+```text
+adding: gap (0.03)
+adding: undecided (0.61)
+Try 3 + 4
+Try 8 + 5
+adding: strength (0.97)
+Study multiplying
+```
+
+Ask questions after each lesson, as this does. A lesson alone never turns a gap into a strength, so the student would keep being sent back to it.
+
+demo/main.stet goes further. It follows up a fractions quiz one question at a time, and then takes the student through two lessons. Build and run it with `stet build demo/main.stet -o tmp/demo && tmp/demo`.
 
 | Call | What it does |
 |-|-|
-| `Course.new(skills, questions, settings)` | Prepares a course, which any number of sheets can share. It refuses more than 14 skills or 4,294,967,295 questions, a repeated or unknown skill, circular prerequisites, and settings that are out of range. |
+| `Course.new(skills, questions, settings)` | Prepares a course, which any number of sheets and histories can share. It refuses more than 14 skills or 4,294,967,295 questions, a repeated or unknown skill, circular prerequisites, and settings that are out of range. |
 | `course.blank_sheet()` | Returns a sheet with nothing answered. A sheet has `:right`, `:wrong`, `:unanswered` or `:skipped` for each question, and one of another size is refused. |
 | `course.diagnose(sheet)` | Returns a report with `findings`, a `lesson` and a `next_question`. |
+| `course.diagnose_history(history)` | Returns the same kind of report, about the student after the last event. An event is `:lesson(name)` or `:answer(index, answer)`, oldest first, and any may come any number of times. An unknown skill or index is refused with a `BadEvent`, which has the first one's `position`, from 0, and its `problem`. |
 | `report.skills_with(:gap)` | Lists the gaps by name. The other verdicts are `:strength` and `:undecided`. |
-| `course.compare(sheet)` | Returns the raw counts of `slips` and `guesses`, for each of `course.combinations`. |
+| `course.compare(sheet)` | Returns the raw counts of `slips` and `guesses`, for each of `course.combinations`. Histories have no raw counts. |
 | `course.names_in(combination)` | Lists a combination's skills by name. |
 
-The settings are optional, and start as `Settings { slip: 0.1, guess: 0.2, confidence: 0.9 }`. The two rates apply to every question. Each must be above 0, and their sum below 1.
+The settings are optional, and start as `Settings { slip: 0.1, guess: 0.2, confidence: 0.9, learning_rate: 0.6 }`. The slip and guess rates apply to every question. Each must be above 0, and their sum below 1. The learning rate must be above 0 and below 1. A course that breaks either rule is refused as `:bad_rates`.
 
 ## How it decides
 
@@ -59,6 +110,15 @@ The settings are optional, and start as `Settings { slip: 0.1, guess: 0.2, confi
 - **The next question** is the unanswered one whose answer is expected to reveal the most bits about the student's combination. A skipped one isn't offered again. To keep a quiz short, stop when `bits` gets small, as the demo does.
 - **Ties** go to the lesson or question that the course lists first, so list them in the order that you teach them. A chance within one part in a billion of the lowest is tied with it, and so is a question within 10^-12 bits of the most. Any larger difference decides, even between chances so small that they're reported as 0.
 - **Rounding** can break a tie between questions on a sheet of about 100,000 answers or more, so that the later one is offered. Their margin stays at 10^-12 bits however long the sheet is.
+
+### Histories
+
+- **Learning.** At a lesson, a student who lacks its skill and has all its prerequisites gains it, with the `learning_rate` as the chance. Nothing else changes their skills, and nobody forgets.
+- **Chances.** A path is a starting combination, together with the lessons at which a skill was gained. Every right or wrong answer counts, and is judged by the combination at that moment. Bayes' rule over all paths gives the chances now. A skip is no evidence, and an answer marked `:unanswered` is ignored.
+- **Verdicts.** The best fits are the paths that make the answers likeliest by the slip and guess rates alone. A verdict has to meet the confidence, and hold at the end of every best fit.
+- **The lesson** is chosen as for a sheet, even if it was taken before.
+- **The next question** is the open one that would reveal the most. Answering or skipping a question closes it, and a later lesson on a skill that the question itself lists opens it again.
+- **Ties** between questions go to the one that was answered or skipped the fewest times, and then to the first listed.
 
 ## Speed
 
@@ -79,6 +139,8 @@ None of this changes how a float is rounded, so it changes no report.
 
 A sheet of 100,000 questions is diagnosed in 1.5 ms or more. Each skill whose chance is under 10^-250 has to be weighed again to choose the lesson, which adds about 130 µs on a sheet of 5,600, and over 1 ms on one of 100,000. bench/main.stet times `compare` and `diagnose` against plain counts.
 
+A history of 300 answers and 30 lessons, on 16,384 combinations, takes about 2.5 ms on an AMD EPYC that runs the day above in 0.5 s, and up to 6 ms with extreme rates. On long histories each lesson adds about 60 µs, and a million answers about 55 ms. Every call goes through the whole history. core/paths.stet doesn't list the paths, but keeps a weight and a best fit for each combination, and core/weights.stet keeps those weights from rounding to 0. bench/histories.stet times it.
+
 ## What's proved
 
 These hold for every course that `Course.new` accepts, and every sheet. The claims are in skillgap.stet, apart from the one on the lesson's priority, which is in core/lessons.stet. The lemmas are in core/proofs/.
@@ -91,11 +153,24 @@ These hold for every course that `Course.new` accepts, and every sheet. The clai
 - **The lesson's priority.** The function that chooses it takes the best priority of those that the student is ready for, and the first of that priority whose score is tied with the best. What `diagnose` passes it is only tested: that the scores follow the chances, and which skills a gap builds on.
 - **The next question** has never been answered or skipped, and is reported with its own score. Of all the unanswered questions that score at least 10^-12, it's the first that's tied with the highest, and there's one whenever any scores that much. It's only tested that a question is scored on the skills that it needs, and that its score is the information it would reveal.
 
+These hold for every history too. The claims are in skillgap.stet, core/paths.stet, core/histories.stet and core/next_question.stet.
+
+- **Refusals.** A history is refused exactly when it has an unknown skill or index, and the error has the first one and its position. None can cause a panic.
+- **Sheets.** A history with no lesson and no repeated question gets exactly the report of the sheet with those answers, whatever their order.
+- **Prerequisites.** Paths are only kept for the course's combinations, and a skill that's gained at a lesson always leads to another of them.
+- **Verdicts.** A strength or a gap meets the confidence, with the margin, and holds at the end of every best fit. The proof defines the best fits one event at a time, by keeping the better of two paths that meet. It's only tested that this agrees with listing every path, and that a skill gets every verdict that it deserves.
+- **Lessons alone** never turn a gap into a strength, if each cost is from 0 to 1,000.
+- **The lesson** isn't a strength, and all of its prerequisites are. There's a lesson whenever some skill is like that.
+- **Repeats.** A question that was answered or skipped is never offered again, unless there has since been a lesson on a skill that it lists.
+- **The next question.** One function finds exactly which questions are open, and how often each was asked. Another takes the least asked, and then the first, of the open ones that score at least 10^-12 and are tied with the highest. What `diagnose_history` passes to that one is only tested.
+
 ## What's only tested
 
 - The chances, and all that's worked out from logs. Chances, verdicts, the lesson and the next question match a plain version that works on names (tests/plain.tests). For the lesson, that includes chances too small for a float. Two more tests try chances near 10^-250, and those that have only a few digits left. Verdicts also match with the confidence set exactly at a skill's chance, and just each side of the margin (tests/confidence.tests).
 - The size of each margin for ties between lessons or questions, and the 10^-12 bits that a question has to reveal.
-- Every report matches the untuned arithmetic in tests/reference.stet to the last bit. That's tested on drawn courses of every size, and on optimized builds with and without AVX-512.
+- Every sheet's report matches the untuned arithmetic in tests/reference.stet to the last bit. That's tested on drawn courses of every size, and on optimized builds with and without AVX-512.
 - The built program's real vector instructions give the plain counts, on 16,384 combinations and 100,000 questions.
 - Dropping the unanswered questions from a course changes no chance or verdict, and a student who never slips or guesses never gets a false verdict.
+- A history's chances, verdicts, lesson and next question match a plain version that lists every path (tests/plain_paths.tests), including with rates so small that chances round to 0. A lesson never lowers its skill's chance or changes another's, apart from rounding.
+- Rounding doesn't separate equal fits or break ties, on histories of thousands of events. The built program finds a simulated student's skills after a million answers, and after 5,000 lessons, and simulated students who follow the reports finish their course.
 - Which courses are accepted and refused, and the names that `names_in` and `skills_with` list. No test builds a course with too many questions, but it's proved that none is accepted.

@@ -1,5 +1,6 @@
 // Works out which skills a student is missing, by comparing their answers with those expected of
-// every combination of skills that the course's prerequisites allow.
+// every combination of skills that the course's prerequisites allow. It can also follow them
+// through a history of lessons and answers.
 
 pub module
 
