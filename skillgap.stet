@@ -129,6 +129,10 @@ pub data Report {
   findings: List<Finding>,  // One for each skill, in the course's order.
   lesson: Finding?,  // The skill to study next. It's none only if every skill is a strength.
   next_question: NextQuestion?,  // None if no open question would reveal anything.
+
+  // The names of the gaps that have had three or more lessons, in the course's order. A sheet has
+  // no lessons, so it has none.
+  stuck: List<Text> = [],
 }
 
 // Returns the names of the skills that have this verdict.
@@ -559,6 +563,8 @@ pub fn Course.diagnose_history(self, history: [Event]) -> Report fails BadEvent 
     }
   }
 
+  taken = histories.count_lessons(steps)
+  stuck = lessons.stuck_names(findings, taken)
   lesson = lessons.choose(findings, weaknesses[..@skills.size], @prerequisites, @earlier)
     .map(at => findings[at])
   next = @bank.choose_open(histories.standings(steps, @needs), student.weights)
@@ -566,7 +572,7 @@ pub fn Course.diagnose_history(self, history: [Event]) -> Report fails BadEvent 
     if next is some(chosen) { open_may_be_asked(self, history, steps, chosen.index) }
   }
 
-  Report { findings, lesson, next_question: next }
+  Report { findings, lesson, next_question: next, stuck }
 }
 
 // Lessons alone never turn a gap into a strength. That the rates give such costs is only tested.

@@ -67,6 +67,18 @@ pub fn as_sheet(steps: [Step], question_count: Size) -> List<Answer>? {
   sheet
 }
 
+// How many lessons there have been on each skill.
+pub type LessonCounts = [Size; skill_sets.max_skills]
+
+pub fn count_lessons(steps: [Step]) -> LessonCounts {
+  var taken: LessonCounts = [0; skill_sets.max_skills]
+  for step in steps {
+    if step is :lesson(skill) { taken[skill] += 1 }
+  }
+
+  taken
+}
+
 // Whether a question may be offered, and how many times it has been answered or skipped.
 pub data Standing { is_open: Bool, times: Size }
 

@@ -1,10 +1,30 @@
-// Chooses the skill to study next.
+// Chooses the skill to study next, and finds the skills that the student is stuck on.
+import ./histories { LessonCounts }
 import ./skill_sets { Prerequisites, SkillIndex, SkillSet, has, max_skills }
 import ./verdicts { Finding }
 
 // A chance that exceeds the lowest by no more than one part in a billion is tied with it. That's
 // this difference in their natural logs.
 const tie_margin = 1e-9
+
+const lessons_until_stuck = 3
+
+// Whether a skill is still a gap, after so many lessons on it that they seem not to be working.
+fn is_stuck(finding: Finding, taken: Size) -> Bool {
+  finding.verdict == :gap and taken >= lessons_until_stuck
+}
+
+// Returns the names of the stuck skills, in the course's order.
+pub fn stuck_names(findings: [Finding], taken: LessonCounts) -> List<Text> {
+  require findings.size <= max_skills
+
+  var names = List<Text>()
+  for skill, finding in findings {
+    if is_stuck(finding, taken[skill]) { names.push(finding.skill) }
+  }
+
+  names
+}
 
 // Of the skills that the student is ready for, this prefers a gap, and then an undecided skill that
 // a gap builds on. After that it takes the first of those that tie as least likely to be mastered.

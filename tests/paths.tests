@@ -21,6 +21,7 @@ fn expect_plain_report(edit rng: random.Rng, settings: Settings) {
     expect finding.verdict == plain.verdict(finding.skill, likely, best, settings.confidence)
   }
 
+  expect report.stuck == plain_paths.stuck(report, history)
   logs = plain_paths.log_chances(course.skills, all)
   expect report.lesson?.skill == plain.lesson(course.skills, report, logs)
 

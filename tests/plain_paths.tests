@@ -1,6 +1,6 @@
 // A plain version of histories, which lists every path and shares no code with the package. It
 // keeps to logs, so that no rate is too small for it.
-import skillgap { Event, Question, Settings, Skill }
+import skillgap { Event, Question, Report, Settings, Skill }
 import ./plain { Names, Student }
 
 // `log_prior` is for the path's start and its lessons, and `log_fit` is for its answers.
@@ -81,6 +81,14 @@ pub fn log_chances(skills: [Skill], all: [Journey]) -> Map<Text, F64> {
 pub fn best_ends(all: [Journey]) -> List<Names> {
   best = all.map(journey => journey.log_fit).max() else panic("there's always a path")
   all.filter(journey => journey.log_fit > best - 1e-9).map(journey => journey.mastered)
+}
+
+pub fn lessons_on(name: Text, history: [Event]) -> Int {
+  history.count(event => event == :lesson(name))
+}
+
+pub fn stuck(report: Report, history: [Event]) -> Names {
+  report.skills_with(:gap).filter(name => lessons_on(name, history) >= 3)
 }
 
 // Returns the open questions, the least asked first.
