@@ -11,7 +11,7 @@ must not panic
 import ./core/belief { Belief, Costs, Rates }
 import ./core/counting
 import ./core/grid as grids { Cell, Grid }
-import ./core/histories { Step }
+import ./core/histories { Step, no_lessons }
 import ./core/lessons
 import ./core/next_question { Bank }
 import ./core/paths { Paths, Rules }
@@ -476,8 +476,13 @@ pub fn Course.diagnose(self, sheet: [Answer]) -> Report fails WrongSheetSize {
     }
   }
 
-  lesson = lessons.choose(findings, weaknesses[..@skills.size], @prerequisites, @earlier)
-    .map(at => findings[at])
+  lesson = lessons.choose(
+    findings,
+    weaknesses[..@skills.size],
+    no_lessons,
+    @prerequisites,
+    @earlier,
+  ).map(at => findings[at])
   next = @bank.choose(proof_only(sheet), asked, student.weights)
   Report { findings, lesson, next_question: next }
 }
@@ -565,7 +570,7 @@ pub fn Course.diagnose_history(self, history: [Event]) -> Report fails BadEvent 
 
   taken = histories.count_lessons(steps)
   stuck = lessons.stuck_names(findings, taken)
-  lesson = lessons.choose(findings, weaknesses[..@skills.size], @prerequisites, @earlier)
+  lesson = lessons.choose(findings, weaknesses[..@skills.size], taken, @prerequisites, @earlier)
     .map(at => findings[at])
   next = @bank.choose_open(histories.standings(steps, @needs), student.weights)
   prove if next is some(chosen) { @may_ask(chosen.index, history) } by {

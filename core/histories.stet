@@ -70,8 +70,10 @@ pub fn as_sheet(steps: [Step], question_count: Size) -> List<Answer>? {
 // How many lessons there have been on each skill.
 pub type LessonCounts = [Size; skill_sets.max_skills]
 
+pub const no_lessons: LessonCounts = [0; skill_sets.max_skills]
+
 pub fn count_lessons(steps: [Step]) -> LessonCounts {
-  var taken: LessonCounts = [0; skill_sets.max_skills]
+  var taken = no_lessons
   for step in steps {
     if step is :lesson(skill) { taken[skill] += 1 }
   }

@@ -26,8 +26,10 @@ pub fn stuck_names(findings: [Finding], taken: LessonCounts) -> List<Text> {
   names
 }
 
-// Of the skills that the student is ready for, this prefers a gap, and then an undecided skill that
-// a gap builds on. After that it takes the first of those that tie as least likely to be mastered.
+// This chooses from the skills that the student is ready for and isn't stuck on. If all that
+// they're ready for are stuck, it chooses from those with the fewest lessons taken. Among them it
+// prefers a gap, and then a skill that a gap builds on. After that it takes the first of those that
+// tie as least likely to be mastered.
 //
 // A skill's weakness is minus the natural log of its chance. The findings' own chances won't do,
 // since very small ones round to 0 and would look tied. `earlier` has each skill's prerequisites,
@@ -35,6 +37,7 @@ pub fn stuck_names(findings: [Finding], taken: LessonCounts) -> List<Text> {
 pub fn choose(
   findings: [Finding],
   weaknesses: [F64],
+  taken: LessonCounts,
   prerequisites: Prerequisites,
   earlier: Prerequisites,
 ) -> SkillIndex? {
@@ -62,8 +65,10 @@ pub fn choose(
   unshown = skills_where(findings.size, skill => findings[skill].verdict != :strength)
   gaps = skills_where(findings.size, skill => findings[skill].verdict == :gap)
   ready = skills_where(findings.size, skill => is_ready(skill, unshown, prerequisites[skill]))
+  stuck = skills_where(findings.size, skill => is_stuck(findings[skill], taken[skill]))
   below_gaps = skills_below(gaps, earlier)
-  choices = prefer(prefer(ready, gaps), below_gaps)
+  due = if (ready & ~stuck) != 0 { ready & ~stuck } else { least_taken(ready, taken) }
+  choices = prefer(prefer(due, gaps), below_gaps)
 
   prove every skill in 0..14 {
     has(ready, skill) == ready_for(skill, findings, prerequisites)
@@ -84,6 +89,16 @@ fn is_ready(skill: SkillIndex, unshown: SkillSet, needed: SkillSet) -> Bool {
   }
 
   has(unshown, skill) & ((needed & unshown) == 0)
+}
+
+// Narrows the choices to those that have had the fewest lessons.
+fn least_taken(choices: SkillSet, taken: LessonCounts) -> SkillSet {
+  var fewest = Int.max_value()
+  for skill, count in taken {
+    if has(choices, skill) { fewest = min(fewest, count) }
+  }
+
+  skills_where(max_skills, skill => has(choices, skill) and taken[skill] == fewest)
 }
 
 // Returns the first of the choices that tie as the weakest.

@@ -2,7 +2,7 @@
 fn choose_among(chances: [F64]) -> SkillIndex? {
   findings = chances.map(chance => Finding { skill: "", verdict: :gap, chance })
   unrelated: Prerequisites = List.filled(chances.size, u16(0))
-  choose(findings, chances.map(chance => -chance.ln()), unrelated, unrelated)
+  choose(findings, chances.map(chance => -chance.ln()), histories.no_lessons, unrelated, unrelated)
 }
 
 test "a chance within a part in a billion of the lowest is tied with it, at any size" {

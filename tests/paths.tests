@@ -21,9 +21,10 @@ fn expect_plain_report(edit rng: random.Rng, settings: Settings) {
     expect finding.verdict == plain.verdict(finding.skill, likely, best, settings.confidence)
   }
 
-  expect report.stuck == plain_paths.stuck(report, history)
+  stuck = plain_paths.stuck(report, history)
+  expect report.stuck == stuck.keys()
   logs = plain_paths.log_chances(course.skills, all)
-  expect report.lesson?.skill == plain.lesson(course.skills, report, logs)
+  expect report.lesson?.skill == plain.lesson(course.skills, report, logs, stuck)
 
   // The two versions round differently, so they may disagree just at the edge of a tie.
   rounding = 1e-13

@@ -149,7 +149,13 @@ pub fn log_chances(
 }
 
 // Returns the lesson that follows from a report's verdicts and the logs of the skills' chances.
-pub fn lesson(skills: [Skill], report: Report, logs: Map<Text, F64>) -> Text? {
+// `stuck` has the stuck skills, with how many lessons each has had.
+pub fn lesson(
+  skills: [Skill],
+  report: Report,
+  logs: Map<Text, F64>,
+  stuck: Map<Text, Int> = Map(),
+) -> Text? {
   (strengths, gaps) = (report.skills_with(:strength), report.skills_with(:gap))
   var below_gaps = Names()
   for _ in skills {
@@ -163,6 +169,12 @@ pub fn lesson(skills: [Skill], report: Report, logs: Map<Text, F64>) -> Text? {
   var choices = skills
     .filter(skill => not strengths.has(skill.name) and has_all(strengths, skill.prerequisites))
     .map(skill => skill.name)
+  if choices.any(name => not stuck.has(name)) {
+    choices.retain(name => not stuck.has(name))
+  } else if choices.map(name => stuck[name]).min() is some(fewest) {
+    choices.retain(name => stuck[name] == fewest)
+  }
+
   for preferred in [gaps, below_gaps] {
     if choices.any(name => preferred.has(name)) { choices.retain(name => preferred.has(name)) }
   }

@@ -83,12 +83,11 @@ pub fn best_ends(all: [Journey]) -> List<Names> {
   all.filter(journey => journey.log_fit > best - 1e-9).map(journey => journey.mastered)
 }
 
-pub fn lessons_on(name: Text, history: [Event]) -> Int {
-  history.count(event => event == :lesson(name))
-}
-
-pub fn stuck(report: Report, history: [Event]) -> Names {
-  report.skills_with(:gap).filter(name => lessons_on(name, history) >= 3)
+// Returns the stuck skills, with how many lessons each has had.
+pub fn stuck(report: Report, history: [Event]) -> Map<Text, Int> {
+  counts = report.skills_with(:gap)
+    .map(name => (name, Int(history.count(event => event == :lesson(name)))))
+  Map.of_pairs(counts.filter(((_, lessons)) => lessons >= 3))
 }
 
 // Returns the open questions, the least asked first.

@@ -16,36 +16,38 @@ test "a gap is stuck after its third lesson, and not its second" {
   second = report_on("0- 1- a 0- 1- a 0- 1-")
   expect verdicts_in(second) == "/a/b" and chances_in(second)[0] == "0.0238"
   expect second.stuck.is_empty() and second.next_question?.index == 2
+  expect second.lesson?.skill == "a"
 
   third = report_on(three_tries_at_a + "0- 1-")
   expect verdicts_in(third) == "/a/b" and chances_in(third) == ["0.0238", "0.3333"]
   expect third.stuck == ["a"] and third.next_question?.index == 2
+  expect third.lesson?.skill == "b"
 }
 
 test "a skill isn't stuck while it's undecided" {
   taught = report_on("2+ " + three_tries_at_a)
   expect verdicts_in(taught) == "//ab" and chances_in(taught)[0] == "0.6095"
-  expect taught.stuck.is_empty()
+  expect taught.stuck.is_empty() and taught.lesson?.skill == "a"
 
   once = report_on("2+ " + three_tries_at_a + "0-")
   expect verdicts_in(once) == "//ab" and chances_in(once)[0] == "0.1633"
-  expect once.stuck.is_empty()
+  expect once.stuck.is_empty() and once.lesson?.skill == "a"
 
   twice = report_on("2+ " + three_tries_at_a + "0- 1-")
   expect verdicts_in(twice) == "/a/b" and chances_in(twice)[1] == "0.6923"
-  expect twice.stuck == ["a"]
+  expect twice.stuck == ["a"] and twice.lesson?.skill == "b"
 }
 
 test "a skill that's learned at last is no longer stuck" {
   report = report_on(three_tries_at_a + "0- 1- a 0+ 1+")
   expect verdicts_in(report) == "a//b" and chances_in(report)[0] == "0.9693"
-  expect report.stuck.is_empty()
+  expect report.stuck.is_empty() and report.lesson?.skill == "b"
 }
 
 test "every lesson counts, with or without answers between" {
   report = report_on("a b a b a 0- 1- 0- 2- 3-")
   expect verdicts_in(report) == "/a/b" and chances_in(report) == ["0.0438", "0.1174"]
-  expect report.stuck == ["a"]
+  expect report.stuck == ["a"] and report.lesson?.skill == "b"
 }
 
 test "wrong answers alone leave nothing stuck" {
@@ -60,4 +62,48 @@ test "stuck skills are listed in the course's order" {
   events = three_tries_at_a + "0- 1- " + three_tries_at_b + "2- 3-"
   expect report_on(events, "a b").stuck == ["a", "b"]
   expect report_on(events, "b a").stuck == ["b", "a"]
+}
+
+test "a stuck skill is the lesson when nothing else is left" {
+  report = report_on(three_tries_at_a + "0- 1- 2+ 3+")
+  expect verdicts_in(report) == "b/a/" and chances_in(report)[1] == "0.9101"
+  expect report.stuck == ["a"] and report.lesson?.skill == "a" and report.next_question is none
+}
+
+test "of stuck skills, the fewest lessons come first, and then the lowest chance" {
+  events = three_tries_at_a + "0- 1- " + three_tries_at_b + "2- 3- "
+  (tied, b_lower, a_taught) =
+    (report_on(events), report_on(events + "2-"), report_on(events + "a 0- 1- 0-"))
+  expect chances_in(tied) == ["0.0238", "0.0238"] and tied.lesson?.skill == "a"
+  expect chances_in(b_lower)[1] == "0.0030" and b_lower.lesson?.skill == "b"
+  expect chances_in(a_taught) == ["0.0030", "0.0238"] and a_taught.lesson?.skill == "b"
+  for report in [tied, b_lower, a_taught] { expect report.stuck == ["a", "b"] }
+}
+
+test "the gaps that aren't stuck keep their order" {
+  report = report_on(three_tries_at_a + "0- 1- 0- 2- 4- 5-", "a b c", "a a b b c c")
+  expect verdicts_in(report) == "/abc/" and chances_in(report) == ["0.0030", "0.0404", "0.0056"]
+  expect report.stuck == ["a"] and report.lesson?.skill == "c" and report.next_question?.index == 3
+}
+
+test "nobody moves on to a skill that builds on the stuck one" {
+  report = report_on(three_tries_at_a + "0- 1-", "a b<a")
+  expect report.stuck == ["a"] and report.lesson?.skill == "a"
+}
+
+test "a stuck skill waits for its prerequisites, though it has had the fewest lessons" {
+  report = report_on("a " + three_tries_at_a + three_tries_at_b + "0- 1- 2- 3-", "a b<a")
+  expect report.stuck == ["a", "b"] and report.lesson?.skill == "a"
+}
+
+test "a skill that a stuck gap builds on keeps its priority" {
+  report = report_on("c c c 2- 2- 2- 2- 1+ 1+ 0- 0+", "a b c<b", "a b c")
+  expect verdicts_in(report) == "/c/ab" and report.findings[0].chance < report.findings[1].chance
+  expect report.stuck == ["c"] and report.lesson?.skill == "b"
+}
+
+test "of stuck skills with as many lessons, one that a gap builds on comes first" {
+  report = report_on(three_tries_at_a + three_tries_at_b + "0- 1- 0- 2- 3-", "a b c<b")
+  expect verdicts_in(report) == "/abc/" and report.findings[0].chance < report.findings[1].chance
+  expect report.stuck == ["a", "b"] and report.lesson?.skill == "b"
 }
