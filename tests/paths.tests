@@ -1,5 +1,5 @@
 import random
-import skillgap { Course, Event, Settings }
+import skillgap { Answer, Course, Event, Question, Settings }
 import ./helpers {
   course_of, history_of, is_close, random_course, random_history, random_settings, random_sheet,
   verdicts_in,
@@ -10,6 +10,10 @@ import ./plain_paths
 fn expect_plain_report(edit rng: random.Rng, settings: Settings) {
   course = random_course(edit rng, 1 + rng.below(5), 1 + rng.below(8), settings)
   history = random_history(edit rng, course, rng.below(7), rng.below(25))
+  expect_plain_report_on(history, course, settings)
+}
+
+fn expect_plain_report_on(history: [Event], course: Course, settings: Settings) {
   report = course.diagnose_history(history)
 
   all = plain_paths.journeys(course.skills, course.questions, history, settings)
@@ -58,6 +62,24 @@ test "it matches however small the chances get" (seed: u32) {
   }
 
   expect_plain_report(edit rng, settings)
+}
+
+// The histories above seldom have three lessons on a gap. These have two to five on every skill,
+// and end with a check on each, which is mostly failed.
+test "it matches when lessons keep failing" (seed: u32) {
+  var rng = random.new(seed)
+  settings = random_settings(edit rng)
+  skills = random_course(edit rng, 2 + rng.below(3), 0).skills
+  questions = skills.map(skill => Question { text: "", needs: [skill.name] })
+  course = Course.new(skills, questions, settings)
+  var history = skills.flat_map(skill => List.filled(2 + rng.below(4), Event.lesson(skill.name)))
+  rng.shuffle(edit history)
+  for index in 0..questions.size {
+    answer = if rng.chance(0.2) { Answer.right } else { Answer.wrong }
+    history += List.filled(4 * rng.below(5), Event.answer(index, answer))
+  }
+
+  expect_plain_report_on(history, course, settings)
 }
 
 test "the chances match on the largest courses" {

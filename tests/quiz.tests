@@ -65,3 +65,24 @@ test "students who take the lessons and questions that they're offered finish th
   // They end with 350 strengths. A confidence of 0.9 allows one verdict in ten to be false.
   expect unlearned < 35 and 10 * needless_lessons < lessons
 }
+
+test "a student whose lesson on one skill never works goes on to all that don't build on it" {
+  // The gap c builds on a, so a has the best priority until it's stuck.
+  course = course_of("a b c<a d", "a b c d ".repeat(3))
+  var history = List<Event>(), mastered = List<Text>(), lessons = List<Text>()
+  while lessons.size < 7 {
+    report = course.diagnose_history(history)
+    if report.next_question is some(next) {
+      is_able = plain.has_all(mastered, course.questions[next.index].needs)
+      history.push(:answer(next.index, if is_able { Answer.right } else { Answer.wrong }))
+      continue
+    }
+
+    lesson = report.lesson else panic("a is never learned")
+    history.push(:lesson(lesson.skill))
+    lessons.push(lesson.skill)
+    if lesson.skill != "a" { mastered.push(lesson.skill) }
+  }
+
+  expect lessons == ["a", "a", "a", "b", "d", "a", "a"]
+}
