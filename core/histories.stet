@@ -72,7 +72,11 @@ pub type LessonCounts = [Size; skill_sets.max_skills]
 
 pub const no_lessons: LessonCounts = [0; skill_sets.max_skills]
 
+pub spec fn teaches(step: Step, skill: Int) -> Bool { step is :lesson(taught) and taught == skill }
+
 pub fn count_lessons(steps: [Step]) -> LessonCounts {
+  claim every skill, count in result { count == steps.count(step => teaches(step, skill)) }
+
   var taken = no_lessons
   for step in steps {
     if step is :lesson(skill) { taken[skill] += 1 }

@@ -51,13 +51,13 @@ pub fn choose(
 
   // Being listed first never beats a better lesson, and every earlier one is really worse.
   claim if result is some(skill) {
-    not is_beaten(skill, findings, weaknesses, prerequisites, earlier)
+    not is_beaten(skill, findings, weaknesses, taken, prerequisites, earlier)
   }
 
   claim if result is some(skill) {
     every before in 0..skill {
       if ready_for(before, findings, prerequisites) {
-        is_beaten(before, findings, weaknesses, prerequisites, earlier)
+        is_beaten(before, findings, weaknesses, taken, prerequisites, earlier)
       }
     }
   }
@@ -74,8 +74,55 @@ pub fn choose(
     has(ready, skill) == ready_for(skill, findings, prerequisites)
   }
 
+  prove due < 1 << max_skills
+  prove every skill in 0..findings.size {
+    has(stuck, skill) == (failed_lessons(findings[skill], taken[skill]) > 0)
+  }
+
+  prove ((ready & ~stuck) != 0)
+    == any skill in 0..14 { has(ready, skill) and not has(stuck, skill) }
+  prove every skill in 0..14 {
+    has(ready & ~stuck, skill) == (has(ready, skill) and not has(stuck, skill))
+  }
+
+  prove every skill in 0..findings.size {
+    has(due, skill)
+      == (has(ready, skill) and not has_to_wait(skill, findings, taken, prerequisites))
+  }
+
+  prove if any skill in 0..14 { has(ready, skill) } {
+    any skill in 0..14 { has(due, skill) }
+  }
+
   prove every skill in 0..findings.size {
     has(below_gaps, skill) == is_below_gap(skill, findings, earlier)
+  }
+
+  prove every skill in 0..findings.size {
+    if has(ready, skill) and not has(due, skill) {
+      is_beaten(skill, findings, weaknesses, taken, prerequisites, earlier)
+    }
+  }
+
+  prove every skill in 0..findings.size {
+    every other in 0..findings.size {
+      if has(due, skill) and has(due, other) {
+        failed_lessons(findings[skill], taken[skill])
+          == failed_lessons(findings[other], taken[other])
+      }
+    }
+  }
+
+  prove every skill in 0..findings.size {
+    if has(ready, skill) and not has(choices, skill) {
+      is_beaten(skill, findings, weaknesses, taken, prerequisites, earlier)
+    }
+  }
+
+  prove every skill in 0..findings.size {
+    if has(choices, skill) and is_outdone(skill, choices, weaknesses) {
+      is_beaten(skill, findings, weaknesses, taken, prerequisites, earlier)
+    }
   }
 
   weakest(choices, weaknesses)
@@ -93,6 +140,17 @@ fn is_ready(skill: SkillIndex, unshown: SkillSet, needed: SkillSet) -> Bool {
 
 // Narrows the choices to those that have had the fewest lessons.
 fn least_taken(choices: SkillSet, taken: LessonCounts) -> SkillSet {
+  claim result < 1 << max_skills
+  claim every skill in 0..14 {
+    has(result, skill)
+      == (has(choices, skill)
+        and every other in 0..14 { not (has(choices, other) and taken[other] < taken[skill]) })
+  }
+
+  claim if any skill in 0..14 { has(choices, skill) } {
+    any skill in 0..14 { has(result, skill) }
+  }
+
   var fewest = Int.max_value()
   for skill, count in taken {
     if has(choices, skill) { fewest = min(fewest, count) }
@@ -207,18 +265,52 @@ pub spec fn ready_for(skill: Int, findings: [Finding], prerequisites: Prerequisi
     }
 }
 
+// How many lessons a skill has had if it's stuck, and otherwise 0.
+pub spec fn failed_lessons(finding: Finding, taken: Int) -> Int {
+  if finding.verdict == :gap and taken >= 3 { taken } else { 0 }
+}
+
+// Whether a skill is stuck, and the student is ready for one that isn't or has had fewer lessons.
+spec fn has_to_wait(
+  skill: SkillIndex,
+  findings: [Finding],
+  taken: LessonCounts,
+  prerequisites: Prerequisites,
+) -> Bool {
+  any other, finding in findings {
+    ready_for(other, findings, prerequisites)
+      and failed_lessons(finding, taken[other]) < failed_lessons(findings[skill], taken[skill])
+  }
+}
+
+// Lower is better. So a stuck skill comes after all the others, and after stuck ones that have had
+// fewer lessons.
+spec fn priority(
+  skill: SkillIndex,
+  findings: [Finding],
+  taken: LessonCounts,
+  earlier: Prerequisites,
+) -> (Int, Bool, Bool) {
+  (
+    failed_lessons(findings[skill], taken[skill]),
+    findings[skill].verdict != :gap,
+    not is_below_gap(skill, findings, earlier),
+  )
+}
+
 // Whether the student is ready for a lesson with a better priority than this one, or for one with
 // the same priority and a chance that's lower by more than the margin.
 spec fn is_beaten(
   skill: SkillIndex,
   findings: [Finding],
   weaknesses: [F64],
+  taken: LessonCounts,
   prerequisites: Prerequisites,
   earlier: Prerequisites,
 ) -> Bool {
-  own = (findings[skill].verdict != :gap, not is_below_gap(skill, findings, earlier))
-  any other, finding in findings {
-    theirs = (finding.verdict != :gap, not is_below_gap(other, findings, earlier))
+  own = priority(skill, findings, taken, earlier)
+  any other in 0..findings.size {
+    theirs = priority(other, findings, taken, earlier)
     is_weaker = weaknesses[skill] < weaknesses[other] - tie_margin
     ready_for(other, findings, prerequisites) and (theirs < own or (theirs == own and is_weaker))
   }
