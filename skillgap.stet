@@ -157,6 +157,7 @@ pub type Course {
   plan: Plan,
   bank: Bank,
 }
+  claim have_own_names(@skills)
   claim @prerequisites.size == @skills.size and @needs.size == @questions.size
   claim @cells.size == @questions.size and @questions.size <= max_questions
   claim are_rising(@combinations, @skills.size) and are_within(@needs, @skills.size)
@@ -432,6 +433,8 @@ pub fn Course.diagnose(self, sheet: [Answer]) -> Report fails WrongSheetSize {
     }
   }
 
+  claim if succeeds { result.stuck.is_empty() }
+
   // The next question is the first of the best among all that are unanswered, with its own bits.
   claim if succeeds {
     student = @weigh(Marks.of(sheet, sheets.asked_in(sheet), @cells))
@@ -536,6 +539,23 @@ pub fn Course.diagnose_history(self, history: [Event]) -> Report fails BadEvent 
     }
   }
 
+  // The stuck skills are listed in the course's order, with no others.
+  claim if succeeds {
+    result.stuck
+      == result.findings.filter(finding => is_stuck(finding, history)).map(finding => finding.skill)
+  }
+
+  // Nobody is sent back to a stuck lesson while they're ready for one that isn't stuck, or that
+  // they've taken fewer times.
+  claim if succeeds and result.lesson is some(lesson) and is_stuck(lesson, history) {
+    every at, other in result.findings {
+      if lessons.ready_for(at, result.findings, @prerequisites) {
+        is_stuck(other, history)
+          and lessons_on(other.skill, history) >= lessons_on(lesson.skill, history)
+      }
+    }
+  }
+
   // Nobody is offered a question again, unless they've since had a lesson on a skill that it lists.
   claim if succeeds and result.next_question is some(next) { @may_ask(next.index, history) }
 
@@ -551,10 +571,17 @@ pub fn Course.diagnose_history(self, history: [Event]) -> Report fails BadEvent 
 
   steps = @steps_of(history)
   rules = @rules()
+  prove every at, skill in @skills {
+    lessons_on(skill.name, history) == steps.count(step => histories.teaches(step, at))
+  } by {
+    same_lessons(self, history, steps, at)
+  }
 
   // Paths round differently, and a history that's just a sheet has to get its report exactly.
   if histories.as_sheet(steps, @questions.size) is some(sheet) {
     proof best_ends_fit_best(self, steps, sheet, rules)
+    prove every event in history { event is not :lesson(_) }
+    prove every name: Text { lessons_on(name, history) == 0 }
     return @diagnose(sheet) catch _ { panic("the sheet has an answer for each question") }
   }
 
@@ -570,6 +597,7 @@ pub fn Course.diagnose_history(self, history: [Event]) -> Report fails BadEvent 
 
   taken = histories.count_lessons(steps)
   stuck = lessons.stuck_names(findings, taken)
+  proof same_stuck(findings, taken, history, findings.size)
   lesson = lessons.choose(findings, weaknesses[..@skills.size], taken, @prerequisites, @earlier)
     .map(at => findings[at])
   next = @bank.choose_open(histories.standings(steps, @needs), student.weights)
@@ -698,6 +726,14 @@ spec fn Course.may_ask(self, index: Int, history: [Event]) -> Bool {
       }
     }
   }
+}
+
+spec fn lessons_on(name: Str, history: [Event]) -> Int {
+  history.count(event => event is :lesson(taught) and taught == name)
+}
+
+spec fn is_stuck(finding: Finding, history: [Event]) -> Bool {
+  finding.verdict == :gap and lessons_on(finding.skill, history) >= 3
 }
 
 spec fn have_own_names(skills: [Skill]) -> Bool {

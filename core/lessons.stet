@@ -18,6 +18,11 @@ fn is_stuck(finding: Finding, taken: Size) -> Bool {
 pub fn stuck_names(findings: [Finding], taken: LessonCounts) -> List<Text> {
   require findings.size <= max_skills
 
+  claim result
+    == range_list(0, findings.size)
+      .filter(skill => failed_lessons(findings[skill], taken[skill]) > 0)
+      .map(skill => findings[skill].skill)
+
   var names = List<Text>()
   for skill, finding in findings {
     if is_stuck(finding, taken[skill]) { names.push(finding.skill) }
@@ -48,6 +53,8 @@ pub fn choose(
   claim if result is none {
     every skill in 0..findings.size { not ready_for(skill, findings, prerequisites) }
   }
+
+  claim if result is some(skill) { not has_to_wait(skill, findings, taken, prerequisites) }
 
   // Being listed first never beats a better lesson, and every earlier one is really worse.
   claim if result is some(skill) {
@@ -271,7 +278,7 @@ pub spec fn failed_lessons(finding: Finding, taken: Int) -> Int {
 }
 
 // Whether a skill is stuck, and the student is ready for one that isn't or has had fewer lessons.
-spec fn has_to_wait(
+pub spec fn has_to_wait(
   skill: SkillIndex,
   findings: [Finding],
   taken: LessonCounts,

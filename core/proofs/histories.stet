@@ -18,6 +18,36 @@ proof fn open_may_be_asked(course: Course, history: [Event], steps: [Step], inde
   claim course.may_ask(index, history)
 }
 
+proof fn same_lessons(course: Course, history: [Event], steps: [Step], at: Int) {
+  require course.are_steps_of(history, steps), 0 <= at < course.skills.size
+  decreases steps.size
+
+  claim lessons_on(course.skills[at].name, history)
+    == steps.count(step => histories.teaches(step, at))
+
+  if steps.size > 0 {
+    same_lessons(course, history[..steps.size - 1], steps[..steps.size - 1], at)
+  }
+}
+
+// Going by the counts finds the same stuck skills as going by the history, among the first `end`.
+proof fn same_stuck(
+  findings: [Finding],
+  taken: histories.LessonCounts,
+  history: [Event],
+  end: Int,
+) {
+  require 0 <= end <= findings.size <= max_skills
+  require every at, finding in findings { taken[at] == lessons_on(finding.skill, history) }
+
+  claim findings[..end].filter(finding => is_stuck(finding, history)).map(finding => finding.skill)
+    == range_list(0, end)
+      .filter(skill => lessons.failed_lessons(findings[skill], taken[skill]) > 0)
+      .map(skill => findings[skill].skill)
+
+  if end > 0 { same_stuck(findings, taken, history, end - 1) }
+}
+
 // Where a history is just a sheet, its best fits are the sheet's.
 proof fn best_ends_fit_best(course: Course, steps: [Step], sheet: [Answer], rules: Rules) {
   require rules.needs == course.needs, rules.combinations == course.combinations
