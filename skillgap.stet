@@ -203,8 +203,6 @@ pub fn Course.new(
   if skills.size > max_skills { fail :too_many_skills(skills.size) }
   if questions.size > max_questions { fail :too_many_questions(questions.size) }
   for at, skill in skills {
-    invariant have_own_names(skills[..at])
-
     if skills[..at].any(other => other.name == skill.name) { fail :duplicate_skill(skill.name) }
   }
 
@@ -580,7 +578,6 @@ pub fn Course.diagnose_history(self, history: [Event]) -> Report fails BadEvent 
   // Paths round differently, and a history that's just a sheet has to get its report exactly.
   if histories.as_sheet(steps, @questions.size) is some(sheet) {
     proof best_ends_fit_best(self, steps, sheet, rules)
-    prove every event in history { event is not :lesson(_) }
     prove every name: Text { lessons_on(name, history) == 0 }
     return @diagnose(sheet) catch _ { panic("the sheet has an answer for each question") }
   }

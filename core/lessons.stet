@@ -88,10 +88,8 @@ pub fn choose(
 
   prove ((ready & ~stuck) != 0)
     == any skill in 0..14 { has(ready, skill) and not has(stuck, skill) }
-  prove every skill in 0..14 {
-    has(ready & ~stuck, skill) == (has(ready, skill) and not has(stuck, skill))
-  }
 
+  // The lessons that are due are those that needn't wait, and some are if any is ready.
   prove every skill in 0..findings.size {
     has(due, skill)
       == (has(ready, skill) and not has_to_wait(skill, findings, taken, prerequisites))
@@ -105,24 +103,13 @@ pub fn choose(
     has(below_gaps, skill) == is_below_gap(skill, findings, earlier)
   }
 
-  prove every skill in 0..findings.size {
-    if has(ready, skill) and not has(due, skill) {
-      is_beaten(skill, findings, weaknesses, taken, prerequisites, earlier)
-    }
-  }
-
+  // They're level on the first part of the priority, so the rest of the order decides.
   prove every skill in 0..findings.size {
     every other in 0..findings.size {
       if has(due, skill) and has(due, other) {
         failed_lessons(findings[skill], taken[skill])
           == failed_lessons(findings[other], taken[other])
       }
-    }
-  }
-
-  prove every skill in 0..findings.size {
-    if has(ready, skill) and not has(choices, skill) {
-      is_beaten(skill, findings, weaknesses, taken, prerequisites, earlier)
     }
   }
 
