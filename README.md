@@ -1,6 +1,6 @@
 # skillgap
 
-A student got six questions wrong. What should they study? This Stet package compares their answer sheet with the answers expected from every valid combination of up to fourteen skills, allowing for slips and lucky guesses. It returns their likely strengths and gaps, a lesson that they're ready for, and the question that would reveal the most. Given a history of lessons and answers, it follows the student through a whole course as they learn.
+A student got six questions wrong. What should they study? This Stet package compares their answer sheet with the answers expected from every valid combination of up to fourteen skills, allowing for slips and lucky guesses. It returns their likely strengths and gaps, a lesson that they're ready for, and the question that would reveal the most. Given a history of lessons and answers, it follows the student through a whole course as they learn, and says which lessons aren't working.
 
 ## Using it
 
@@ -87,15 +87,48 @@ Study multiplying
 
 Ask questions after each lesson, as this does. A lesson alone never turns a gap into a strength, so the student would keep being sent back to it.
 
+A skill is **stuck** when it's a gap, and the history has three or more lessons on it. The report lists those skills so that a teacher can step in, and moves the student on to another lesson if there is one:
+
+```stet
+import school/skillgap { Course, Event, Question, Skill }
+
+fn main() {
+  course = Course.new(
+    [Skill { name: "adding" }, Skill { name: "shapes" }],
+    [
+      Question { text: "3 + 4", needs: ["adding"] },
+      Question { text: "8 + 5", needs: ["adding"] },
+      Question { text: "How many sides has a square?", needs: ["shapes"] },
+    ],
+  )
+
+  // This student gets both sums wrong at first, and again after each lesson.
+  var history: List<Event> = [:answer(0, :wrong), :answer(1, :wrong)]
+  for taken in 1..=3 {
+    history += [:lesson("adding"), :answer(0, :wrong), :answer(1, :wrong)]
+    report = course.diagnose_history(history)
+    if report.lesson is some(lesson) { Console.print("After lesson {taken}, study {lesson.skill}") }
+    for name in report.stuck { Console.print("Tell the teacher about {name}") }
+  }
+}
+```
+```text
+After lesson 1, study adding
+After lesson 2, study adding
+After lesson 3, study shapes
+Tell the teacher about adding
+```
+
 demo/main.stet goes further. It follows up a fractions quiz one question at a time, and then takes the student through two lessons. Build and run it with `stet build demo/main.stet -o tmp/demo && tmp/demo`.
 
 | Call | What it does |
 |-|-|
 | `Course.new(skills, questions, settings)` | Prepares a course, which any number of sheets and histories can share. It refuses more than 14 skills or 4,294,967,295 questions, a repeated or unknown skill, circular prerequisites, and settings that are out of range. |
 | `course.blank_sheet()` | Returns a sheet with nothing answered. A sheet has `:right`, `:wrong`, `:unanswered` or `:skipped` for each question, and one of another size is refused. |
-| `course.diagnose(sheet)` | Returns a report with `findings`, a `lesson` and a `next_question`. |
+| `course.diagnose(sheet)` | Returns a report with `findings`, a `lesson` and a `next_question`. Its `stuck` list is empty. |
 | `course.diagnose_history(history)` | Returns the same kind of report, about the student after the last event. An event is `:lesson(name)` or `:answer(index, answer)`, oldest first, and any may come any number of times. An unknown skill or index is refused with a `BadEvent`, which has the first one's `position`, from 0, and its `problem`. |
 | `report.skills_with(:gap)` | Lists the gaps by name. The other verdicts are `:strength` and `:undecided`. |
+| `report.stuck` | Lists the stuck skills by name, in the course's order. They're among the gaps too. |
 | `course.compare(sheet)` | Returns the raw counts of `slips` and `guesses`, for each of `course.combinations`. Histories have no raw counts. |
 | `course.names_in(combination)` | Lists a combination's skills by name. |
 
@@ -116,7 +149,8 @@ The settings are optional, and start as `Settings { slip: 0.1, guess: 0.2, confi
 - **Learning.** At a lesson, a student who lacks its skill and has all its prerequisites gains it, with the `learning_rate` as the chance. Nothing else changes their skills, and nobody forgets.
 - **Chances.** A path is a starting combination, together with the lessons at which a skill was gained. Every right or wrong answer counts, and is judged by the combination at that moment. Bayes' rule over all paths gives the chances now. A skip is no evidence, and an answer marked `:unanswered` is ignored.
 - **Verdicts.** The best fits are the paths that make the answers likeliest by the slip and guess rates alone. A verdict has to meet the confidence, and hold at the end of every best fit.
-- **The lesson** is chosen as for a sheet, even if it was taken before.
+- **Stuck skills** are the gaps that have had three or more lessons. Every lesson counts, wherever it comes and whether or not it was offered. Only the present verdict matters, and a lesson usually makes its skill undecided until it's checked again. So a skill that the answers never show to be a gap is never stuck, however many lessons it has had.
+- **The lesson** is chosen as for a sheet, even if it was taken before, but from the skills that aren't stuck. So even an undecided skill comes before a stuck one. If all the skills that the student is ready for are stuck, it's the one of those with the fewest lessons, and a sheet's order settles a tie. Nobody moves on to a skill that builds on a stuck one.
 - **The next question** is the open one that would reveal the most. Answering or skipping a question closes it, and a later lesson on a skill that the question itself lists opens it again.
 - **Ties** between questions go to the one that was answered or skipped the fewest times, and then to the first listed.
 
@@ -150,7 +184,8 @@ These hold for every course that `Course.new` accepts, and every sheet. The clai
 - **Counts.** For each combination, `compare` gives exactly the number of wrong answers that it has the skills for, and of right answers that it lacks a skill for. So an unanswered or skipped question never counts, and no answered one is missed.
 - **Verdicts.** A strength or a gap holds in every best fit, and its reported chance meets the confidence, with the margin of one part in a billion. A skill whose reported chance meets it gets its verdict, if the best fits that were found all agree. A best fit is a combination whose slips and guesses cost the least, and every sheet has one if each cost is from 0 to 1,000. If the answered questions can't tell a best fit from another combination, each skill that the two differ in is undecided. Working out the two costs from the rates is only tested, and so is that no worse fit is counted among the best, which could withhold a verdict.
 - **The lesson** isn't a strength, and all of its prerequisites are. There's a lesson whenever some skill is like that.
-- **The lesson's priority.** The function that chooses it takes the best priority of those that the student is ready for, and the first of that priority whose score is tied with the best. What `diagnose` passes it is only tested: that the scores follow the chances, and which skills a gap builds on.
+- **The lesson's priority.** The function that chooses it takes the best priority of those that the student is ready for, and the first of that priority whose score is tied with the best. A stuck skill's priority is below all the others, and lower with each lesson. What `diagnose` and `diagnose_history` pass it is only tested: that the scores follow the chances, which skills a gap builds on, and that a sheet's counts of lessons are all 0.
+- **Stuck skills.** A sheet's list is empty.
 - **The next question** has never been answered or skipped, and is reported with its own score. Of all the unanswered questions that score at least 10^-12, it's the first that's tied with the highest, and there's one whenever any scores that much. It's only tested that a question is scored on the skills that it needs, and that its score is the information it would reveal.
 
 These hold for every history too. The claims are in skillgap.stet, core/paths.stet, core/histories.stet and core/next_question.stet.
@@ -161,6 +196,8 @@ These hold for every history too. The claims are in skillgap.stet, core/paths.st
 - **Verdicts.** A strength or a gap meets the confidence, with the margin, and holds at the end of every best fit. The proof defines the best fits one event at a time, by keeping the better of two paths that meet. It's only tested that this agrees with listing every path, and that a skill gets every verdict that it deserves.
 - **Lessons alone** never turn a gap into a strength, if each cost is from 0 to 1,000.
 - **The lesson** isn't a strength, and all of its prerequisites are. There's a lesson whenever some skill is like that.
+- **Stuck skills.** The list has exactly the skills that are reported as gaps and have three or more lessons in the history, in the course's order.
+- **Moving on.** The lesson is only a stuck skill if every skill that the student is ready for is stuck, and none of those has had fewer lessons.
 - **Repeats.** A question that was answered or skipped is never offered again, unless there has since been a lesson on a skill that it lists.
 - **The next question.** One function finds exactly which questions are open, and how often each was asked. Another takes the least asked, and then the first, of the open ones that score at least 10^-12 and are tied with the highest. What `diagnose_history` passes to that one is only tested.
 
@@ -171,6 +208,6 @@ These hold for every history too. The claims are in skillgap.stet, core/paths.st
 - Every sheet's report matches the untuned arithmetic in tests/reference.stet to the last bit. That's tested on drawn courses of every size, and on optimized builds with and without AVX-512.
 - The built program's real vector instructions give the plain counts, on 16,384 combinations and 100,000 questions.
 - Dropping the unanswered questions from a course changes no chance or verdict, and a student who never slips or guesses never gets a false verdict.
-- A history's chances, verdicts, lesson and next question match a plain version that lists every path (tests/plain_paths.tests), including with rates so small that chances round to 0. A lesson never lowers its skill's chance or changes another's, apart from rounding.
-- Rounding doesn't separate equal fits or break ties, on histories of thousands of events. The built program finds a simulated student's skills after a million answers, and after 5,000 lessons, and simulated students who follow the reports finish their course.
+- A history's chances, verdicts, stuck skills, lesson and next question match a plain version that lists every path (tests/plain_paths.tests), including with rates so small that chances round to 0, and with lessons that keep failing. A lesson never lowers its skill's chance or changes another's, apart from rounding.
+- Rounding doesn't separate equal fits or break ties, on histories of thousands of events. The built program finds a simulated student's skills after a million answers, and after 5,000 lessons, and simulated students who follow the reports finish their course. One whose lesson never works goes on to the skills that don't build on it.
 - Which courses are accepted and refused, and the names that `names_in` and `skills_with` list. No test builds a course with too many questions, but it's proved that none is accepted.
