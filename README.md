@@ -177,29 +177,43 @@ A history of 300 answers and 30 lessons, on 16,384 combinations, takes about 2.5
 
 ## What's proved
 
-These hold for every course that `Course.new` accepts, and every sheet. The claims are in skillgap.stet, apart from the one on the lesson's priority, which is in core/lessons.stet. The lemmas are in core/proofs/.
+These rules hold for every course that `Course.new` accepts, and every sheet and history.
 
-- **No panics.** Nothing in the package can panic, short of running out of memory. A sheet is refused exactly when it's the wrong size.
-- **Combinations.** A course's combinations include every one that keeps the prerequisites that it names, and none that breaks one.
-- **Counts.** For each combination, `compare` gives exactly the number of wrong answers that it has the skills for, and of right answers that it lacks a skill for. So an unanswered or skipped question never counts, and no answered one is missed.
-- **Verdicts.** A strength or a gap holds in every best fit, and its reported chance meets the confidence, with the margin of one part in a billion. A skill whose reported chance meets it gets its verdict, if the best fits that were found all agree. A best fit is a combination whose slips and guesses cost the least, and every sheet has one if each cost is from 0 to 1,000. If the answered questions can't tell a best fit from another combination, each skill that the two differ in is undecided. Working out the two costs from the rates is only tested, and so is that no worse fit is counted among the best, which could withhold a verdict.
-- **The lesson** isn't a strength, and all of its prerequisites are. There's a lesson whenever some skill is like that.
-- **The lesson's priority.** The function that chooses it takes the best priority of those that the student is ready for, and the first of that priority whose score is tied with the best. A stuck skill's priority is below all the others, and lower with each lesson. What `diagnose` and `diagnose_history` pass it is only tested: that the scores follow the chances, which skills a gap builds on, and that a sheet's counts of lessons are all 0.
-- **Stuck skills.** A sheet's list is empty.
-- **The next question** has never been answered or skipped, and is reported with its own score. Of all the unanswered questions that score at least 10^-12, it's the first that's tied with the highest, and there's one whenever any scores that much. It's only tested that a question is scored on the skills that it needs, and that its score is the information it would reveal.
+The proofs don't cover the arithmetic on the rates. So it's only tested that the chances are right, that a question's `bits` are what it would reveal, and that slips and guesses are weighed as their rates say. The rules below are proved whatever those numbers are, except where the end of this section says otherwise.
 
-These hold for every history too. The claims are in skillgap.stet, core/paths.stet, core/histories.stet and core/next_question.stet.
+A **best fit** is a combination, or for a history a path, that explains the answers best once its slips and guesses are weighed. A student is **ready** for a skill that isn't a strength, but whose prerequisites all are.
 
-- **Refusals.** A history is refused exactly when it has an unknown skill or index, and the error has the first one and its position. None can cause a panic.
-- **Sheets.** A history with no lesson and no repeated question gets exactly the report of the sheet with those answers, whatever their order.
-- **Prerequisites.** Paths are only kept for the course's combinations, and a skill that's gained at a lesson always leads to another of them.
-- **Verdicts.** A strength or a gap meets the confidence, with the margin, and holds at the end of every best fit. The proof defines the best fits one event at a time, by keeping the better of two paths that meet. It's only tested that this agrees with listing every path, and that a skill gets every verdict that it deserves.
-- **Lessons alone** never turn a gap into a strength, if each cost is from 0 to 1,000.
-- **The lesson** isn't a strength, and all of its prerequisites are. There's a lesson whenever some skill is like that.
-- **Stuck skills.** The list has exactly the skills that are reported as gaps and have three or more lessons in the history, in the course's order.
-- **Moving on.** The lesson is only a stuck skill if every skill that the student is ready for is stuck, and none of those has had fewer lessons.
+For both sheets and histories:
+
+- **No panics.** No call can panic, short of running out of memory.
+- **Refusals.** A sheet is refused exactly when it's the wrong size. A history is refused exactly when it has an unknown skill or index, and the error has the first one and its position.
+- **Combinations.** A course's combinations are exactly those that keep its prerequisites. Gaining a skill at a lesson never breaks a prerequisite.
+- **Verdicts.** A strength or a gap meets the confidence, and every best fit agrees with it. It's only tested that a skill is never left undecided when it deserves a verdict. For a sheet, that's proved too, provided that no worse fit was counted among the best.
+- **The lesson** is one that the student is ready for, and there's one whenever they're ready for any.
+- **The order of lessons.** The step that chooses the lesson follows the order under "How it decides", including ties. It's only tested that it's given the right chances, told which skills a gap builds on, and told that a sheet has had no lessons.
+
+For a sheet:
+
+- **Counts.** `compare` gives each combination's exact slips and guesses. It misses no right or wrong answer, and never counts an unanswered or skipped question. That the chances follow from those counts is only tested.
+- **Skills that can't be told apart.** If a best fit and another combination expect the same answer to every answered question, each skill that they differ in is undecided.
+- **The next question** has never been answered or skipped. It's the unanswered one with the most `bits`, or the first listed in a tie. There's one whenever any has more than negligible bits.
+- **Nothing is stuck.**
+
+For a history:
+
+- **The same report as a sheet.** With no lesson and no repeated question, it gets exactly the report of the sheet with those answers, whatever their order.
+- **Lessons alone** never turn a gap into a strength.
+- **Stuck skills.** The list has exactly the skills that are reported as gaps and have had three or more lessons, in the course's order.
+- **Moving on.** The lesson is only a stuck skill if every skill that the student is ready for is stuck, and none of those has had fewer lessons. This doesn't stop an undecided skill from being offered for ever, as one with a single question or none can be.
 - **Repeats.** A question that was answered or skipped is never offered again, unless there has since been a lesson on a skill that it lists.
-- **The next question.** One function finds exactly which questions are open, and how often each was asked. Another takes the least asked, and then the first, of the open ones that score at least 10^-12 and are tied with the highest. What `diagnose_history` passes to that one is only tested.
+- **The next question** is the open one with the most `bits`, and a tie goes to the least asked and then the first listed. Finding the open questions is proved, and so is choosing among them. That the two steps are joined up correctly is only tested.
+
+The proofs rely on two more things that are only tested:
+
+- The rates give a slip and a guess each a weight of at least 0 and under 1,000. The proofs need that to show that there's always a best fit, and for the rule on lessons alone.
+- Finding a history's best fits one event at a time, as the proofs do, gives the same ones as listing every path.
+
+The claims are in skillgap.stet, and in lessons.stet, paths.stet, histories.stet and next_question.stet in core/. The lemmas are in core/proofs/.
 
 ## What's only tested
 
@@ -209,5 +223,6 @@ These hold for every history too. The claims are in skillgap.stet, core/paths.st
 - The built program's real vector instructions give the plain counts, on 16,384 combinations and 100,000 questions.
 - Dropping the unanswered questions from a course changes no chance or verdict, and a student who never slips or guesses never gets a false verdict.
 - A history's chances, verdicts, stuck skills, lesson and next question match a plain version that lists every path (tests/plain_paths.tests), including with rates so small that chances round to 0, and with lessons that keep failing. A lesson never lowers its skill's chance or changes another's, apart from rounding.
-- Rounding doesn't separate equal fits or break ties, on histories of thousands of events. The built program finds a simulated student's skills after a million answers, and after 5,000 lessons, and simulated students who follow the reports finish their course. One whose lesson never works goes on to the skills that don't build on it.
+- Rounding doesn't separate equal fits or break ties, on histories of thousands of events. The built program finds a simulated student's skills after a million answers, and after 5,000 lessons.
+- On courses where each skill has three questions of its own, simulated students who follow the reports finish. One whose lesson never works goes on to the skills that don't build on it.
 - Which courses are accepted and refused, and the names that `names_in` and `skills_with` list. No test builds a course with too many questions, but it's proved that none is accepted.
