@@ -107,3 +107,57 @@ test "of stuck skills with as many lessons, one that a gap builds on comes first
   expect verdicts_in(report) == "/abc/" and report.findings[0].chance < report.findings[1].chance
   expect report.stuck == ["a", "b"] and report.lesson?.skill == "b"
 }
+
+test "a skill with one question is stuck after its fourth failed lesson, though it's undecided" {
+  third = report_on("1+ 0- " + "a 0- ".repeat(3), "a b", "a b b")
+  expect verdicts_in(third) == "//ab" and chances_in(third)[0] == "0.2128"
+  expect third.stuck.is_empty() and third.lesson?.skill == "a" and third.next_question?.index == 2
+
+  fourth = report_on("1+ 0- " + "a 0- ".repeat(4), "a b", "a b b")
+  expect verdicts_in(fourth) == "//ab" and chances_in(fourth) == ["0.2138", "0.6926"]
+  expect fourth.stuck == ["a"] and fourth.lesson?.skill == "b" and fourth.next_question?.index == 2
+
+  expect report_on("0- " + "a 0- ".repeat(49), "a", "a").stuck == ["a"]
+}
+
+test "a stuck student stays listed through more lessons and skips, until they show the skill" {
+  failed = three_tries_at_a + "0- 1- "
+  gap = report_on(failed, "a", "a a")
+  expect verdicts_in(gap) == "/a/" and chances_in(gap) == ["0.0238"] and gap.stuck == ["a"]
+
+  taught = report_on(failed + "a", "a", "a a")
+  expect verdicts_in(taught) == "//a" and chances_in(taught) == ["0.6095"]
+  expect taught.stuck == ["a"] and taught.lesson?.skill == "a" and taught.next_question?.index == 0
+
+  skipped = report_on(failed + "a 0s 1s", "a", "a a")
+  expect chances_in(skipped) == ["0.6095"]
+  expect skipped.stuck == ["a"] and skipped.next_question is none
+
+  wrong = report_on(failed + "a 0- 1s", "a", "a a")
+  expect chances_in(wrong) == ["0.1633"] and wrong.stuck == ["a"]
+
+  right = report_on(failed + "a 0+ 1+", "a", "a a")
+  expect verdicts_in(right) == "a//" and chances_in(right) == ["0.9693"] and right.stuck.is_empty()
+}
+
+// No question needs a, and both of those on b are wrong at first and after each lesson on it.
+fn report_after_lessons(on_a: Size, on_b: Size) -> Report {
+  report_on("0- 1- " + "b 0- 1- ".repeat(on_b) + "a ".repeat(on_a), "a b", "b b")
+}
+
+test "a skill with no question doesn't shut out a stuck gap" {
+  (third, fourth) = (report_after_lessons(3, 3), report_after_lessons(4, 3))
+  expect chances_in(third) == ["0.9573", "0.0238"]
+  expect third.stuck == ["b"] and third.lesson?.skill == "a"
+  expect chances_in(fourth) == ["0.9829", "0.0238"]
+  expect fourth.stuck == ["a", "b"] and fourth.lesson?.skill == "b"
+  for report in [third, fourth] {
+    expect verdicts_in(report) == "/b/a" and report.next_question is none
+  }
+}
+
+test "of stuck skills of both kinds, the fewest lessons come first, and then the gap" {
+  (fewer, level) = (report_after_lessons(4, 5), report_after_lessons(5, 5))
+  expect fewer.stuck == ["a", "b"] and fewer.lesson?.skill == "a"
+  expect level.stuck == ["a", "b"] and level.lesson?.skill == "b"
+}
