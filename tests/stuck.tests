@@ -161,3 +161,22 @@ test "of stuck skills of both kinds, the fewest lessons come first, and then the
   expect fewer.stuck == ["a", "b"] and fewer.lesson?.skill == "a"
   expect level.stuck == ["a", "b"] and level.lesson?.skill == "b"
 }
+
+test "a prerequisite with no question of its own is listed from its fourth lesson" {
+  (third, fourth, fiftieth) = (blocked_after(3), blocked_after(4), blocked_after(50))
+  expect chances_in(third) == ["0.9680", "0.0010"] and third.stuck.is_empty()
+  expect chances_in(fourth)[0] == "0.9872" and fourth.stuck == ["a"] and fiftieth.stuck == ["a"]
+  for report in [third, fourth, fiftieth] {
+    expect verdicts_in(report) == "/b/a"
+    expect report.lesson?.skill == "a" and report.next_question is none
+  }
+
+  // Right answers on the skill that builds on it show both.
+  shown = report_on("0- 1- 2- a a a a b 0+ 1+ 2+", "a b<a", "b b b")
+  expect verdicts_in(shown) == "ab//" and chances_in(shown) == ["0.9998", "0.9925"]
+  expect shown.stuck.is_empty()
+}
+
+fn blocked_after(lessons: Size) -> Report {
+  report_on("0- 1- 2- " + "a ".repeat(lessons), "a b<a", "b b b")
+}
