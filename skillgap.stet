@@ -543,6 +543,11 @@ pub fn Course.diagnose_history(self, history: [Event]) -> Report fails BadEvent 
       == result.findings.filter(finding => is_stuck(finding, history)).map(finding => finding.skill)
   }
 
+  // Nobody is sent to a lesson for a fifth time without the teacher being told.
+  claim if succeeds and result.lesson is some(lesson) and lessons_on(lesson.skill, history) >= 4 {
+    result.stuck.has(lesson.skill)
+  }
+
   // Nobody is sent back to a stuck lesson while they're ready for one that isn't stuck, or that
   // they've taken fewer times.
   claim if succeeds and result.lesson is some(lesson) and is_stuck(lesson, history) {

@@ -1,6 +1,6 @@
 import random
 import skillgap { Answer, Event }
-import ./helpers { course_of }
+import ./helpers { course_of, random_course, random_settings }
 import ./plain
 
 test "twenty chosen questions settle most skills of students who slip and guess" {
@@ -85,4 +85,28 @@ test "a student whose lesson on one skill never works goes on to all that don't 
   }
 
   expect lessons == ["a", "a", "a", "b", "d", "a", "a"]
+}
+
+// Skills may have one question or none, and the student may ignore, skip or fail any of them.
+test "on any course, a student who follows the lessons finishes, or the teacher is told" (
+  seed: u32,
+) {
+  var rng = random.new(seed)
+  settings = random_settings(edit rng)
+  course = random_course(edit rng, 1 + rng.below(4), rng.below(8), settings)
+  (share_asked, usual) = (rng.float(), Answer.all[rng.below(4)])
+  var history = List<Event>(), lessons = 0
+  loop {
+    report = course.diagnose_history(history)
+    lesson = report.lesson else break
+    if not report.stuck.is_empty() { break }
+    if report.next_question is some(next) and rng.chance(0.9 * share_asked) {
+      answer = if rng.chance(0.8) { usual } else { Answer.all[rng.below(4)] }
+      history.push(:answer(next.index, answer))
+    } else {
+      history.push(:lesson(lesson.skill))
+      lessons += 1
+      expect lessons <= 4 * course.skills.size
+    }
+  }
 }
