@@ -1,8 +1,7 @@
 # Notes
 
 ## Open questions about the spec
-- Should a stuck skill be offered before its prerequisites are shown? Every lesson counts, so such a skill can be stuck, and can have had the fewest lessons. Offering it would break rule 5, so it's listed as stuck, but the lesson is the stuck skill with the fewest lessons among those that the student is ready for.
-- Is a new field in `Report` close enough to "today's callers work unchanged"? `stuck` has a default, so code that reads or builds a report is unaffected. But a pattern that names all three old fields, with no `..`, has to add `stuck: _`. Stet has no way to add to a record that avoids this.
+None.
 
 ## Rules that must always hold
 1. My slips and lucky guesses are counted exactly as a plain version would count them.
@@ -19,14 +18,15 @@
 12. Lessons alone never turn my gap into a strength. Until I answer again, a lesson never lowers its skill's chance or changes another's, apart from rounding.
 13. Every right or wrong answer in my history counts, and is judged by the skills that I had at that moment. I only gain a skill at a lesson on it, and I never forget one.
 14. My history with no lesson and no repeated question gets exactly the report of the sheet with those answers, whatever their order.
-15. A skill is listed as stuck exactly when it's my gap and I've taken its lesson at least three times.
-16. I'm not sent back to a stuck lesson while there's another that I could take instead. If all that I'm ready for are stuck, I get one that I've taken the fewest times.
+15. A skill is listed as stuck exactly when it's my gap after three or more of its lessons, or undecided after four or more.
+16. I'm not sent back to a stuck lesson while there's another that I could take instead. If all that I'm ready for are stuck, I get one that I've taken the fewest times. A stuck skill waits for its prerequisites like any other.
+17. I'm never offered a lesson that I've already taken four times, unless it's listed as stuck.
 
 ## Other rules
 - Skill names are compared exactly, so "Adding" and "adding" are two skills.
 - A question may need no skills. Every combination is expected to get it right, so it changes no finding and is never offered.
 - Among gaps that the student is ready for, one that another gap builds on has the better priority.
-- A stuck skill is still a gap in the order of preference, so a skill that it builds on keeps its better priority.
+- A stuck skill keeps its verdict in the order of preference. So a skill that a stuck gap builds on keeps its better priority, and one that a stuck undecided skill builds on gains none.
 - Among the lessons of the best priority, leaving out any stuck ones that have to wait, a chance that exceeds the lowest by no more than one part in a billion of it is tied with it. Any larger difference decides, even between chances so small that both are reported as 0.
 - Among the open questions, which on a sheet are the unanswered ones, one within 10^-12 bits of the most is tied with it. The question that's offered is reported with its own bits.
 - A question that would reveal under 10^-12 bits is never offered, even if it's tied with the best. If all of them would, there's no next question.

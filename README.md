@@ -87,7 +87,7 @@ Study multiplying
 
 Ask questions after each lesson, as this does. A lesson alone never turns a gap into a strength, so the student would keep being sent back to it.
 
-A skill is **stuck** when it's a gap, and the history has three or more lessons on it. The report lists those skills so that a teacher can step in, and moves the student on to another lesson if there is one:
+A skill is **stuck** when it's a gap after three or more lessons on it, or undecided after four or more. The report lists those skills so that a teacher can step in, and moves the student on to another lesson if there is one:
 
 ```stet
 import school/skillgap { Course, Event, Question, Skill }
@@ -119,6 +119,8 @@ After lesson 3, study shapes
 Tell the teacher about adding
 ```
 
+**Give every skill questions of its own,** which need nothing else but its prerequisites. A course without them is accepted, but it can block a student. Say that b builds on a, and every question needs b. Wrong answers can't say whether the student has a, and lessons on a can't show it. So a stays undecided and stays the lesson, and b isn't offered, even to a student who had a all along. The report lists a as stuck from its fourth lesson, and then it's up to the teacher. Right answers on b would show both.
+
 demo/main.stet goes further. It follows up a fractions quiz one question at a time, and then takes the student through two lessons. Build and run it with `stet build demo/main.stet -o tmp/demo && tmp/demo`.
 
 | Call | What it does |
@@ -128,7 +130,7 @@ demo/main.stet goes further. It follows up a fractions quiz one question at a ti
 | `course.diagnose(sheet)` | Returns a report with `findings`, a `lesson` and a `next_question`. Its `stuck` list is empty. |
 | `course.diagnose_history(history)` | Returns the same kind of report, about the student after the last event. An event is `:lesson(name)` or `:answer(index, answer)`, oldest first, and any may come any number of times. An unknown skill or index is refused with a `BadEvent`, which has the first one's `position`, from 0, and its `problem`. |
 | `report.skills_with(:gap)` | Lists the gaps by name. The other verdicts are `:strength` and `:undecided`. |
-| `report.stuck` | Lists the stuck skills by name, in the course's order. They're among the gaps too. |
+| `report.stuck` | Lists the stuck skills by name, in the course's order. Each is also among the gaps or the undecided skills. |
 | `course.compare(sheet)` | Returns the raw counts of `slips` and `guesses`, for each of `course.combinations`. Histories have no raw counts. |
 | `course.names_in(combination)` | Lists a combination's skills by name. |
 
@@ -149,8 +151,8 @@ The settings are optional, and start as `Settings { slip: 0.1, guess: 0.2, confi
 - **Learning.** At a lesson, a student who lacks its skill and has all its prerequisites gains it, with the `learning_rate` as the chance. Nothing else changes their skills, and nobody forgets.
 - **Chances.** A path is a starting combination, together with the lessons at which a skill was gained. Every right or wrong answer counts, and is judged by the combination at that moment. Bayes' rule over all paths gives the chances now. A skip is no evidence, and an answer marked `:unanswered` is ignored.
 - **Verdicts.** The best fits are the paths that make the answers likeliest by the slip and guess rates alone. A verdict has to meet the confidence, and hold at the end of every best fit.
-- **Stuck skills** are the gaps that have had three or more lessons. Every lesson counts, wherever it comes and whether or not it was offered. Only the present verdict matters, and a lesson usually makes its skill undecided until it's checked again. So a skill that the answers never show to be a gap is never stuck, however many lessons it has had.
-- **The lesson** is chosen as for a sheet, even if it was taken before, but from the skills that aren't stuck. So even an undecided skill comes before a stuck one. If all the skills that the student is ready for are stuck, it's the one of those with the fewest lessons, and a sheet's order settles a tie. Nobody moves on to a skill that builds on a stuck one.
+- **Stuck skills** are the gaps that have had three or more lessons, and the undecided skills that have had four or more. Every lesson counts, wherever it comes and whether or not it was offered. Only the present verdict matters, and a lesson usually makes its skill undecided until it's checked again. So from its fourth lesson on, a skill is listed whenever it isn't a strength, even before that lesson has been checked.
+- **The lesson** is chosen as for a sheet, even if it was taken before, but from the skills that aren't stuck. Both kinds of stuck skill wait alike, behind any other that the student is ready for. If all the skills that the student is ready for are stuck, it's the one of those with the fewest lessons, and a sheet's order settles a tie. Nobody moves on to a skill that builds on a stuck one, and a stuck skill waits for its own prerequisites.
 - **The next question** is the open one that would reveal the most. Answering or skipping a question closes it, and a later lesson on a skill that the question itself lists opens it again.
 - **Ties** between questions go to the one that was answered or skipped the fewest times, and then to the first listed.
 
@@ -203,8 +205,8 @@ For a history:
 
 - **The same report as a sheet.** With no lesson and no repeated question, it gets exactly the report of the sheet with those answers, whatever their order.
 - **Lessons alone** never turn a gap into a strength.
-- **Stuck skills.** The list has exactly the skills that are reported as gaps and have had three or more lessons, in the course's order.
-- **Moving on.** The lesson is only a stuck skill if every skill that the student is ready for is stuck, and none of those has had fewer lessons. This doesn't stop an undecided skill from being offered for ever, as one with a single question or none can be.
+- **Stuck skills.** The list has exactly the skills that are reported as gaps after three or more lessons, or as undecided after four or more, in the course's order. A lesson that has already been taken four times is only offered if it's on that list.
+- **Moving on.** The lesson is only a stuck skill if every skill that the student is ready for is stuck, and none of those has had fewer lessons.
 - **Repeats.** A question that was answered or skipped is never offered again, unless there has since been a lesson on a skill that it lists.
 - **The next question** is the open one with the most `bits`, and a tie goes to the least asked and then the first listed. Finding the open questions is proved, and so is choosing among them. That the two steps are joined up correctly is only tested.
 
@@ -224,5 +226,5 @@ The claims are in skillgap.stet, and in lessons.stet, paths.stet, histories.stet
 - Dropping the unanswered questions from a course changes no chance or verdict, and a student who never slips or guesses never gets a false verdict.
 - A history's chances, verdicts, stuck skills, lesson and next question match a plain version that lists every path (tests/plain_paths.tests), including with rates so small that chances round to 0, and with lessons that keep failing. A lesson never lowers its skill's chance or changes another's, apart from rounding.
 - Rounding doesn't separate equal fits or break ties, on histories of thousands of events. The built program finds a simulated student's skills after a million answers, and after 5,000 lessons.
-- On courses where each skill has three questions of its own, simulated students who follow the reports finish. One whose lesson never works goes on to the skills that don't build on it.
+- On courses where each skill has three questions of its own, simulated students who follow the reports finish. One whose lesson never works goes on to the skills that don't build on it. On drawn courses, where a skill may have one question or none, they finish or a skill is listed as stuck.
 - Which courses are accepted and refused, and the names that `names_in` and `skills_with` list. No test builds a course with too many questions, but it's proved that none is accepted.

@@ -130,8 +130,8 @@ pub data Report {
   lesson: Finding?,  // The skill to study next. It's none only if every skill is a strength.
   next_question: NextQuestion?,  // None if no open question would reveal anything.
 
-  // The names of the gaps that have had three or more lessons, in the course's order. A sheet has
-  // no lessons, so it has none.
+  // The names of the gaps that have had three or more lessons, and of the undecided skills that
+  // have had four or more, in the course's order. A sheet has no lessons, so it has none.
   stuck: List<Text> = [],
 }
 
@@ -735,7 +735,8 @@ spec fn lessons_on(name: Str, history: [Event]) -> Int {
 }
 
 spec fn is_stuck(finding: Finding, history: [Event]) -> Bool {
-  finding.verdict == :gap and lessons_on(finding.skill, history) >= 3
+  (finding.verdict == :gap and lessons_on(finding.skill, history) >= 3)
+    or (finding.verdict == :undecided and lessons_on(finding.skill, history) >= 4)
 }
 
 spec fn have_own_names(skills: [Skill]) -> Bool {

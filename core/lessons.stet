@@ -7,11 +7,14 @@ import ./verdicts { Finding }
 // this difference in their natural logs.
 const tie_margin = 1e-9
 
-const lessons_until_stuck = 3
-
-// Whether a skill is still a gap, after so many lessons on it that they seem not to be working.
+// Whether a skill still hasn't been shown, after so many lessons on it that they seem not to be
+// working. An undecided one gets a lesson more, since it may only be waiting for its check.
 fn is_stuck(finding: Finding, taken: Size) -> Bool {
-  finding.verdict == :gap and taken >= lessons_until_stuck
+  match finding.verdict {
+    :gap => taken >= 3
+    :undecided => taken >= 4
+    :strength => false
+  }
 }
 
 // Returns the names of the stuck skills, in the course's order.
@@ -261,7 +264,11 @@ pub spec fn ready_for(skill: Int, findings: [Finding], prerequisites: Prerequisi
 
 // How many lessons a skill has had if it's stuck, and otherwise 0.
 pub spec fn failed_lessons(finding: Finding, taken: Int) -> Int {
-  if finding.verdict == :gap and taken >= 3 { taken } else { 0 }
+  if (finding.verdict == :gap and taken >= 3) or (finding.verdict == :undecided and taken >= 4) {
+    taken
+  } else {
+    0
+  }
 }
 
 // Whether a skill is stuck, and the student is ready for one that isn't or has had fewer lessons.

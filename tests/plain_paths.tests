@@ -85,9 +85,15 @@ pub fn best_ends(all: [Journey]) -> List<Names> {
 
 // Returns the stuck skills, with how many lessons each has had.
 pub fn stuck(report: Report, history: [Event]) -> Map<Text, Int> {
-  counts = report.skills_with(:gap)
-    .map(name => (name, Int(history.count(event => event == :lesson(name)))))
-  Map.of_pairs(counts.filter(((_, lessons)) => lessons >= 3))
+  var counts = Map<Text, Int>()
+  for finding in report.findings {
+    lessons = history.count(event => event == :lesson(finding.skill))
+    if (finding.verdict, lessons) is (:gap, 3..) | (:undecided, 4..) {
+      counts[finding.skill] = lessons
+    }
+  }
+
+  counts
 }
 
 // Returns the open questions, the least asked first.

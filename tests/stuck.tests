@@ -24,7 +24,7 @@ test "a gap is stuck after its third lesson, and not its second" {
   expect third.lesson?.skill == "b"
 }
 
-test "a skill isn't stuck while it's undecided" {
+test "an undecided skill isn't stuck after three lessons" {
   taught = report_on("2+ " + three_tries_at_a)
   expect verdicts_in(taught) == "//ab" and chances_in(taught)[0] == "0.6095"
   expect taught.stuck.is_empty() and taught.lesson?.skill == "a"
