@@ -1,0 +1,30 @@
+import skillgap { Report }
+import ./helpers { course_of, history_of, verdicts_in }
+
+// So many lessons make a so nearly certain that no answer would reveal 10^-12 bits.
+fn report_after(lessons: Size, events: Str = "") -> Report {
+  history = history_of("0- 1- 2- 3- " + "a ".repeat(lessons) + events)
+  course_of("a b<a", "a a b b").diagnose_history(history)
+}
+
+test "lessons with no answers between them don't end the questions" {
+  report = report_after(each(31, 40, 1000))
+  expect verdicts_in(report) == "/b/a" and report.stuck == ["a"] and report.lesson?.skill == "a"
+  expect report.next_question is some(next) and next.index == 0 and 0.0 <= next.bits <= 1e-12
+}
+
+test "an answer marked unanswered doesn't check a lesson" {
+  report = report_after(40, "0.")
+  expect report == report_after(40) and report.next_question?.index == 0
+}
+
+test "one right answer then shows the skill" {
+  report = report_after(40, "0+")
+  expect verdicts_in(report) == "a/b/" and report.stuck.is_empty()
+  expect report.lesson?.skill == "b" and report.next_question is none
+}
+
+test "a skip ends the check, and the next lesson's is the least asked question" {
+  expect report_after(40, "0s").next_question is none
+  expect report_after(40, "0s a").next_question?.index == 1
+}
