@@ -562,6 +562,11 @@ pub fn Course.diagnose_history(self, history: [Event]) -> Report fails BadEvent 
   // Nobody is offered a question again, unless they've since had a lesson on a skill that it lists.
   claim if succeeds and result.next_question is some(next) { @may_ask(next.index, history) }
 
+  // Nobody is left without a question while one could check a lesson.
+  claim if succeeds and result.next_question is none {
+    every index in 0..@questions.size { not @would_check(index, result.findings, history) }
+  }
+
   // A history with no lesson and no repeated question gets exactly the report of the sheet with
   // those answers, whatever their order.
   claim if succeeds {
@@ -728,6 +733,31 @@ spec fn Course.may_ask(self, index: Int, history: [Event]) -> Bool {
       }
     }
   }
+}
+
+// Whether a question lists an unchecked skill.
+spec fn Course.would_check(self, index: Int, findings: [Finding], history: [Event]) -> Bool {
+  0 <= index < @questions.size and any finding in findings {
+    @questions[index].needs.has(finding.skill)
+      and finding.verdict == :undecided
+      and @awaits_check(finding.skill, history)
+  }
+}
+
+// Whether a skill has had a lesson, after which no question that lists it was answered or skipped.
+spec fn Course.awaits_check(self, name: Text, history: [Event]) -> Bool {
+  any at, event in history {
+    event is :lesson(taught) and taught == name and every later in at + 1..history.size {
+      not @asks_about(name, history[later])
+    }
+  }
+}
+
+spec fn Course.asks_about(self, name: Text, event: Event) -> Bool {
+  event is :answer(index, answer)
+    and answer != :unanswered
+    and 0 <= index < @questions.size
+    and @questions[index].needs.has(name)
 }
 
 spec fn lessons_on(name: Str, history: [Event]) -> Int {

@@ -37,11 +37,22 @@ fn expect_plain_report_on(history: [Event], course: Course, settings: Settings) 
   enough = max((bits.max() else 0.0) - 1e-12, 1e-12)
   var passed_over = bits.size
   if report.next_question is some(next) {
-    passed_over = open.find(next.index) else panic("a closed question was offered")
-    expect bits[passed_over] > enough - rounding and next.bits.is_near(bits[passed_over], 1e-9)
+    at = open.find(next.index) else panic("a closed question was offered")
+    expect next.bits >= 0.0 and next.bits.is_near(bits[at], 1e-9)
+    if next.bits >= 1e-12 {
+      expect bits[at] > enough - rounding
+      passed_over = at
+    }
   }
 
   expect bits[..passed_over].all(earlier => earlier < enough + rounding)
+
+  // Where no question would reveal anything, one is only offered to check a lesson.
+  if passed_over == bits.size {
+    unchecked = plain_paths.unchecked(report, course.questions, history)
+    checks = open.filter(index => course.questions[index].needs.any(name => unchecked.has(name)))
+    expect report.next_question?.index == checks.first()
+  }
 }
 
 test "a history's report matches a plain list of every path" (seed: u32) {
@@ -78,6 +89,24 @@ test "it matches when lessons keep failing" (seed: u32) {
     answer = if rng.chance(0.2) { Answer.right } else { Answer.wrong }
     history += List.filled(4 * rng.below(5), Event.answer(index, answer))
   }
+
+  expect_plain_report_on(history, course, settings)
+}
+
+// At this learning rate, two lessons leave too little doubt for an answer to reveal anything. Skips
+// then close some questions and check some skills, without changing any chance.
+test "it matches when lessons go unchecked" (seed: u32) {
+  var rng = random.new(seed)
+  settings = Settings { ..random_settings(edit rng), learning_rate: 1.0 - 1e-9 }
+  course = random_course(edit rng, 1 + rng.below(3), 1 + rng.below(8), settings)
+  var history = random_history(edit rng, course, 0, rng.below(15))
+  for _ in 0..4 {
+    history += course.skills.map(skill => Event.lesson(skill.name))
+  }
+
+  history += random_history(edit rng, course, rng.below(3), rng.below(5)).map(event => {
+    if event is :answer(index, :right | :wrong) { Event.answer(index, :skipped) } else { event }
+  })
 
   expect_plain_report_on(history, course, settings)
 }

@@ -115,3 +115,13 @@ pub fn open_questions(questions: [Question], history: [Event]) -> List<Int> {
     .filter(index => not closed.has(index))
     .sorted_by(index => asked.count(each => each == index))
 }
+
+// Returns the undecided skills that haven't been asked about since their latest lesson.
+pub fn unchecked(report: Report, questions: [Question], history: [Event]) -> Names {
+  report.skills_with(:undecided).filter(name => {
+    latest = history.find_last_where(event => event == :lesson(name)) else return false
+    not history[latest..].any(event => {
+      event is :answer(index, :right | :wrong | :skipped) and questions[index].needs.has(name)
+    })
+  })
+}
