@@ -21,6 +21,7 @@ None.
 15. A skill is listed as stuck exactly when it's my gap after three or more of its lessons, or undecided after four or more.
 16. I'm not sent back to a stuck lesson while there's another that I could take instead. If all that I'm ready for are stuck, I get one that I've taken the fewest times. A stuck skill waits for its prerequisites like any other.
 17. I'm never offered a lesson that I've already taken four times, unless it's listed as stuck.
+18. While a question lists a skill of mine that's unchecked, I have a next question.
 
 ## Other rules
 - Skill names are compared exactly, so "Adding" and "adding" are two skills.
@@ -29,7 +30,7 @@ None.
 - A stuck skill keeps its verdict in the order of preference. So a skill that a stuck gap builds on keeps its better priority, and one that a stuck undecided skill builds on gains none.
 - Among the lessons of the best priority, leaving out any stuck ones that have to wait, a chance that exceeds the lowest by no more than one part in a billion of it is tied with it. Any larger difference decides, even between chances so small that both are reported as 0.
 - Among the open questions, which on a sheet are the unanswered ones, one within 10^-12 bits of the most is tied with it. The question that's offered is reported with its own bits.
-- A question that would reveal under 10^-12 bits is never offered, even if it's tied with the best. If all of them would, there's no next question.
+- A question that would reveal under 10^-12 bits isn't offered while another would reveal that much, even if the two are tied. If none would, the questions that list an unchecked skill are all equally good, and no other is offered.
 - The confidence must be above 0.5 and below 1.
 - The margin below the confidence is measured on the reported chance. So rounding decides a chance that's on the margin's very edge, as 0.9 is at a confidence of 0.9000000009, even between skills with the same answers.
 - A lesson opens the questions that list its skill even if the student wasn't ready for it, or had already shown the skill.

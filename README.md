@@ -154,6 +154,7 @@ The settings are optional, and start as `Settings { slip: 0.1, guess: 0.2, confi
 - **Stuck skills** are the gaps that have had three or more lessons, and the undecided skills that have had four or more. Every lesson counts, wherever it comes and whether or not it was offered. Only the present verdict matters, and a lesson usually makes its skill undecided until it's checked again. So from its fourth lesson on, a skill is listed whenever it isn't a strength, even before that lesson has been checked.
 - **The lesson** is chosen as for a sheet, even if it was taken before, but from the skills that aren't stuck. Both kinds of stuck skill wait alike, behind any other that the student is ready for. If all the skills that the student is ready for are stuck, it's the one of those with the fewest lessons, and a sheet's order settles a tie. Nobody moves on to a skill that builds on a stuck one, and a stuck skill waits for its own prerequisites.
 - **The next question** is the open one that would reveal the most. Answering or skipping a question closes it, and a later lesson on a skill that the question itself lists opens it again.
+- **Unchecked skills.** A skill is unchecked when it's undecided, has had a lesson, and no question that lists it has been answered or skipped since its latest lesson. Lessons can make it so likely that no answer would reveal anything, though one could still show it. So if no open question would reveal 10^-12 bits, the next question is one that lists an unchecked skill: the least asked, and then the first listed. Its `bits` may be 0, but are never negative.
 - **Ties** between questions go to the one that was answered or skipped the fewest times, and then to the first listed.
 
 ## Speed
@@ -208,7 +209,8 @@ For a history:
 - **Stuck skills.** The list has exactly the skills that are reported as gaps after three or more lessons, or as undecided after four or more, in the course's order. A lesson that has already been taken four times is only offered if it's on that list.
 - **Moving on.** The lesson is only a stuck skill if every skill that the student is ready for is stuck, and none of those has had fewer lessons.
 - **Repeats.** A question that was answered or skipped is never offered again, unless there has since been a lesson on a skill that it lists.
-- **The next question** is the open one with the most `bits`, and a tie goes to the least asked and then the first listed. Finding the open questions is proved, and so is choosing among them. That the two steps are joined up correctly is only tested.
+- **Checks.** While a question lists an unchecked skill, there's a next question. One with under 10^-12 `bits` is only offered if it lists such a skill, and no question's `bits` are negative.
+- **The next question** is the open one with the most `bits`, or if those are negligible, one that lists an unchecked skill. A tie goes to the least asked and then the first listed. Finding the open questions and how often each was asked is proved, and so is choosing among them. That the steps are joined up correctly is only tested, and so are the `bits` of a question that's only offered as a check.
 
 The proofs rely on two more things that are only tested:
 
@@ -224,7 +226,7 @@ The claims are in skillgap.stet, and in lessons.stet, paths.stet, histories.stet
 - Every sheet's report matches the untuned arithmetic in tests/reference.stet to the last bit. That's tested on drawn courses of every size, and on optimized builds with and without AVX-512.
 - The built program's real vector instructions give the plain counts, on 16,384 combinations and 100,000 questions.
 - Dropping the unanswered questions from a course changes no chance or verdict, and a student who never slips or guesses never gets a false verdict.
-- A history's chances, verdicts, stuck skills, lesson and next question match a plain version that lists every path (tests/plain_paths.tests), including with rates so small that chances round to 0, and with lessons that keep failing. A lesson never lowers its skill's chance or changes another's, apart from rounding.
+- A history's chances, verdicts, stuck skills, lesson and next question match a plain version that lists every path (tests/plain_paths.tests), including with rates so small that chances round to 0, and with lessons that keep failing or go unchecked. A lesson never lowers its skill's chance or changes another's, apart from rounding.
 - Rounding doesn't separate equal fits or break ties, on histories of thousands of events. The built program finds a simulated student's skills after a million answers, and after 5,000 lessons.
 - On courses where each skill has three questions of its own, simulated students who follow the reports finish. One whose lesson never works goes on to the skills that don't build on it. On drawn courses, where a skill may have one question or none, they finish or a skill is listed as stuck.
 - Which courses are accepted and refused, and the names that `names_in` and `skills_with` list. No test builds a course with too many questions, but it's proved that none is accepted.

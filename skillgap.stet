@@ -127,8 +127,10 @@ pub type NextQuestion = next_question.NextQuestion
 
 pub data Report {
   findings: List<Finding>,  // One for each skill, in the course's order.
-  lesson: Finding?,  // The skill to study next. It's none only if every skill is a strength.
-  next_question: NextQuestion?,  // None if no open question would reveal anything.
+  lesson: Finding?,         // The skill to study next. It's none only if every skill is a strength.
+
+  // It's none if no open question would reveal anything, or check a lesson on an undecided skill.
+  next_question: NextQuestion?,
 
   // The names of the gaps that have had three or more lessons, and of the undecided skills that
   // have had four or more, in the course's order. A sheet has no lessons, so it has none.
@@ -567,6 +569,11 @@ pub fn Course.diagnose_history(self, history: [Event]) -> Report fails BadEvent 
     every index in 0..@questions.size { not @would_check(index, result.findings, history) }
   }
 
+  // That's the only reason to offer a question that would reveal nothing.
+  claim if succeeds and result.next_question is some(next) {
+    next.bits >= 1e-12 or (next.bits >= 0.0 and @would_check(next.index, result.findings, history))
+  }
+
   // A history with no lesson and no repeated question gets exactly the report of the sheet with
   // those answers, whatever their order.
   claim if succeeds {
@@ -607,7 +614,16 @@ pub fn Course.diagnose_history(self, history: [Event]) -> Report fails BadEvent 
   proof same_stuck(findings, taken, history, findings.size)
   lesson = lessons.choose(findings, weaknesses[..@skills.size], taken, @prerequisites, @earlier)
     .map(at => findings[at])
-  next = @bank.choose_open(histories.standings(steps, @needs), student.weights)
+  standings = histories.standings(steps, @needs)
+  unchecked = histories.unchecked(findings, steps, @needs)
+  prove every index, listed in @needs {
+    ((listed & unchecked) != 0) == @would_check(index, findings, history)
+  } by {
+    same_checks(self, history, steps, findings, unchecked, index)
+  }
+
+  next = @bank.choose_open(standings, student.weights)
+    else @bank.choose_check(unchecked, @needs, standings, student.weights)
   prove if next is some(chosen) { @may_ask(chosen.index, history) } by {
     if next is some(chosen) { open_may_be_asked(self, history, steps, chosen.index) }
   }
@@ -747,9 +763,9 @@ spec fn Course.would_check(self, index: Int, findings: [Finding], history: [Even
 // Whether a skill has had a lesson, after which no question that lists it was answered or skipped.
 spec fn Course.awaits_check(self, name: Text, history: [Event]) -> Bool {
   any at, event in history {
-    event is :lesson(taught) and taught == name and every later in at + 1..history.size {
-      not @asks_about(name, history[later])
-    }
+    event is :lesson(taught)
+      and taught == name
+      and every later in at + 1..history.size { not @asks_about(name, history[later]) }
   }
 }
 

@@ -1,6 +1,7 @@
 // What a student has done so far, oldest first.
 import ./sheets { Answer }
 import ./skill_sets { SkillIndex, SkillSet, has, only }
+import ./verdicts { Finding }
 
 // An event whose skill or question has been found in the course.
 pub type Step = lesson(SkillIndex) | answer(Size, Answer)
@@ -142,4 +143,51 @@ pub fn standings(steps: [Step], needs: [SkillSet]) -> List<Standing> {
   }
 
   found
+}
+
+// Whether a step answers or skips a question that lists this skill.
+pub spec fn asks_about(step: Step, skill: SkillIndex, needs: [SkillSet]) -> Bool {
+  step is :answer(question, answer)
+    and answer != :unanswered
+    and question < needs.size
+    and has(needs[question], skill)
+}
+
+// Whether the first `end` steps have a lesson on this skill, and don't ask about it afterward.
+pub spec fn awaits_check(skill: SkillIndex, end: Int, steps: [Step], needs: [SkillSet]) -> Bool {
+  require end <= steps.size
+
+  any at in 0..end {
+    teaches(steps[at], skill)
+      and every later in at + 1..end { not asks_about(steps[later], skill, needs) }
+  }
+}
+
+// Returns the undecided skills that have had a lesson, and haven't been asked about since.
+pub fn unchecked(findings: [Finding], steps: [Step], needs: [SkillSet]) -> SkillSet {
+  proved require findings.size <= skill_sets.max_skills
+  proved require are_in_course(steps, findings.size, needs.size)
+
+  claim result < 1 << findings.size
+  claim every skill, finding in findings {
+    has(result, skill)
+      == (finding.verdict == :undecided and awaits_check(skill, steps.size, steps, needs))
+  }
+
+  var skills: SkillSet = 0
+  for done, step in steps {
+    invariant skills < 1 << findings.size
+    invariant every skill, finding in findings {
+      has(skills, skill)
+        == (finding.verdict == :undecided and awaits_check(skill, done, steps, needs))
+    }
+
+    match step {
+      :lesson(skill) => if findings[skill].verdict == :undecided { skills |= only(skill) }
+      :answer(_, :unanswered) => {}
+      :answer(question, _) => skills &= ~needs[question]
+    }
+  }
+
+  skills
 }

@@ -7,6 +7,7 @@ import ./belief { Rates }
 import ./counting { max_questions }
 import ./histories { Standing }
 import ./sheets { Answer, asked_before }
+import ./skill_sets { SkillSet }
 
 // `index` is the question's position in the course. `bits` is how much its answer is expected to
 // reveal, from 0 for nothing to 1 for an answer that would rule out half of what's likely.
@@ -234,6 +235,49 @@ pub fn Bank.choose_open(self, standings: [Standing], weights: [F64]) -> NextQues
   }
 
   chosen
+}
+
+// Returns the least asked of the questions that list an unchecked skill, and of those the first. A
+// lesson can make its skill so likely that no answer would reveal anything, and yet only an answer
+// can show it. These questions are all open, since that lesson opened them.
+pub fn Bank.choose_check(
+  self,
+  unchecked: SkillSet,
+  needs: [SkillSet],
+  standings: [Standing],
+  weights: [F64],
+) -> NextQuestion? {
+  proved require needs.size == standings.size == @sets.size, weights.size == @set_count
+
+  claim if result is some(next) {
+    next.index < needs.size and (needs[next.index] & unchecked) != 0 and next.bits >= 0.0
+  }
+
+  claim every other, listed in needs {
+    if (listed & unchecked) != 0 {
+      result is some(next)
+        and (standings[next.index].times, next.index) <= (standings[other].times, other)
+    }
+  }
+
+  var chosen: Size? = none
+  for at, listed in needs {
+    invariant if chosen is some(index) { index < at and (needs[index] & unchecked) != 0 }
+    invariant every done in 0..at {
+      if (needs[done] & unchecked) != 0 {
+        chosen is some(index) and (standings[index].times, index) <= (standings[done].times, done)
+      }
+    }
+
+    if (listed & unchecked) == 0 { continue }
+    if chosen is some(earlier) and standings[earlier].times <= standings[at].times { continue }
+    chosen = at
+  }
+
+  // Rounding can put the bits just below 0.
+  index = try chosen
+  bits = @expected_bits(weights[@sets[index]] / weights[0])
+  NextQuestion { index, bits: if bits > 0.0 { bits } else { 0.0 } }
 }
 
 // Returns the first unanswered question that needs each set.

@@ -28,3 +28,15 @@ test "a skip ends the check, and the next lesson's is the least asked question" 
   expect report_after(40, "0s").next_question is none
   expect report_after(40, "0s a").next_question?.index == 1
 }
+
+test "a question that would reveal something comes before a check" {
+  report = course_of("a b", "a a b").diagnose_history(history_of("0- 1- " + "a ".repeat(60)))
+  expect verdicts_in(report) == "//ab" and report.next_question?.index == 2
+}
+
+test "a check passes over an open question that doesn't list the skill" {
+  events = "0+ ".repeat(40) + "b 1- 2- 1- 2- " + "a ".repeat(60)
+  report =
+    course_of("a b", "b a a").diagnose_history(history_of(events + "1s 2s ".repeat(40) + "a"))
+  expect verdicts_in(report) == "b//a" and report.next_question?.index == 1
+}

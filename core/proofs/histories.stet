@@ -18,6 +18,54 @@ proof fn open_may_be_asked(course: Course, history: [Event], steps: [Step], inde
   claim course.may_ask(index, history)
 }
 
+// Going by the steps finds the same questions to check a lesson with as going by the history.
+proof fn same_checks(
+  course: Course,
+  history: [Event],
+  steps: [Step],
+  findings: [Finding],
+  unchecked: Combination,
+  index: Int,
+) {
+  require course.are_steps_of(history, steps), 0 <= index < course.questions.size
+  require findings.size == course.skills.size, unchecked < 1 << findings.size
+  require every at, finding in findings {
+    finding.skill == course.skills[at].name
+      and skill_sets.has(unchecked, at)
+        == (finding.verdict == :undecided
+          and histories.awaits_check(at, steps.size, steps, course.needs))
+  }
+
+  claim ((course.needs[index] & unchecked) != 0) == course.would_check(index, findings, history)
+
+  prove every at, finding in findings {
+    course.awaits_check(finding.skill, history)
+      == histories.awaits_check(at, steps.size, steps, course.needs)
+  } by {
+    same_wait(course, history, steps, at)
+  }
+
+  prove ((course.needs[index] & unchecked) != 0) == any at in 0..14 {
+    skill_sets.has(course.needs[index], at) and skill_sets.has(unchecked, at)
+  }
+}
+
+proof fn same_wait(course: Course, history: [Event], steps: [Step], skill: Int) {
+  require course.are_steps_of(history, steps), 0 <= skill < course.skills.size
+
+  spec name = course.skills[skill].name
+  claim course.awaits_check(name, history)
+    == histories.awaits_check(skill, steps.size, steps, course.needs)
+
+  prove every at, event in history {
+    (event is :lesson(taught) and taught == name) == histories.teaches(steps[at], skill)
+  }
+
+  prove every at, event in history {
+    course.asks_about(name, event) == histories.asks_about(steps[at], skill, course.needs)
+  }
+}
+
 proof fn same_lessons(course: Course, history: [Event], steps: [Step], at: Int) {
   require course.are_steps_of(history, steps), 0 <= at < course.skills.size
   decreases steps.size
