@@ -40,7 +40,23 @@ Try 7 x 8
 A sheet holds old wrong answers against a student for ever. Once they start taking lessons, keep a history instead:
 
 ```stet
-import school/skillgap { Course, Event, Question, Report, Skill }
+import school/skillgap { Answer, Course, Event, Question, Report, Skill }
+
+// Asks questions after a lesson until its skill has a verdict, and returns the report after them.
+fn check_lesson(
+  course: Course,
+  skill: Text,
+  edit history: List<Event>,
+  ask: fn(Question) -> Answer,
+) -> Report {
+  var report = course.diagnose_history(history)
+  while report.skills_with(:undecided).has(skill) and report.next_question is some(next) {
+    history.push(:answer(next.index, ask(course.questions[next.index])))
+    report = course.diagnose_history(history)
+  }
+
+  report
+}
 
 fn show(report: Report) {
   adding = report.findings[0]
@@ -62,15 +78,13 @@ fn main() {
 
   // The student takes the lesson, which opens its questions again.
   history.push(:lesson("adding"))
-  var report = course.diagnose_history(history)
-  show(report)
+  show(course.diagnose_history(history))
 
-  // They're checked on it until it has a verdict. This student gets everything right.
-  while report.skills_with(:undecided).has("adding") and report.next_question is some(next) {
-    Console.print("Try {course.questions[next.index].text}")
-    history.push(:answer(next.index, :right))
-    report = course.diagnose_history(history)
-  }
+  // They're checked on it. This student gets everything right.
+  report = check_lesson(course, "adding", edit history, question => {
+    Console.print("Try {question.text}")
+    Answer.right
+  })
 
   show(report)
   if report.lesson is some(lesson) { Console.print("Study {lesson.skill}") }

@@ -62,6 +62,22 @@ fn print_report(report: Report) {
   Console.print("  Study next: {report.lesson?.skill else "nothing"}")
 }
 
+// Asks questions after a lesson until its skill has a verdict, and returns the report after them.
+fn check_lesson(
+  course: Course,
+  skill: Text,
+  edit history: List<Event>,
+  ask: fn(Question) -> Answer,
+) -> Report {
+  var report = course.diagnose_history(history)
+  while report.skills_with(:undecided).has(skill) and report.next_question is some(next) {
+    history.push(:answer(next.index, ask(course.questions[next.index])))
+    report = course.diagnose_history(history)
+  }
+
+  report
+}
+
 fn main() {
   course = Course.new(skills, questions)
   var sheet = course.blank_sheet()
@@ -88,13 +104,8 @@ fn main() {
     Console.print("\nA lesson on {lesson.skill}, and a check on it")
     missing.retain(skill => skill != lesson.skill)
     history.push(:lesson(lesson.skill))
-
-    // The check ends as soon as the skill has a verdict.
-    var report = course.diagnose_history(history)
-    while report.skills_with(:undecided).has(lesson.skill) and report.next_question is some(next) {
-      history.push(:answer(next.index, ask_maya(questions[next.index], missing)))
-      report = course.diagnose_history(history)
-    }
+    report =
+      check_lesson(course, lesson.skill, edit history, question => ask_maya(question, missing))
 
     Console.print("\nWhere she is now")
     print_report(report)
