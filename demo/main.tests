@@ -62,3 +62,27 @@ test "Maya takes each lesson, is checked on it, and moves on" {
 
     """
 }
+
+// No question has a without b, so no answer from a student who lacks both can decide either.
+test "a check that can't decide its skill ends after ten questions" {
+  names = "a b c d e f g h i j k l m n".words().map(name => "{name}")
+  course = Course.new(
+    names.map(name => Skill { name }),
+    List.filled(20, Question { text: "", needs: names[..2] })
+      + names[2..].flat_map(name => List.filled(20, Question { text: "", needs: [name] })),
+  )
+
+  var history = List<Event>()
+  while course.diagnose_history(history).next_question is some(next) and next.bits >= 0.05 {
+    history.push(:answer(next.index, without_a(course.questions[next.index])))
+  }
+
+  history.push(:lesson("a"))
+  before = history.size
+  report = check_lesson(course, "a", edit history, without_a)
+  expect history.size - before == 10 and report.findings[0].verdict == :undecided
+}
+
+fn without_a(question: Question) -> Answer {
+  if question.needs.has("a") { :wrong } else { :right }
+}
