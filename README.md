@@ -49,6 +49,8 @@ fn check_lesson(
   edit history: List<Event>,
   ask: fn(Question) -> Answer,
 ) -> Report {
+  claim history.size <= (old history).size + 10
+
   var report = course.diagnose_history(history)
   while report.skills_with(:undecided).has(skill) and report.next_question is some(next) {
     history.push(:answer(next.index, ask(course.questions[next.index])))
