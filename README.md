@@ -43,6 +43,7 @@ A sheet holds old wrong answers against a student for ever. Once they start taki
 import school/skillgap { Answer, Course, Event, Question, Report, Skill }
 
 // Asks questions after a lesson until its skill has a verdict, and returns the report after them.
+// It stops at ten, since there may be no answer that could decide the skill.
 fn check_lesson(
   course: Course,
   skill: Text,
@@ -52,7 +53,9 @@ fn check_lesson(
   claim history.size <= (old history).size + 10
 
   var report = course.diagnose_history(history)
-  while report.skills_with(:undecided).has(skill) and report.next_question is some(next) {
+  for _ in 0..10 {
+    if not report.skills_with(:undecided).has(skill) { break }
+    next = report.next_question else break
     history.push(:answer(next.index, ask(course.questions[next.index])))
     report = course.diagnose_history(history)
   }
@@ -102,6 +105,10 @@ Study multiplying
 ```
 
 Ask questions after each lesson, as this does. A lesson alone never turns a gap into a strength, so the student would keep being sent back to it.
+
+End that check after ten questions, even if the skill is still undecided. The student's answers may never decide it, as when it only appears together with another skill that they lack. The next question is chosen from the whole course, so the check could then run to hundreds of questions, mostly on skills that they have.
+
+Stopping when `bits` gets small suits a quiz, but not this check. A few lessons can make a skill so likely that its questions reveal almost nothing, and yet it takes an answer to make it a strength. Stopping there would leave the student on that lesson.
 
 A skill is **stuck** when it's a gap after three or more lessons on it, or undecided after four or more. The report lists those skills so that a teacher can step in, and moves the student on to another lesson if there is one:
 
@@ -158,7 +165,7 @@ The settings are optional, and start as `Settings { slip: 0.1, guess: 0.2, confi
 - **Verdicts.** A strength or a gap has to meet the `confidence`, and has to hold in every combination that fits the sheet best. Anything else is undecided. So if two skills only ever appear together and those answers are wrong, both stay undecided, however many such answers there are, unless the prerequisites settle it.
 - **The confidence** is met by a chance that's at least as high, or that falls short by no more than one part in a billion of it. So a chance that's exactly at the confidence gets its verdict. A strength goes by the chance of having the skill, and a gap by the chance of lacking it.
 - **The lesson** is a skill that isn't a strength, but whose prerequisites all are. Gaps come first, then undecided skills that a gap builds on, and then the rest. Within a priority, the lowest chance comes first.
-- **The next question** is the unanswered one whose answer is expected to reveal the most bits about the student's combination. A skipped one isn't offered again. To keep a quiz short, stop when `bits` gets small, as the demo does.
+- **The next question** is the unanswered one whose answer is expected to reveal the most bits about the student's combination. A skipped one isn't offered again. To keep a quiz short, stop when `bits` gets small, as the demo's quiz does, but don't end the check after a lesson that way.
 - **Ties** go to the lesson or question that the course lists first, so list them in the order that you teach them. A chance within one part in a billion of the lowest is tied with it, and so is a question within 10^-12 bits of the most. Any larger difference decides, even between chances so small that they're reported as 0.
 - **Rounding** can break a tie between questions on a sheet of about 100,000 answers or more, so that the later one is offered. Their margin stays at 10^-12 bits however long the sheet is.
 
@@ -245,4 +252,5 @@ The claims are in skillgap.stet, and in lessons.stet, paths.stet, histories.stet
 - A history's chances, verdicts, stuck skills, lesson and next question match a plain version that lists every path (tests/plain_paths.tests), including with rates so small that chances round to 0, and with lessons that keep failing or go unchecked. A lesson never lowers its skill's chance or changes another's, apart from rounding.
 - Rounding doesn't separate equal fits or break ties, on histories of thousands of events. The built program finds a simulated student's skills after a million answers, and after 5,000 lessons.
 - On courses where each skill has three questions of its own, simulated students who follow the reports finish. One whose lesson never works goes on to the skills that don't build on it. On drawn courses, where a skill may have one question or none, they finish or a skill is listed as stuck.
+- The examples above print what's shown, and their check after a lesson is the demo's, which is proved to add at most ten answers.
 - Which courses are accepted and refused, and the names that `names_in` and `skills_with` list. No test builds a course with too many questions, but it's proved that none is accepted.

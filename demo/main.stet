@@ -63,6 +63,7 @@ fn print_report(report: Report) {
 }
 
 // Asks questions after a lesson until its skill has a verdict, and returns the report after them.
+// It stops at ten, since there may be no answer that could decide the skill.
 fn check_lesson(
   course: Course,
   skill: Text,
@@ -72,7 +73,9 @@ fn check_lesson(
   claim history.size <= (old history).size + 10
 
   var report = course.diagnose_history(history)
-  while report.skills_with(:undecided).has(skill) and report.next_question is some(next) {
+  for _ in 0..10 {
+    if not report.skills_with(:undecided).has(skill) { break }
+    next = report.next_question else break
     history.push(:answer(next.index, ask(course.questions[next.index])))
     report = course.diagnose_history(history)
   }
