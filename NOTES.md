@@ -10,7 +10,7 @@ None.
 4. If the questions can't tell whether I have a skill, it's reported as undecided.
 5. I'm never sent to a lesson before I've shown its prerequisites, or to one that I've mastered.
 6. My next question is an open one that would reveal the most. I'm never offered a question again, unless I've since taken a lesson on a skill that it lists.
-7. Of equally good lessons, I get the one that my course lists first. Of equally good questions, I get the one that I've answered or skipped the fewest times, and then the first listed.
+7. Of equally good lessons, I get the one that my course lists first. Of equally good questions, I get the one that I've answered or skipped the fewest times, and then the first listed. This rule, and rules 6 and 8, go by the bits and chances as they're worked out. Rounding can exceed the margin for a tie, so I may get a later one that's exactly as good. No length of sheet or history is known to be safe from that.
 8. Being listed first never beats a lesson or a question that's really better.
 9. Right answers to questions that need two skills show both, so two skills that always appear together may both be strengths. When my answers show that one is missing, and neither the questions nor the prerequisites say which, both are undecided.
 10. Once my course is accepted, no sheet or history of mine can make the package panic.

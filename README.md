@@ -167,7 +167,7 @@ The settings are optional, and start as `Settings { slip: 0.1, guess: 0.2, confi
 - **The lesson** is a skill that isn't a strength, but whose prerequisites all are. Gaps come first, then undecided skills that a gap builds on, and then the rest. Within a priority, the lowest chance comes first.
 - **The next question** is the unanswered one whose answer is expected to reveal the most bits about the student's combination. A skipped one isn't offered again. To keep a quiz short, stop when `bits` gets small, as the demo's quiz does, but don't end the check after a lesson that way.
 - **Ties** go to the lesson or question that the course lists first, so list them in the order that you teach them. A chance within one part in a billion of the lowest is tied with it, and so is a question within 10^-12 bits of the most. Any larger difference decides, even between chances so small that they're reported as 0.
-- **Rounding** can break a tie between questions on a sheet of about 100,000 answers or more, so that the later one is offered. Their margin stays at 10^-12 bits however long the sheet is.
+- **Rounding** can break a tie, since those margins are fixed and apply to the bits and chances as they're worked out. A later question or lesson may then be offered, though an earlier one is exactly as good, and so may one that's worse by no more than the margin and the rounding. The error grows with the number of slips and guesses, and as their rates get smaller. **No length of sheet or history is known to be safe.** Between questions, it has happened at 12,826 answers with both rates at 0.01, and at 99 answers with both at 10^-300. Between lessons, it has happened at about 105,000 answers with both at 10^-300. Those are examples, and not limits.
 
 ### Histories
 
@@ -178,7 +178,7 @@ The settings are optional, and start as `Settings { slip: 0.1, guess: 0.2, confi
 - **The lesson** is chosen as for a sheet, even if it was taken before, but from the skills that aren't stuck. Both kinds of stuck skill wait alike, behind any other that the student is ready for. If all the skills that the student is ready for are stuck, it's the one of those with the fewest lessons, and a sheet's order settles a tie. Nobody moves on to a skill that builds on a stuck one, and a stuck skill waits for its own prerequisites.
 - **The next question** is the open one that would reveal the most. Answering or skipping a question closes it, and a later lesson on a skill that the question itself lists opens it again.
 - **Unchecked skills.** A skill is unchecked when it's undecided, has had a lesson, and no question that lists it has been answered or skipped since its latest lesson. Lessons can make it so likely that no answer would reveal anything, though one could still show it. So if no open question would reveal 10^-12 bits, the next question is one that lists an unchecked skill: the least asked, and then the first listed. Its `bits` may be 0, but are never negative.
-- **Ties** between questions go to the one that was answered or skipped the fewest times, and then to the first listed.
+- **Ties** between questions go to the one that was answered or skipped the fewest times, and then to the first listed. Rounding can break one, as it can on a sheet.
 
 ## Speed
 
@@ -250,7 +250,7 @@ The claims are in skillgap.stet, and in lessons.stet, paths.stet, histories.stet
 - The built program's real vector instructions give the plain counts, on 16,384 combinations and 100,000 questions.
 - Dropping the unanswered questions from a course changes no chance or verdict, and a student who never slips or guesses never gets a false verdict.
 - A history's chances, verdicts, stuck skills, lesson and next question match a plain version that lists every path (tests/plain_paths.tests), including with rates so small that chances round to 0, and with lessons that keep failing or go unchecked. A lesson never lowers its skill's chance or changes another's, apart from rounding.
-- Rounding doesn't separate equal fits or break ties, on histories of thousands of events. The built program finds a simulated student's skills after a million answers, and after 5,000 lessons.
+- On a few chosen histories of thousands of events, rounding doesn't separate equal fits or break a tie. That doesn't make other histories of that length safe. The built program finds a simulated student's skills after a million answers, and after 5,000 lessons.
 - On courses where each skill has three questions of its own, simulated students who follow the reports finish. One whose lesson never works goes on to the skills that don't build on it. On drawn courses, where a skill may have one question or none, they finish or a skill is listed as stuck.
 - The examples above print what's shown, and their check after a lesson is the demo's, which is proved to add at most ten answers.
 - Which courses are accepted and refused, and the names that `names_in` and `skills_with` list. No test builds a course with too many questions, but it's proved that none is accepted.

@@ -155,3 +155,27 @@ test "a lower chance decides the lesson, even when only one of them is weighed a
   course = course_of("a b c d e f g h", questions, Settings { slip: 0.4, guess: 0.4 })
   expect course.diagnose(sheet_of("-".repeat(2 * count + 1))).lesson?.skill == "b"
 }
+
+// Diagnoses a sheet with so many right and wrong answers on each of some unrelated skills, at equal
+// rates. Only questions 0 and 1 are unanswered, and they need the first two skills.
+fn report_at_equal_rates(rate: F64, counts: [(Int, Int)]) -> Report {
+  skills = "a b c d e f g h i j k l m n".words().list().first_items(counts.size)
+  var questions = "a b ", marks = ".."
+  for at, (right, wrong) in counts {
+    questions += "{skills[at]} ".repeat(right + wrong)
+    marks += "+".repeat(right) + "-".repeat(wrong)
+  }
+
+  course_of(skills.join(" "), questions, Settings { slip: rate, guess: rate })
+    .diagnose(sheet_of(marks))
+}
+
+// A right and a wrong answer cancel at equal rates, so a and b are exactly alike. These are the
+// sheets that README.md gives as examples of a tie that rounding breaks.
+test "where rounding exceeds the margin, either of two equal questions may be offered" {
+  long = report_at_equal_rates(0.01, [(2201, 2200), (4201, 4200)] + List.filled(12, (0, 2)))
+  expect long.next_question is some(next) and next.index <= 1 and next.bits.to_fixed(4) == "0.3013"
+
+  short = report_at_equal_rates(1e-300, [(2, 2), (46, 46), (2, 1)])
+  expect short.next_question is some(next) and next.index <= 1 and next.bits.to_fixed(4) == "0.9183"
+}
