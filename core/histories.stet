@@ -153,13 +153,11 @@ pub spec fn asks_about(step: Step, skill: SkillIndex, needs: [SkillSet]) -> Bool
     and has(needs[question], skill)
 }
 
-// Whether the first `end` steps have a lesson on this skill, and don't ask about it afterward.
-pub spec fn awaits_check(skill: SkillIndex, end: Int, steps: [Step], needs: [SkillSet]) -> Bool {
-  require end <= steps.size
-
-  any at in 0..end {
-    teaches(steps[at], skill)
-      and every later in at + 1..end { not asks_about(steps[later], skill, needs) }
+// Whether the steps have a lesson on this skill, and don't ask about it afterward.
+pub spec fn awaits_check(skill: SkillIndex, steps: [Step], needs: [SkillSet]) -> Bool {
+  any at, step in steps {
+    teaches(step, skill)
+      and every later in at + 1..steps.size { not asks_about(steps[later], skill, needs) }
   }
 }
 
@@ -170,18 +168,11 @@ pub fn unchecked(findings: [Finding], steps: [Step], needs: [SkillSet]) -> Skill
 
   claim result < 1 << findings.size
   claim every skill, finding in findings {
-    has(result, skill)
-      == (finding.verdict == :undecided and awaits_check(skill, steps.size, steps, needs))
+    has(result, skill) == (finding.verdict == :undecided and awaits_check(skill, steps, needs))
   }
 
   var skills: SkillSet = 0
-  for done, step in steps {
-    invariant skills < 1 << findings.size
-    invariant every skill, finding in findings {
-      has(skills, skill)
-        == (finding.verdict == :undecided and awaits_check(skill, done, steps, needs))
-    }
-
+  for step in steps {
     match step {
       :lesson(skill) => if findings[skill].verdict == :undecided { skills |= only(skill) }
       :answer(_, :unanswered) => {}

@@ -32,21 +32,15 @@ proof fn same_checks(
   require every at, finding in findings {
     finding.skill == course.skills[at].name
       and skill_sets.has(unchecked, at)
-        == (finding.verdict == :undecided
-          and histories.awaits_check(at, steps.size, steps, course.needs))
+        == (finding.verdict == :undecided and histories.awaits_check(at, steps, course.needs))
   }
 
   claim ((course.needs[index] & unchecked) != 0) == course.would_check(index, findings, history)
 
   prove every at, finding in findings {
-    course.awaits_check(finding.skill, history)
-      == histories.awaits_check(at, steps.size, steps, course.needs)
+    course.awaits_check(finding.skill, history) == histories.awaits_check(at, steps, course.needs)
   } by {
     same_wait(course, history, steps, at)
-  }
-
-  prove ((course.needs[index] & unchecked) != 0) == any at in 0..14 {
-    skill_sets.has(course.needs[index], at) and skill_sets.has(unchecked, at)
   }
 }
 
@@ -54,15 +48,10 @@ proof fn same_wait(course: Course, history: [Event], steps: [Step], skill: Int) 
   require course.are_steps_of(history, steps), 0 <= skill < course.skills.size
 
   spec name = course.skills[skill].name
-  claim course.awaits_check(name, history)
-    == histories.awaits_check(skill, steps.size, steps, course.needs)
+  claim course.awaits_check(name, history) == histories.awaits_check(skill, steps, course.needs)
 
   prove every at, event in history {
     (event is :lesson(taught) and taught == name) == histories.teaches(steps[at], skill)
-  }
-
-  prove every at, event in history {
-    course.asks_about(name, event) == histories.asks_about(steps[at], skill, course.needs)
   }
 }
 
