@@ -157,7 +157,7 @@ demo/main.stet goes further. It follows up a fractions quiz one question at a ti
 | `course.compare(sheet)` | Returns the raw counts of `slips` and `guesses`, for each of `course.combinations`. Histories have no raw counts. |
 | `course.names_in(combination)` | Lists a combination's skills by name. |
 
-The settings are optional, and start as `Settings { slip: 0.1, guess: 0.2, confidence: 0.9, learning_rate: 0.6 }`. The slip and guess rates apply to every question. Each must be above 0, and their sum below 1. The learning rate must be above 0 and below 1. A course that breaks either rule is refused as `:bad_rates`.
+The settings are optional, and start as `Settings { slip: 0.1, guess: 0.2, confidence: 0.9, learning_rate: 0.6 }`. The slip and guess rates apply to every question. Each must be above 0, and their sum below 1. The learning rate must be above 0 and below 1. A course that breaks either rule is refused as `:bad_rates`. The confidence must be above 0.5 and below 1.
 
 ## How it decides
 
