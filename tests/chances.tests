@@ -1,10 +1,12 @@
 import random
 import skillgap { Course, Settings, WrongSheetSize }
-import ./helpers { course_of, is_close, random_course, random_settings, random_sheet, sheet_of }
+import ./helpers {
+  course_of, is_close, random_course, random_settings, random_sheet, sheet_of, sheet_report,
+}
 import ./plain
 
 fn chances(course: Course, marks: Str) -> List<F64> {
-  course.diagnose(sheet_of(marks)).findings.map(finding => finding.chance)
+  sheet_report(course, marks).findings.map(finding => finding.chance)
 }
 
 test "one skill follows Bayes' rule, as worked by hand" {

@@ -2,7 +2,7 @@
 import random
 import skillgap { Course, Report, Settings }
 import ./helpers {
-  course_of, is_close, random_course, random_settings, random_sheet, sheet_of, verdicts_in,
+  course_of, is_close, random_course, random_settings, random_sheet, sheet_report, verdicts_in,
 }
 import ./plain
 
@@ -13,14 +13,14 @@ fn has_chances(report: Report, chances: [F64]) -> Bool {
 }
 
 test "one right answer shows a prerequisite, with the default settings" {
-  report = course_of("a b<a", "a b").diagnose(sheet_of("+."))
+  report = sheet_report(course_of("a b<a", "a b"), "+.")
   expect has_chances(report, [0.9, 0.45])
   expect verdicts_in(report) == "a//b" and report.lesson?.skill == "b"
 }
 
 test "two skills at the confidence are both gaps, and the first is the lesson" {
   course = course_of("a b c d", "a a b b c c d d", Settings { slip: 0.1, guess: 0.1 })
-  report = course.diagnose(sheet_of("..-.+.-."))
+  report = sheet_report(course, "..-.+.-.")
   expect has_chances(report, [1167.0 / 2950.0, 0.1, 459.0 / 590.0, 0.1])
   expect verdicts_in(report) == "/bd/ac" and report.lesson?.skill == "b"
 }
@@ -36,20 +36,20 @@ test "a chance at the confidence, or within the margin, gets its verdict" {
 
 test "a chance beyond the margin is undecided" {
   course = course_of("a", "a", Settings { slip: 0.25, guess: 0.25, confidence: 0.750_000_001 })
-  report = course.diagnose(sheet_of(each("+", "-")))
+  report = sheet_report(course, each("+", "-"))
   expect verdicts_in(report) == "//a" and report.lesson?.skill == "a"
 }
 
 test "a chance at the confidence gets its verdict on a long sheet" {
   course = course_of("a", "a ".repeat(1001), Settings { slip: 0.1, guess: 0.1 })
   (last, chance, expected) = each(("+", 0.9, "a//"), ("-", 0.1, "/a/"))
-  report = course.diagnose(sheet_of("+-".repeat(500) + last))
+  report = sheet_report(course, "+-".repeat(500) + last)
   expect has_chances(report, [chance])
   expect verdicts_in(report) == expected
 }
 
 test "a chance at the confidence is undecided if the best fits disagree" {
-  report = course_of("a b<a c<b", "a", Settings { confidence: 0.75 }).diagnose(sheet_of("."))
+  report = sheet_report(course_of("a b<a c<b", "a", Settings { confidence: 0.75 }), ".")
   expect has_chances(report, [0.75, 0.5, 0.25])
   expect verdicts_in(report) == "//abc" and report.lesson?.skill == "a"
 }
@@ -98,7 +98,7 @@ test "skills with the same answers get the same verdict, and the later is never 
   pairs = ["..", "+.", "-.", "++", "+-", "--"]
   for number in 0..1296 {
     marks = [1, 6, 36, 216].map(place => pairs[number / place % 6])
-    report = course.diagnose(sheet_of(marks.join("")))
+    report = sheet_report(course, marks.join(""))
     for at, finding in report.findings {
       earlier = marks[..at].find(marks[at]) else continue
       expect finding.verdict == report.findings[earlier].verdict

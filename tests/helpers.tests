@@ -36,6 +36,12 @@ pub fn history_of(events: Str) -> List<Event> {
   })
 }
 
+pub fn sheet_report(course: Course, marks: Str) -> Report { course.diagnose(sheet_of(marks)) }
+
+pub fn history_report(course: Course, events: Str) -> Report {
+  course.diagnose_history(history_of(events))
+}
+
 // Returns the strengths, the gaps and the undecided skills, as in "ab/c/d".
 pub fn verdicts_in(report: Report) -> Text {
   Verdict.all.map(verdict => report.skills_with(verdict).join("")).join("/")

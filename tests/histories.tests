@@ -1,11 +1,7 @@
 import random
 import skillgap { BadEvent, Event, Report }
 import ./helpers {
-  course_of, history_of, random_course, random_settings, random_sheet, verdicts_in,
-}
-
-fn report_on(skills: Str, questions: Str, events: Str) -> Report {
-  course_of(skills, questions).diagnose_history(history_of(events))
+  course_of, history_report, random_course, random_settings, random_sheet, verdicts_in,
 }
 
 // Each chance is a numerator and a denominator.
@@ -17,49 +13,51 @@ fn expect_findings(report: Report, verdicts: Str, chances: [(Int, Int)]) {
 }
 
 test "a student who takes the lesson and learns isn't sent back to it" {
-  expect_findings(report_on("a", "a a a a", "0- 1-"), "/a/", [(1, 65)])
+  course = course_of("a", "a a a a")
+  expect_findings(history_report(course, "0- 1-"), "/a/", [(1, 65)])
 
-  taught = report_on("a", "a a a a", "0- 1- a")
+  taught = history_report(course, "0- 1- a")
   expect_findings(taught, "//a", [(197, 325)])
   expect taught.next_question?.index == 2
 
-  checked = report_on("a", "a a a a", "0- 1- a 2+ 3+")
+  checked = history_report(course, "0- 1- a 2+ 3+")
   expect_findings(checked, "a//", [(15_957, 16_469)])
   expect checked.lesson is none and checked.next_question?.index == 0
 
-  untaught = report_on("a", "a a a a", "0- 1- 2+ 3+")
+  untaught = history_report(course, "0- 1- 2+ 3+")
   expect_findings(untaught, "//a", [(81, 337)])
   expect untaught.next_question is none
 }
 
 test "a student who doesn't learn gets the lesson again" {
-  report = report_on("a", "a a a a", "0- 1- a 2- 3-")
+  report = history_report(course_of("a", "a a a a"), "0- 1- a 2- 3-")
   expect_findings(report, "/a/", [(197, 8389)])
   expect report.lesson?.skill == "a" and report.next_question?.index == 0
 }
 
 test "nobody forgets a skill" {
-  report = report_on("a", "a a a a", "2+ 3+ a 0- 1-")
+  report = history_report(course_of("a", "a a a a"), "2+ 3+ a 0- 1-")
   expect_findings(report, "//a", [(417, 929)])
   expect report.next_question?.index == 2
 }
 
 test "lessons alone make a skill likely, but not a strength" {
-  report = report_on("a", "a a", "0- 1- a a a a a")
+  report = history_report(course_of("a", "a a"), "0- 1- a a a a a")
   expect_findings(report, "//a", [(201_077, 203_125)])
   expect report.next_question?.index == 0
 }
 
 test "of equal questions, the least asked is offered" {
-  report = report_on("a", "a a", "0- 1- a 0- a")
+  report = history_report(course_of("a", "a a"), "0- 1- a 0- a")
   expect_findings(report, "//a", [(4057, 6105)])
   expect report.next_question?.index == 1
 }
 
 test "a lesson only teaches a student who has its prerequisites by then" {
-  early = report_on("a b<a", "a a b", "0- 1- 2- b a")
+  course = course_of("a b<a", "a a b")
+  early = history_report(course, "0- 1- 2- b a")
   expect_findings(early, "/b/a", [(1581, 2605), (29, 2605)])
-  in_order = report_on("a b<a", "a a b", "0- 1- 2- a b")
+  in_order = history_report(course, "0- 1- 2- a b")
   expect_findings(in_order, "//ab", [(1581, 2605), (4753, 13_025)])
   for report in [early, in_order] {
     expect report.lesson?.skill == "a" and report.next_question?.index == 0
@@ -67,48 +65,51 @@ test "a lesson only teaches a student who has its prerequisites by then" {
 }
 
 test "skills that always appear together are both shown, or both undecided" {
-  right = report_on("a b", "ab ab ab", "0- 1- 2- a 0+ 1+ 2+")
+  course = course_of("a b", "ab ab ab")
+  right = history_report(course, "0- 1- 2- a 0+ 1+ 2+")
   expect_findings(right, "ab//", [(586_045, 598_333), (567_613, 598_333)])
-  wrong = report_on("a b", "ab ab ab", "0- 1- 2- a 0- 1- 2-")
+  wrong = history_report(course, "0- 1- 2- a 0- 1- 2-")
   expect_findings(wrong, "//ab", [(480_855, 742_999), (87_639, 742_999)])
   expect wrong.lesson?.skill == "b"
   expect right.next_question is none and wrong.next_question is none
 }
 
 test "only a lesson on a skill that a question lists opens it" {
-  expect report_on("a b<a", "b", "0s").next_question is none
-  expect report_on("a b<a", "b", "0s a").next_question is none
-  opened = report_on("a b<a", "b", "0s a b")
+  course = course_of("a b<a", "b")
+  expect history_report(course, "0s").next_question is none
+  expect history_report(course, "0s a").next_question is none
+  opened = history_report(course, "0s a b")
   expect_findings(opened, "//ab", [(13, 15), (49, 75)])
   expect opened.next_question?.index == 0
 
-  skipped = report_on("a b<a", "b", "0s a b 0s")
+  skipped = history_report(course, "0s a b 0s")
   expect skipped.findings == opened.findings and skipped.next_question is none
 }
 
 test "a listed skill opens a question, even if another listed one implies it" {
-  expect report_on("a b<a", "b ab", "0s 1s a").next_question?.index == 1
+  expect history_report(course_of("a b<a", "b ab"), "0s 1s a").next_question?.index == 1
 }
 
 test "a skill comes back from a chance that's too small for a float" {
-  report = report_on("a b", "a", "0- ".repeat(1000) + "b " + "0+ ".repeat(2000))
+  report = history_report(course_of("a b", "a"), "0- ".repeat(1000) + "b " + "0+ ".repeat(2000))
   expect_findings(report, "a//b", [(1, 1), (13, 15)])
   expect report.findings[0].chance == 1.0
   expect report.lesson?.skill == "b" and report.next_question is none
 }
 
 test "a history is refused for its first unknown skill or question" {
-  expect report_on("a", "a a a a", "0+ A 4+") fails BadEvent {
+  course = course_of("a", "a a a a")
+  expect history_report(course, "0+ A 4+") fails BadEvent {
     position: 1,
     problem: :unknown_skill("A"),
   }
 
-  expect report_on("a", "a a a a", each("0+ a 4+", "0+ a 4.", "0+ a 4s A")) fails BadEvent {
+  expect history_report(course, each("0+ a 4+", "0+ a 4.", "0+ a 4s A")) fails BadEvent {
     position: 2,
     problem: :unknown_question(4),
   }
 
-  expect report_on("a", "a a a a", "0+ a -1+") fails BadEvent {
+  expect history_report(course, "0+ a -1+") fails BadEvent {
     position: 2,
     problem: :unknown_question(-1),
   }
@@ -141,13 +142,14 @@ test "a sheet's answers get exactly its report, in any order" (seed: u32) {
 }
 
 test "a repeated answer counts again, even with no lesson" {
-  report = report_on("a", "a a", "0- 0-")
+  report = history_report(course_of("a", "a a"), "0- 0-")
   expect_findings(report, "/a/", [(1, 65)])
   expect report.next_question?.index == 1
-  expect_findings(report_on("a", "a", "0- 0- 0+ 0+"), "//a", [(81, 337)])
+  expect_findings(history_report(course_of("a", "a"), "0- 0- 0+ 0+"), "//a", [(81, 337)])
 }
 
 test "skipping a question doesn't take back its answer" {
-  expect report_on("a b", "a ab b", each("0s 0- 1+", "0- 1+ 0s 1s", "0- 0. 1+ 2."))
-    == report_on("a b", "a ab b", "0- 1+")
+  course = course_of("a b", "a ab b")
+  expect history_report(course, each("0s 0- 1+", "0- 1+ 0s 1s", "0- 0. 1+ 2."))
+    == history_report(course, "0- 1+")
 }

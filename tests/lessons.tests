@@ -1,10 +1,10 @@
 import random
 import skillgap { Course, Settings }
-import ./helpers { course_of, random_course, random_settings, random_sheet, sheet_of }
+import ./helpers { course_of, random_course, random_settings, random_sheet, sheet_report }
 import ./plain
 
 fn lesson(course: Course, marks: Str) -> Text? {
-  course.diagnose(sheet_of(marks)).lesson.map(finding => finding.skill)
+  sheet_report(course, marks).lesson.map(finding => finding.skill)
 }
 
 test "the lesson is the first gap in a chain, though later ones are surer" {
@@ -31,7 +31,7 @@ test "a gap comes before an undecided skill" {
 
 test "an undecided skill that a gap builds on comes before a weaker one" {
   course = course_of("a b c<b d<c", "a d d d d", Settings { confidence: 0.95 })
-  report = course.diagnose(sheet_of("-----"))
+  report = sheet_report(course, "-----")
   expect report.skills_with(:gap) == ["d"]
   expect report.findings[0].chance < report.findings[1].chance
   expect lesson(course, "-----") == "b"

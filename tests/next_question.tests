@@ -1,10 +1,10 @@
 import random
 import skillgap { Answer, Course, Settings }
-import ./helpers { course_of, is_close, random_course, random_settings, random_sheet, sheet_of }
+import ./helpers { course_of, is_close, random_course, random_settings, random_sheet, sheet_report }
 import ./plain
 
 fn next_index(course: Course, marks: Str) -> Size? {
-  course.diagnose(sheet_of(marks)).next_question?.index
+  sheet_report(course, marks).next_question?.index
 }
 
 test "a chain is searched from its middle" {

@@ -1,8 +1,8 @@
 import random
 import skillgap { Answer, Course, Event, Question, Settings }
 import ./helpers {
-  course_of, history_of, is_close, random_course, random_history, random_settings, random_sheet,
-  verdicts_in,
+  course_of, history_of, history_report, is_close, random_course, random_history, random_settings,
+  random_sheet, verdicts_in,
 }
 import ./plain
 import ./plain_paths
@@ -172,7 +172,7 @@ test "rounding doesn't separate equal fits, however long the history" {
   course = course_of("a b", "a", Settings { slip: rate, guess: rate })
   count = each(1, 7, 3000)
   events = "0+ b ".repeat(count) + "0- ".repeat(count) + "a a a a"
-  finding = course.diagnose_history(history_of(events)).findings[0]
+  finding = history_report(course, events).findings[0]
   expect is_close(finding.chance, 1.0 - 0.5 * 0.4.powi(4)) and finding.verdict == :undecided
 }
 
@@ -187,20 +187,20 @@ test "rounding doesn't break a tie between skills whose events came at different
 }
 
 test "wrong answers can outweigh any number of lessons" {
-  report = course_of("a", "a").diagnose_history(history_of("a ".repeat(5000) + "0- ".repeat(2205)))
+  report = history_report(course_of("a", "a"), "a ".repeat(5000) + "0- ".repeat(2205))
   odds = 2.0 * (2205.0 * 0.125.ln() - 5000.0 * 0.4.ln()).exp()
   expect is_close(report.findings[0].chance, odds / (1.0 + odds)) and verdicts_in(report) == "/a/"
 }
 
 test "a lower chance decides a history's lesson, even when both are reported as 0" {
   events = "a b " + "0- ".repeat(400) + "1- ".repeat(401)
-  report = course_of("a b", "a b").diagnose_history(history_of(events))
+  report = history_report(course_of("a b", "a b"), events)
   expect report.findings.all(finding => finding.chance == 0.0) and report.lesson?.skill == "b"
 }
 
 test "the smallest rates keep their digits" {
   course = course_of("a", "a", Settings { slip: 5e-324, guess: 0.3, learning_rate: 5e-324 })
-  finding = course.diagnose_history(history_of("0- a " + "0+ ".repeat(618))).findings[0]
+  finding = history_report(course, "0- a " + "0+ ".repeat(618)).findings[0]
   odds = (1.0 + 1.0 / 0.7) * (5e-324.ln() - 618.0 * 0.3.ln()).exp()
   expect is_close(finding.chance, odds / (1.0 + odds))
 }

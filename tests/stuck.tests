@@ -1,79 +1,80 @@
 import skillgap { Report }
-import ./helpers { course_of, history_of, sheet_of, verdicts_in }
+import ./helpers { course_of, history_report, sheet_report, verdicts_in }
 
 const three_tries_at_a = "0- 1- a 0- 1- a 0- 1- a "
 const three_tries_at_b = "2- 3- b 2- 3- b 2- 3- b "
-
-fn report_on(events: Str, skills: Str = "a b", questions: Str = "a a b b") -> Report {
-  course_of(skills, questions).diagnose_history(history_of(events))
-}
 
 fn chances_in(report: Report) -> List<Text> {
   report.findings.map(finding => finding.chance.to_fixed(4))
 }
 
 test "a gap is stuck after its third lesson, and not its second" {
-  second = report_on("0- 1- a 0- 1- a 0- 1-")
+  course = course_of("a b", "a a b b")
+  second = history_report(course, "0- 1- a 0- 1- a 0- 1-")
   expect verdicts_in(second) == "/a/b" and chances_in(second)[0] == "0.0238"
   expect second.stuck.is_empty() and second.next_question?.index == 2
   expect second.lesson?.skill == "a"
 
-  third = report_on(three_tries_at_a + "0- 1-")
+  third = history_report(course, three_tries_at_a + "0- 1-")
   expect verdicts_in(third) == "/a/b" and chances_in(third) == ["0.0238", "0.3333"]
   expect third.stuck == ["a"] and third.next_question?.index == 2
   expect third.lesson?.skill == "b"
 }
 
 test "an undecided skill isn't stuck after three lessons" {
-  taught = report_on("2+ " + three_tries_at_a)
+  course = course_of("a b", "a a b b")
+  taught = history_report(course, "2+ " + three_tries_at_a)
   expect verdicts_in(taught) == "//ab" and chances_in(taught)[0] == "0.6095"
   expect taught.stuck.is_empty() and taught.lesson?.skill == "a"
 
-  once = report_on("2+ " + three_tries_at_a + "0-")
+  once = history_report(course, "2+ " + three_tries_at_a + "0-")
   expect verdicts_in(once) == "//ab" and chances_in(once)[0] == "0.1633"
   expect once.stuck.is_empty() and once.lesson?.skill == "a"
 
-  twice = report_on("2+ " + three_tries_at_a + "0- 1-")
+  twice = history_report(course, "2+ " + three_tries_at_a + "0- 1-")
   expect verdicts_in(twice) == "/a/b" and chances_in(twice)[1] == "0.6923"
   expect twice.stuck == ["a"] and twice.lesson?.skill == "b"
 }
 
 test "a skill that's learned at last is no longer stuck" {
-  report = report_on(three_tries_at_a + "0- 1- a 0+ 1+")
+  report = history_report(course_of("a b", "a a b b"), three_tries_at_a + "0- 1- a 0+ 1+")
   expect verdicts_in(report) == "a//b" and chances_in(report)[0] == "0.9693"
   expect report.stuck.is_empty() and report.lesson?.skill == "b"
 }
 
 test "every lesson counts, with or without answers between" {
-  report = report_on("a b a b a 0- 1- 0- 2- 3-")
+  report = history_report(course_of("a b", "a a b b"), "a b a b a 0- 1- 0- 2- 3-")
   expect verdicts_in(report) == "/a/b" and chances_in(report) == ["0.0438", "0.1174"]
   expect report.stuck == ["a"] and report.lesson?.skill == "b"
 }
 
 test "wrong answers alone leave nothing stuck" {
-  sheet = course_of("a b", "a a b b").diagnose(sheet_of("----"))
+  course = course_of("a b", "a a b b")
+  sheet = sheet_report(course, "----")
   expect verdicts_in(sheet) == "/ab/" and chances_in(sheet) == ["0.0079", "0.0079"]
-  for report in [sheet, report_on("0- 0- 0- 0- 0-")] {
+  for report in [sheet, history_report(course, "0- 0- 0- 0- 0-")] {
     expect report.stuck.is_empty() and report.lesson?.skill == "a"
   }
 }
 
 test "stuck skills are listed in the course's order" {
   events = three_tries_at_a + "0- 1- " + three_tries_at_b + "2- 3-"
-  expect report_on(events, "a b").stuck == ["a", "b"]
-  expect report_on(events, "b a").stuck == ["b", "a"]
+  expect history_report(course_of("a b", "a a b b"), events).stuck == ["a", "b"]
+  expect history_report(course_of("b a", "a a b b"), events).stuck == ["b", "a"]
 }
 
 test "a stuck skill is the lesson when nothing else is left" {
-  report = report_on(three_tries_at_a + "0- 1- 2+ 3+")
+  report = history_report(course_of("a b", "a a b b"), three_tries_at_a + "0- 1- 2+ 3+")
   expect verdicts_in(report) == "b/a/" and chances_in(report)[1] == "0.9101"
   expect report.stuck == ["a"] and report.lesson?.skill == "a" and report.next_question is none
 }
 
 test "of stuck skills, the fewest lessons come first, and then the lowest chance" {
+  course = course_of("a b", "a a b b")
   events = three_tries_at_a + "0- 1- " + three_tries_at_b + "2- 3- "
-  (tied, b_lower, a_taught) =
-    (report_on(events), report_on(events + "2-"), report_on(events + "a 0- 1- 0-"))
+  tied = history_report(course, events)
+  b_lower = history_report(course, events + "2-")
+  a_taught = history_report(course, events + "a 0- 1- 0-")
   expect chances_in(tied) == ["0.0238", "0.0238"] and tied.lesson?.skill == "a"
   expect chances_in(b_lower)[1] == "0.0030" and b_lower.lesson?.skill == "b"
   expect chances_in(a_taught) == ["0.0030", "0.0238"] and a_taught.lesson?.skill == "b"
@@ -81,68 +82,75 @@ test "of stuck skills, the fewest lessons come first, and then the lowest chance
 }
 
 test "the gaps that aren't stuck keep their order" {
-  report = report_on(three_tries_at_a + "0- 1- 0- 2- 4- 5-", "a b c", "a a b b c c")
+  report = history_report(course_of("a b c", "a a b b c c"), three_tries_at_a + "0- 1- 0- 2- 4- 5-")
   expect verdicts_in(report) == "/abc/" and chances_in(report) == ["0.0030", "0.0404", "0.0056"]
   expect report.stuck == ["a"] and report.lesson?.skill == "c" and report.next_question?.index == 3
 }
 
 test "nobody moves on to a skill that builds on the stuck one" {
-  report = report_on(three_tries_at_a + "0- 1-", "a b<a")
+  report = history_report(course_of("a b<a", "a a b b"), three_tries_at_a + "0- 1-")
   expect report.stuck == ["a"] and report.lesson?.skill == "a"
 }
 
 test "a stuck skill waits for its prerequisites, though it has had the fewest lessons" {
-  report = report_on("a " + three_tries_at_a + three_tries_at_b + "0- 1- 2- 3-", "a b<a")
+  report = history_report(
+    course_of("a b<a", "a a b b"),
+    "a " + three_tries_at_a + three_tries_at_b + "0- 1- 2- 3-",
+  )
   expect report.stuck == ["a", "b"] and report.lesson?.skill == "a"
 }
 
 test "a skill that a stuck gap builds on keeps its priority" {
-  report = report_on("c c c 2- 2- 2- 2- 1+ 1+ 0- 0+", "a b c<b", "a b c")
+  report = history_report(course_of("a b c<b", "a b c"), "c c c 2- 2- 2- 2- 1+ 1+ 0- 0+")
   expect verdicts_in(report) == "/c/ab" and report.findings[0].chance < report.findings[1].chance
   expect report.stuck == ["c"] and report.lesson?.skill == "b"
 }
 
 test "of stuck skills with as many lessons, one that a gap builds on comes first" {
-  report = report_on(three_tries_at_a + three_tries_at_b + "0- 1- 0- 2- 3-", "a b c<b")
+  report = history_report(
+    course_of("a b c<b", "a a b b"),
+    three_tries_at_a + three_tries_at_b + "0- 1- 0- 2- 3-",
+  )
   expect verdicts_in(report) == "/abc/" and report.findings[0].chance < report.findings[1].chance
   expect report.stuck == ["a", "b"] and report.lesson?.skill == "b"
 }
 
 test "a skill with one question is stuck after its fourth failed lesson, though it's undecided" {
-  third = report_on("1+ 0- " + "a 0- ".repeat(3), "a b", "a b b")
+  third = history_report(course_of("a b", "a b b"), "1+ 0- " + "a 0- ".repeat(3))
   expect verdicts_in(third) == "//ab" and chances_in(third)[0] == "0.2128"
   expect third.stuck.is_empty() and third.lesson?.skill == "a" and third.next_question?.index == 2
 
-  fourth = report_on("1+ 0- " + "a 0- ".repeat(4), "a b", "a b b")
+  fourth = history_report(course_of("a b", "a b b"), "1+ 0- " + "a 0- ".repeat(4))
   expect verdicts_in(fourth) == "//ab" and chances_in(fourth) == ["0.2138", "0.6926"]
   expect fourth.stuck == ["a"] and fourth.lesson?.skill == "b" and fourth.next_question?.index == 2
 
-  expect report_on("0- " + "a 0- ".repeat(49), "a", "a").stuck == ["a"]
+  expect history_report(course_of("a", "a"), "0- " + "a 0- ".repeat(49)).stuck == ["a"]
 }
 
 test "a stuck student stays listed through more lessons and skips, until they show the skill" {
+  course = course_of("a", "a a")
   failed = three_tries_at_a + "0- 1- "
-  gap = report_on(failed, "a", "a a")
+  gap = history_report(course, failed)
   expect verdicts_in(gap) == "/a/" and chances_in(gap) == ["0.0238"] and gap.stuck == ["a"]
 
-  taught = report_on(failed + "a", "a", "a a")
+  taught = history_report(course, failed + "a")
   expect verdicts_in(taught) == "//a" and chances_in(taught) == ["0.6095"]
   expect taught.stuck == ["a"] and taught.lesson?.skill == "a" and taught.next_question?.index == 0
 
-  skipped = report_on(failed + "a 0s 1s", "a", "a a")
+  skipped = history_report(course, failed + "a 0s 1s")
   expect chances_in(skipped) == ["0.6095"]
   expect skipped.stuck == ["a"] and skipped.next_question is none
 
-  wrong = report_on(failed + "a 0- 1s", "a", "a a")
+  wrong = history_report(course, failed + "a 0- 1s")
   expect chances_in(wrong) == ["0.1633"] and wrong.stuck == ["a"]
 
-  right = report_on(failed + "a 0+ 1+", "a", "a a")
+  right = history_report(course, failed + "a 0+ 1+")
   expect verdicts_in(right) == "a//" and chances_in(right) == ["0.9693"] and right.stuck.is_empty()
 }
 
 // No question needs a, and both of those on b are wrong at first and after each lesson on it.
 fn report_after_lessons(on_a: Size, on_b: Size) -> Report {
-  report_on("0- 1- " + "b 0- 1- ".repeat(on_b) + "a ".repeat(on_a), "a b", "b b")
+  history_report(course_of("a b", "b b"), "0- 1- " + "b 0- 1- ".repeat(on_b) + "a ".repeat(on_a))
 }
 
 test "a skill with no question doesn't shut out a stuck gap" {
@@ -172,11 +180,11 @@ test "a prerequisite with no question of its own is listed from its fourth lesso
   }
 
   // Right answers on the skill that builds on it show both.
-  shown = report_on("0- 1- 2- a a a a b 0+ 1+ 2+", "a b<a", "b b b")
+  shown = history_report(course_of("a b<a", "b b b"), "0- 1- 2- a a a a b 0+ 1+ 2+")
   expect verdicts_in(shown) == "ab//" and chances_in(shown) == ["0.9998", "0.9925"]
   expect shown.stuck.is_empty()
 }
 
 fn blocked_after(lessons: Size) -> Report {
-  report_on("0- 1- 2- " + "a ".repeat(lessons), "a b<a", "b b b")
+  history_report(course_of("a b<a", "b b b"), "0- 1- 2- " + "a ".repeat(lessons))
 }

@@ -1,34 +1,28 @@
 import random
 import skillgap { Answer, Report, Settings }
-import ./helpers { course_of, random_course, random_settings, random_sheet, sheet_of }
+import ./helpers { course_of, random_course, random_settings, random_sheet, sheet_report }
 import ./plain
-
-// Diagnoses a sheet on unrelated skills, which have two questions each.
-fn report_on(skills: Str, marks: Str) -> Report {
-  questions = skills.words().map(skill => "{skill} {skill}").join(" ")
-  course_of(skills, questions).diagnose(sheet_of(marks))
-}
 
 fn chances_in(report: Report) -> List<Text> {
   report.findings.map(finding => finding.chance.to_fixed(4))
 }
 
 test "of two equal gaps, the lesson is the first" {
-  report = report_on("a b c", "--+.--")
+  report = sheet_report(course_of("a b c", "a a b b c c"), "--+.--")
   expect report.skills_with(:gap) == ["a", "c"]
   expect chances_in(report) is ["0.0117", _, "0.0117"]
   expect report.lesson?.skill == "a" and report.next_question?.index == 3
 }
 
 test "of two equally undecided skills, the lesson is the first" {
-  report = report_on("a b c d", "++-.++-.")
+  report = sheet_report(course_of("a b c d", "a a b b c c d d"), "++-.++-.")
   expect report.skills_with(:undecided) == ["b", "d"]
   expect chances_in(report) is [_, "0.1786", _, "0.1786"]
   expect report.lesson?.skill == "b" and report.next_question?.index == 3
 }
 
 test "of equal questions on different skills, the first is offered" {
-  report = report_on("a b c", "+.--+.")
+  report = sheet_report(course_of("a b c", "a a b b c c"), "+.--+.")
   expect report.lesson?.skill == "b"
   expect report.next_question is some(next)
     and next.index == 1
@@ -36,7 +30,7 @@ test "of equal questions on different skills, the first is offered" {
 }
 
 test "the first of equal questions is offered when there's no lesson" {
-  report = report_on("a b c d", "+++.+++.")
+  report = sheet_report(course_of("a b c d", "a a b b c c d d"), "+++.+++.")
   expect report.lesson is none
   expect report.next_question is some(next)
     and next.index == 3
@@ -44,7 +38,7 @@ test "the first of equal questions is offered when there's no lesson" {
 }
 
 test "a better lesson and a better question win, though they're listed last" {
-  report = report_on("a b c", "+.+...")
+  report = sheet_report(course_of("a b c", "a a b b c c"), "+.+...")
   expect report.lesson?.skill == "c"
   expect report.next_question is some(next)
     and next.index == 4
@@ -52,7 +46,7 @@ test "a better lesson and a better question win, though they're listed last" {
 }
 
 test "a lower chance decides the lesson, even when both are tiny" {
-  report = course_of("a b", "a ".repeat(20) + "b ".repeat(21)).diagnose(sheet_of("-".repeat(41)))
+  report = sheet_report(course_of("a b", "a ".repeat(20) + "b ".repeat(21)), "-".repeat(41))
   expect report.findings.map(finding => (finding.chance * 1e20).to_fixed(1)) == ["43.4", "5.4"]
   expect report.lesson?.skill == "b" and report.next_question is none
 }
@@ -64,7 +58,7 @@ test "a skill is never chosen over an earlier one with the same answers" (seed: 
   course = course_of(skills, skills.words().map(skill => "{skill} ".repeat(3)).join(""))
   for _ in 0..10 {
     marks = course.skills.map(_ => ["++.", "+-.", "--."][rng.below(3)])
-    report = course.diagnose(sheet_of(marks.join("")))
+    report = sheet_report(course, marks.join(""))
     if course.skills.find_where(skill => skill.name == report.lesson?.skill) is some(at) {
       expect marks.find(marks[at]) == at
     }
@@ -101,7 +95,7 @@ test "the lesson is the first skill with the most wrong answers, on a long sheet
   fewest = 300 + rng.below(100)
   counts = List.filled_by(4, _ => fewest + rng.below(3))
   questions = List.filled_by(4, at => "{"abcd"[at..at + 1]} ".repeat(counts[at]))
-  report = course_of("a b c d", questions.join("")).diagnose(sheet_of("-".repeat(counts.sum())))
+  report = sheet_report(course_of("a b c d", questions.join("")), "-".repeat(counts.sum()))
   expect report.lesson == counts.find_max_by(count => count).map(at => report.findings[at])
 }
 
@@ -126,14 +120,14 @@ test "the next question is the first that the plain version ties with the best" 
 }
 
 test "a better priority wins over a lower chance that's listed first" {
-  report = course_of("a b c<b", "a a a a b b b").diagnose(sheet_of("-------"))
+  report = sheet_report(course_of("a b c<b", "a a a a b b b"), "-------")
   expect report.skills_with(:gap) == ["a", "b", "c"]
   expect report.findings[0].chance < report.findings[1].chance
   expect report.lesson?.skill == "b"
 }
 
 test "a lower chance decides the lesson, even when both are reported as 0" {
-  report = course_of("a b", "a ".repeat(400) + "b ".repeat(401)).diagnose(sheet_of("-".repeat(801)))
+  report = sheet_report(course_of("a b", "a ".repeat(400) + "b ".repeat(401)), "-".repeat(801))
   expect report.findings.all(finding => finding.chance == 0.0)
   expect report.lesson?.skill == "b"
 }
@@ -143,7 +137,7 @@ test "a lower chance decides the lesson, even when both are reported as 0" {
 test "a lower chance decides the lesson, even when both have lost digits" {
   count = each(270..=360)
   questions = "a ".repeat(count) + "b ".repeat(count) + "c c c c bc"
-  report = course_of("a b c", questions).diagnose(sheet_of("-".repeat(2 * count + 5)))
+  report = sheet_report(course_of("a b c", questions), "-".repeat(2 * count + 5))
   expect report.lesson?.skill == "b"
 }
 
@@ -153,7 +147,7 @@ test "a lower chance decides the lesson, even when only one of them is weighed a
   count = each(1410..=1430)
   questions = "a ".repeat(count) + "b ".repeat(count + 1)
   course = course_of("a b c d e f g h", questions, Settings { slip: 0.4, guess: 0.4 })
-  expect course.diagnose(sheet_of("-".repeat(2 * count + 1))).lesson?.skill == "b"
+  expect sheet_report(course, "-".repeat(2 * count + 1)).lesson?.skill == "b"
 }
 
 // Diagnoses a sheet with so many right and wrong answers on each of some unrelated skills, at equal
@@ -166,8 +160,7 @@ fn report_at_equal_rates(rate: F64, counts: [(Int, Int)]) -> Report {
     marks += "+".repeat(right) + "-".repeat(wrong)
   }
 
-  course_of(skills.join(" "), questions, Settings { slip: rate, guess: rate })
-    .diagnose(sheet_of(marks))
+  sheet_report(course_of(skills.join(" "), questions, Settings { slip: rate, guess: rate }), marks)
 }
 
 // A right and a wrong answer cancel at equal rates, so a and b are exactly alike. These are the

@@ -1,10 +1,9 @@
 import skillgap { Report }
-import ./helpers { course_of, history_of, verdicts_in }
+import ./helpers { course_of, history_report, verdicts_in }
 
 // So many lessons make a so nearly certain that no answer would reveal 10^-12 bits.
 fn report_after(lessons: Size, events: Str = "") -> Report {
-  history = history_of("0- 1- 2- 3- " + "a ".repeat(lessons) + events)
-  course_of("a b<a", "a a b b").diagnose_history(history)
+  history_report(course_of("a b<a", "a a b b"), "0- 1- 2- 3- " + "a ".repeat(lessons) + events)
 }
 
 test "lessons with no answers between them don't end the questions" {
@@ -30,13 +29,12 @@ test "a skip ends the check, and the next lesson's is the least asked question" 
 }
 
 test "a question that would reveal something comes before a check" {
-  report = course_of("a b", "a a b").diagnose_history(history_of("0- 1- " + "a ".repeat(60)))
+  report = history_report(course_of("a b", "a a b"), "0- 1- " + "a ".repeat(60))
   expect verdicts_in(report) == "//ab" and report.next_question?.index == 2
 }
 
 test "a check passes over an open question that doesn't list the skill" {
   events = "0+ ".repeat(40) + "b 1- 2- 1- 2- " + "a ".repeat(60)
-  report =
-    course_of("a b", "b a a").diagnose_history(history_of(events + "1s 2s ".repeat(40) + "a"))
+  report = history_report(course_of("a b", "b a a"), events + "1s 2s ".repeat(40) + "a")
   expect verdicts_in(report) == "b//a" and report.next_question?.index == 1
 }

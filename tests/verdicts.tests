@@ -1,9 +1,11 @@
 import random
 import skillgap { Answer, Course, Question, Settings, Skill }
-import ./helpers { course_of, random_course, random_settings, random_sheet, sheet_of, verdicts_in }
+import ./helpers {
+  course_of, random_course, random_settings, random_sheet, sheet_report, verdicts_in,
+}
 import ./plain
 
-fn summary(course: Course, marks: Str) -> Text { verdicts_in(course.diagnose(sheet_of(marks))) }
+fn summary(course: Course, marks: Str) -> Text { verdicts_in(sheet_report(course, marks)) }
 
 test "enough answers settle a skill, and too few don't" {
   course = course_of("a b", "a a a b b b")
@@ -26,7 +28,7 @@ test "a blank sheet decides nothing, even where the prior leans heavily" {
 
 test "when one of two skills that always appear together is missing, both are undecided" {
   course = course_of("a b", "ab ".repeat(50), Settings { confidence: 0.7 })
-  expect course.diagnose(sheet_of("-".repeat(50))).findings.all(each => each.chance < 0.3)
+  expect sheet_report(course, "-".repeat(50)).findings.all(each => each.chance < 0.3)
   expect summary(course, "-".repeat(50)) == "//ab"
   expect summary(course, "+".repeat(50)) == "ab//"
 }
@@ -113,6 +115,6 @@ test "a right answer that says next to nothing doesn't make a strength, on a sho
   skills = course_of("a b<a c<a d<a e<a f<a g<a h<a i<a j<a k<a l<a", "").skills
   questions = [Question { text: "", needs: [] }, Question { text: "", needs: ["a"] }]
   course = Course.new(skills, questions, Settings { slip: 1e-300, guess: 1.0 - 1e-13 })
-  finding = course.diagnose(sheet_of("-+")).findings[0]
+  finding = sheet_report(course, "-+").findings[0]
   expect finding.chance > 0.9 and finding.verdict == :undecided
 }
