@@ -1,16 +1,10 @@
 // Verdicts on chances that are at the confidence, or just short of it.
 import random
-import skillgap { Course, Report, Settings }
+import skillgap { Course, Settings }
 import ./helpers {
-  course_of, is_close, random_course, random_settings, random_sheet, sheet_report, verdicts_in,
+  course_of, has_chances, random_course, random_settings, random_sheet, sheet_report, verdicts_in,
 }
 import ./plain
-
-fn has_chances(report: Report, chances: [F64]) -> Bool {
-  List
-    .filled_by(chances.size, at => at)
-    .all(at => is_close(report.findings[at].chance, chances[at]))
-}
 
 test "one right answer shows a prerequisite, with the default settings" {
   report = sheet_report(course_of("a b<a", "a b"), "+.")
@@ -44,7 +38,7 @@ test "a chance at the confidence gets its verdict on a long sheet" {
   course = course_of("a", "a ".repeat(1001), Settings { slip: 0.1, guess: 0.1 })
   (last, chance, expected) = each(("+", 0.9, "a//"), ("-", 0.1, "/a/"))
   report = sheet_report(course, "+-".repeat(500) + last)
-  expect has_chances(report, [chance])
+  expect has_chances(report, [chance], tolerance: 1e-9)
   expect verdicts_in(report) == expected
 }
 

@@ -47,6 +47,16 @@ pub fn verdicts_in(report: Report) -> Text {
   Verdict.all.map(verdict => report.skills_with(verdict).join("")).join("/")
 }
 
+// Whether a report has just these chances, in the course's order. The default tolerance suits an
+// exact fraction.
+pub fn has_chances(report: Report, chances: [F64], tolerance: F64 = 1e-14) -> Bool {
+  report.findings.size == chances.size
+    and every at, chance in chances { (report.findings[at].chance - chance).abs() < tolerance }
+}
+
+// The tolerance for chances that are rounded to four places.
+pub const four_places = 0.000_05
+
 // The skills are shuffled, so a prerequisite may be listed after the skill that needs it. Some
 // questions need nothing, and some skills are in no question.
 pub fn random_course(

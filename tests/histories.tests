@@ -1,64 +1,58 @@
 import random
-import skillgap { BadEvent, Event, Report }
+import skillgap { BadEvent, Event }
 import ./helpers {
-  course_of, history_report, random_course, random_settings, random_sheet, verdicts_in,
-}
-
-// Each chance is a numerator and a denominator.
-fn expect_findings(report: Report, verdicts: Str, chances: [(Int, Int)]) {
-  expect verdicts_in(report) == verdicts and report.findings.size == chances.size
-  for at, (above, below) in chances {
-    expect report.findings[at].chance.is_near(F64(above) / F64(below), 1e-14)
-  }
+  course_of, has_chances, history_report, random_course, random_settings, random_sheet, verdicts_in,
 }
 
 test "a student who takes the lesson and learns isn't sent back to it" {
   course = course_of("a", "a a a a")
-  expect_findings(history_report(course, "0- 1-"), "/a/", [(1, 65)])
+  failed = history_report(course, "0- 1-")
+  expect verdicts_in(failed) == "/a/" and has_chances(failed, [1.0 / 65.0])
 
   taught = history_report(course, "0- 1- a")
-  expect_findings(taught, "//a", [(197, 325)])
+  expect verdicts_in(taught) == "//a" and has_chances(taught, [197.0 / 325.0])
   expect taught.next_question?.index == 2
 
   checked = history_report(course, "0- 1- a 2+ 3+")
-  expect_findings(checked, "a//", [(15_957, 16_469)])
+  expect verdicts_in(checked) == "a//" and has_chances(checked, [15_957.0 / 16_469.0])
   expect checked.lesson is none and checked.next_question?.index == 0
 
   untaught = history_report(course, "0- 1- 2+ 3+")
-  expect_findings(untaught, "//a", [(81, 337)])
+  expect verdicts_in(untaught) == "//a" and has_chances(untaught, [81.0 / 337.0])
   expect untaught.next_question is none
 }
 
 test "a student who doesn't learn gets the lesson again" {
   report = history_report(course_of("a", "a a a a"), "0- 1- a 2- 3-")
-  expect_findings(report, "/a/", [(197, 8389)])
+  expect verdicts_in(report) == "/a/" and has_chances(report, [197.0 / 8389.0])
   expect report.lesson?.skill == "a" and report.next_question?.index == 0
 }
 
 test "nobody forgets a skill" {
   report = history_report(course_of("a", "a a a a"), "2+ 3+ a 0- 1-")
-  expect_findings(report, "//a", [(417, 929)])
+  expect verdicts_in(report) == "//a" and has_chances(report, [417.0 / 929.0])
   expect report.next_question?.index == 2
 }
 
 test "lessons alone make a skill likely, but not a strength" {
   report = history_report(course_of("a", "a a"), "0- 1- a a a a a")
-  expect_findings(report, "//a", [(201_077, 203_125)])
+  expect verdicts_in(report) == "//a" and has_chances(report, [201_077.0 / 203_125.0])
   expect report.next_question?.index == 0
 }
 
 test "of equal questions, the least asked is offered" {
   report = history_report(course_of("a", "a a"), "0- 1- a 0- a")
-  expect_findings(report, "//a", [(4057, 6105)])
+  expect verdicts_in(report) == "//a" and has_chances(report, [4057.0 / 6105.0])
   expect report.next_question?.index == 1
 }
 
 test "a lesson only teaches a student who has its prerequisites by then" {
   course = course_of("a b<a", "a a b")
   early = history_report(course, "0- 1- 2- b a")
-  expect_findings(early, "/b/a", [(1581, 2605), (29, 2605)])
+  expect verdicts_in(early) == "/b/a" and has_chances(early, [1581.0 / 2605.0, 29.0 / 2605.0])
   in_order = history_report(course, "0- 1- 2- a b")
-  expect_findings(in_order, "//ab", [(1581, 2605), (4753, 13_025)])
+  expect verdicts_in(in_order) == "//ab"
+    and has_chances(in_order, [1581.0 / 2605.0, 4753.0 / 13_025.0])
   for report in [early, in_order] {
     expect report.lesson?.skill == "a" and report.next_question?.index == 0
   }
@@ -67,9 +61,11 @@ test "a lesson only teaches a student who has its prerequisites by then" {
 test "skills that always appear together are both shown, or both undecided" {
   course = course_of("a b", "ab ab ab")
   right = history_report(course, "0- 1- 2- a 0+ 1+ 2+")
-  expect_findings(right, "ab//", [(586_045, 598_333), (567_613, 598_333)])
+  expect verdicts_in(right) == "ab//"
+    and has_chances(right, [586_045.0 / 598_333.0, 567_613.0 / 598_333.0])
   wrong = history_report(course, "0- 1- 2- a 0- 1- 2-")
-  expect_findings(wrong, "//ab", [(480_855, 742_999), (87_639, 742_999)])
+  expect verdicts_in(wrong) == "//ab"
+    and has_chances(wrong, [480_855.0 / 742_999.0, 87_639.0 / 742_999.0])
   expect wrong.lesson?.skill == "b"
   expect right.next_question is none and wrong.next_question is none
 }
@@ -79,7 +75,7 @@ test "only a lesson on a skill that a question lists opens it" {
   expect history_report(course, "0s").next_question is none
   expect history_report(course, "0s a").next_question is none
   opened = history_report(course, "0s a b")
-  expect_findings(opened, "//ab", [(13, 15), (49, 75)])
+  expect verdicts_in(opened) == "//ab" and has_chances(opened, [13.0 / 15.0, 49.0 / 75.0])
   expect opened.next_question?.index == 0
 
   skipped = history_report(course, "0s a b 0s")
@@ -92,7 +88,7 @@ test "a listed skill opens a question, even if another listed one implies it" {
 
 test "a skill comes back from a chance that's too small for a float" {
   report = history_report(course_of("a b", "a"), "0- ".repeat(1000) + "b " + "0+ ".repeat(2000))
-  expect_findings(report, "a//b", [(1, 1), (13, 15)])
+  expect verdicts_in(report) == "a//b" and has_chances(report, [1.0, 13.0 / 15.0])
   expect report.findings[0].chance == 1.0
   expect report.lesson?.skill == "b" and report.next_question is none
 }
@@ -143,9 +139,11 @@ test "a sheet's answers get exactly its report, in any order" (seed: u32) {
 
 test "a repeated answer counts again, even with no lesson" {
   report = history_report(course_of("a", "a a"), "0- 0-")
-  expect_findings(report, "/a/", [(1, 65)])
+  expect verdicts_in(report) == "/a/" and has_chances(report, [1.0 / 65.0])
   expect report.next_question?.index == 1
-  expect_findings(history_report(course_of("a", "a"), "0- 0- 0+ 0+"), "//a", [(81, 337)])
+
+  mixed = history_report(course_of("a", "a"), "0- 0- 0+ 0+")
+  expect verdicts_in(mixed) == "//a" and has_chances(mixed, [81.0 / 337.0])
 }
 
 test "skipping a question doesn't take back its answer" {

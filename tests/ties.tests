@@ -1,23 +1,21 @@
 import random
 import skillgap { Answer, Report, Settings }
-import ./helpers { course_of, random_course, random_settings, random_sheet, sheet_report }
-import ./plain
-
-fn chances_in(report: Report) -> List<Text> {
-  report.findings.map(finding => finding.chance.to_fixed(4))
+import ./helpers {
+  course_of, four_places, has_chances, random_course, random_settings, random_sheet, sheet_report,
 }
+import ./plain
 
 test "of two equal gaps, the lesson is the first" {
   report = sheet_report(course_of("a b c", "a a b b c c"), "--+.--")
   expect report.skills_with(:gap) == ["a", "c"]
-  expect chances_in(report) is ["0.0117", _, "0.0117"]
+  expect has_chances(report, [0.0117, 0.6050, 0.0117], four_places)
   expect report.lesson?.skill == "a" and report.next_question?.index == 3
 }
 
 test "of two equally undecided skills, the lesson is the first" {
   report = sheet_report(course_of("a b c d", "a a b b c c d d"), "++-.++-.")
   expect report.skills_with(:undecided) == ["b", "d"]
-  expect chances_in(report) is [_, "0.1786", _, "0.1786"]
+  expect has_chances(report, [0.9378, 0.1786, 0.9378, 0.1786], four_places)
   expect report.lesson?.skill == "b" and report.next_question?.index == 3
 }
 
