@@ -1,4 +1,5 @@
 import random
+import ./helpers { sparse_set }
 
 fn plain_count_expected(combinations: [SkillSet], questions: [SkillSet]) -> List<u32> {
   combinations.map(skills => u32(questions.count(needs => (needs & ~skills) == 0)))
@@ -9,11 +10,6 @@ test count_expected {
   1, [0b00, 0b01], [0b00]                         => [1, 1]
   1, [0b01], []                                   => [0]
   1, [], [0b01]                                   => []
-}
-
-// Each bit is set one time in eight, so that many combinations have what a question needs.
-fn sparse_set(edit rng: random.Rng, skill_count: Size) -> SkillSet {
-  u16(rng.next() & rng.next() & rng.next() & u64((1 << skill_count) - 1))
 }
 
 test "it matches the plain version at the edges of vectors, pages and batches" {

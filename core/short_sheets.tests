@@ -1,23 +1,21 @@
 import random
 import ./belief { Rates }
+import ./helpers { sparse_set }
 import ./skill_sets
-
-fn any_set(edit rng: random.Rng, skill_count: Size) -> u16 {
-  u16(rng.next() & rng.next() & rng.next() & u64((1 << skill_count) - 1))
-}
 
 test "a short sheet gets what the general way gives, up to the most keys that fit" {
   var rng = random.new(each(1, 2))
   skill_count = each(0, 3, 8, 12)
   combinations =
-    skill_sets.valid_combinations(List.filled_by(skill_count, at => any_set(edit rng, at)))
+    skill_sets.valid_combinations(List.filled_by(skill_count, at => sparse_set(edit rng, at)))
   layout = Grid.new(skill_count, combinations)
-  plan = Plan.new(layout, List.filled_by(20, _ => layout.cell_of(any_set(edit rng, skill_count))))
+  plan =
+    Plan.new(layout, List.filled_by(20, _ => layout.cell_of(sparse_set(edit rng, skill_count))))
   costs = Costs.of(Rates { slip: 0.1, guess: each(0.1, 0.2) })
   (wrong, right) = each((0, 0), (2, 3), (15, 15), (1, 127), (127, 1), (0, 254), (254, 0))
   marks = Marks {
-    wrong: List.filled_by(wrong, _ => layout.cell_of(any_set(edit rng, skill_count))),
-    right: List.filled_by(right, _ => layout.cell_of(any_set(edit rng, skill_count))),
+    wrong: List.filled_by(wrong, _ => layout.cell_of(sparse_set(edit rng, skill_count))),
+    right: List.filled_by(right, _ => layout.cell_of(sparse_set(edit rng, skill_count))),
   }
 
   expect weigh(layout, plan, costs, marks) == Belief.new(layout, plan, costs, marks)

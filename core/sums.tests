@@ -1,12 +1,12 @@
 import random
+import ./helpers { sparse_set }
 import ./skill_sets
 
 test "each chosen set gets the plain passes' sum, to the last bit" {
   var rng = random.new(each(1, 2, 3))
   skill_count = each(0, 2, 3, 4, 7, 8, 10, 11, 14)
-  combinations = skill_sets.valid_combinations(List.filled_by(skill_count, skill => {
-    u16(rng.next() & rng.next() & rng.next() & u64((1 << skill) - 1))
-  }))
+  combinations =
+    skill_sets.valid_combinations(List.filled_by(skill_count, skill => sparse_set(edit rng, skill)))
 
   layout = Grid.new(skill_count, combinations)
   var likelihoods = List.filled(max(1 << (layout.row_skills + 3), 128), 0.0)
