@@ -41,20 +41,35 @@ test "an even chance and no noise reveal one bit" {
     and is_close(next.bits, 1.0)
 }
 
-test "no unanswered question would reveal more than the one that's chosen" (seed: u32) {
-  var rng = random.new(seed)
-  settings = random_settings(edit rng)
-  course = random_course(edit rng, rng.below(8), rng.below(20), settings)
-  sheet = random_sheet(edit rng, course)
-    .map(each => if rng.chance(0.5) { Answer.unanswered } else { each })
+test "the next question is the first that the plain version ties with the best" (seed: u32) {
+  for share_blanked in [0.5, 0.7] {
+    var rng = random.new(seed)
+    settings = random_settings(edit rng)
+    course = random_course(edit rng, rng.below(8), rng.below(20), settings)
+    sheet = random_sheet(edit rng, course)
+      .map(each => if rng.chance(share_blanked) { Answer.unanswered } else { each })
+    expect_plain_question(sheet, course, settings)
+  }
+}
+
+fn expect_plain_question(sheet: [Answer], course: Course, settings: Settings) {
   likely = plain.students(course.skills, course.questions, sheet, settings)
-  bits = course.questions.map(question => plain.expected_bits(likely, question, settings))
+  bits = List.filled_by(sheet.size, at => {
+    if sheet[at] != :unanswered { return 0.0 }
+    plain.expected_bits(likely, course.questions[at], settings)
+  })
+
+  most = bits.max() else 0.0
   chosen = course.diagnose(sheet).next_question
+  expect most < (chosen?.bits else 0.0) + 1e-9
+
+  // The two versions round differently, so they may disagree just at the edge of a tie.
+  rounding = 1e-13
+  enough = max(most - 1e-12, 1e-12)
   if chosen is some(next) {
     expect sheet[next.index] == :unanswered and is_close(next.bits, bits[next.index])
+    expect bits[next.index] > enough - rounding
   }
 
-  for at, answer in sheet {
-    expect answer != :unanswered or bits[at] < (chosen?.bits else 0.0) + 1e-9
-  }
+  expect bits[..chosen?.index else bits.size].all(earlier => earlier < enough + rounding)
 }
