@@ -1,6 +1,9 @@
 import random
 import skillgap { Course, Question, Settings, Skill, WrongSheetSize }
-import ./helpers { course_of, random_course, random_sheet, sheet_of }
+import ./helpers {
+  course_of, four_places, has_chances, history_report, random_course, random_sheet, sheet_of,
+  verdicts_in,
+}
 import ./plain
 
 test "a course that makes no sense is refused" {
@@ -34,6 +37,25 @@ test "a refusal says what's wrong" {
 
 test "a skill may be named twice in a list" {
   expect course_of("a b<aa", "bb").compare(sheet_of("-")).slips == [0, 0, 1]
+}
+
+test "names that differ in case are two skills, and a question may need neither" {
+  course = Course.new(
+    [Skill { name: "Adding" }, Skill { name: "adding" }],
+    [
+      Question { text: "", needs: [] },
+      Question { text: "", needs: ["Adding"] },
+      Question { text: "", needs: ["adding"] },
+    ],
+  )
+
+  // Question 0 changes no finding, and is never offered.
+  events = "1+ 1+ 2- 2- adding"
+  report = history_report(course, each(events, "0- {events} 0+"))
+  expect verdicts_in(report) == "Adding//adding"
+  expect has_chances(report, [0.9120, 0.6113], four_places)
+  expect report.lesson?.skill == "adding" and report.next_question?.index == 2
+  expect history_report(course, "{events} 2s").next_question is none
 }
 
 test "a sheet has to have an answer for each question" {

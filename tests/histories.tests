@@ -1,7 +1,8 @@
 import random
 import skillgap { BadEvent, Event }
 import ./helpers {
-  course_of, has_chances, history_report, random_course, random_settings, random_sheet, verdicts_in,
+  course_of, four_places, has_chances, history_report, random_course, random_settings, random_sheet,
+  verdicts_in,
 }
 
 test "a student who takes the lesson and learns isn't sent back to it" {
@@ -84,6 +85,15 @@ test "only a lesson on a skill that a question lists opens it" {
 
 test "a listed skill opens a question, even if another listed one implies it" {
   expect history_report(course_of("a b<a", "b ab"), "0s 1s a").next_question?.index == 1
+}
+
+test "a lesson opens its questions, even if the student had already shown the skill" {
+  course = course_of("a", "a a")
+  (shown, taught) = (history_report(course, "0+ 1+"), history_report(course, "0+ 1+ a"))
+  expect verdicts_in(shown) == "a//" and has_chances(shown, [0.9529], four_places)
+  expect shown.next_question is none
+  expect verdicts_in(taught) == "a//" and has_chances(taught, [0.9812], four_places)
+  expect taught.next_question?.index == 0
 }
 
 test "a skill comes back from a chance that's too small for a float" {

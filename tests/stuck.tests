@@ -103,6 +103,13 @@ test "a skill that a stuck gap builds on keeps its priority" {
   expect report.stuck == ["c"] and report.lesson?.skill == "b"
 }
 
+test "a skill that a stuck undecided one builds on gains no priority" {
+  report = history_report(course_of("a b c<b", "a b c"), "0- 0+ 1+ 1+ c c c c 2- 2-")
+  expect verdicts_in(report) == "//abc"
+  expect has_chances(report, [0.3056, 0.4339, 0.2550], four_places)
+  expect report.stuck == ["c"] and report.lesson?.skill == "a" and report.next_question is none
+}
+
 test "of stuck skills with as many lessons, one that a gap builds on comes first" {
   report = history_report(
     course_of("a b c<b", "a a b b"),

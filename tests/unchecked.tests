@@ -38,3 +38,13 @@ test "a check passes over an open question that doesn't list the skill" {
   report = history_report(course_of("a b", "b a a"), events + "1s 2s ".repeat(40) + "a")
   expect verdicts_in(report) == "b//a" and report.next_question?.index == 1
 }
+
+test "of two unchecked skills, the least asked question comes first, whichever is the lesson" {
+  course = course_of("a b", "a a b b")
+  events = "0- 1- 2- 3- 0- 1- 2- " + "a b ".repeat(60)
+  report = history_report(course, events)
+  expect verdicts_in(report) == "//ab" and report.stuck == ["a", "b"]
+  expect report.lesson?.skill == "a" and report.next_question?.index == 3
+  expect history_report(course, events + "3s").next_question?.index == 0
+  expect history_report(course, events + "3s 0s").next_question is none
+}
