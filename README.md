@@ -197,7 +197,7 @@ A school's day of quizzes takes about 0.8 s and 1 MB, on one core of a 2 GHz Xeo
 
 None of this changes how a float is rounded, so it changes no report.
 
-A sheet of 100,000 questions is diagnosed in 1.5 ms or more. Each skill whose chance is under 10^-250 has to be weighed again to choose the lesson, which adds about 130 µs on a sheet of 5,600, and over 1 ms on one of 100,000. bench/main.stet times `compare` and `diagnose` against plain counts.
+A sheet of 100,000 questions is diagnosed in 1.5 ms or more. Each skill whose chance is under 10^-250 has to be weighed again to choose the lesson, which adds about 130 µs on a sheet of 5,600, and over 1 ms on one of 100,000. bench/sheets.stet times `compare` and `diagnose` against plain counts.
 
 A history of 300 answers and 30 lessons, on 16,384 combinations, takes about 2.5 ms on an AMD EPYC that runs the day above in 0.5 s, and up to 6 ms with extreme rates. On long histories each lesson adds about 60 µs, and a million answers about 55 ms. Every call goes through the whole history. core/paths.stet doesn't list the paths, but keeps a weight and a best fit for each combination, and core/weights.stet keeps those weights from rounding to 0. bench/histories.stet times it.
 
@@ -254,3 +254,11 @@ The claims are in skillgap.stet, and in lessons.stet, paths.stet, histories.stet
 - On courses where each skill has three questions of its own, simulated students who follow the reports finish. One whose lesson never works goes on to the skills that don't build on it. On drawn courses, where a skill may have one question or none, they finish or a skill is listed as stuck.
 - The examples above print what's shown, and their check after a lesson is the demo's, which is proved to add at most ten answers.
 - Which courses are accepted and refused, and the names that `names_in` and `skills_with` list. No test builds a course with too many questions, but it's proved that none is accepted.
+
+## Working on the package
+
+| Where | What's there |
+|-|-|
+| tests/ | Tests of the public calls, and the plain versions that they're compared with. `stet test` runs these, and the .tests files in core/ and demo/. |
+| test/ | Scripts that check built programs, since only those use real vector instructions or run at full size. `stet test --scripts` runs them too. Most build a program from tests/programs/. |
+| bench/ | Programs that time the package. They check nothing, and no test runs them. |

@@ -4,5 +4,5 @@
 set -e
 folder=$(mktemp -d)
 trap 'rm -r "$folder"' EXIT
-stet build bench/full_size.stet -o "$folder/full_size"
+stet build tests/programs/full_size.stet -o "$folder/full_size"
 "$folder/full_size"

@@ -3,5 +3,5 @@
 set -e
 folder=$(mktemp -d)
 trap 'rm -r "$folder"' EXIT
-stet build bench/histories.stet -o "$folder/histories"
+stet build tests/programs/histories.stet -o "$folder/histories"
 "$folder/histories"

@@ -4,7 +4,7 @@
 set -e
 folder=$(mktemp -d)
 trap 'rm -r "$folder"' EXIT
-stet build bench/same_answers.stet -o "$folder/wide"
+stet build tests/programs/same_answers.stet -o "$folder/wide"
 "$folder/wide"
-stet build bench/same_answers.stet --no-avx512 -o "$folder/narrow"
+stet build tests/programs/same_answers.stet --no-avx512 -o "$folder/narrow"
 "$folder/narrow"

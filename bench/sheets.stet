@@ -1,8 +1,9 @@
-// Times the package on its largest case: fourteen skills with no prerequisites, which make 16,384
-// combinations.
+// Times `compare` and `diagnose` against plain counts, on all 16,384 combinations of fourteen
+// skills. Then it times `diagnose` on sheets of 100,000 questions.
 import random
 import skillgap { Answer, Comparison, Course, Question, Skill }
 import extra/timing
+import /tests/programs/samples
 
 fn random_needs(edit rng: random.Rng) -> u16 {
   (u16(1) << rng.below(14)) | (u16(1) << rng.below(14)) | (u16(1) << rng.below(14))
@@ -53,8 +54,21 @@ fn time_course(question_count: Size, answered_count: Size) {
   Console.print(report.comparison_text("plain") + "\n")
 }
 
+fn time_long_sheets() {
+  ordinary = samples.long_sheet(0b10_1101_0011_1010)
+  mixed = timing.inputs([(ordinary.course, ordinary.sheet)])
+  wrong = timing.inputs([samples.wrong_sheet()])
+  report = timing.run((edit bench) => {
+    bench.time("six gaps", mixed, ((course, sheet)) => course.diagnose(sheet))
+    bench.time("all wrong", wrong, ((course, sheet)) => course.diagnose(sheet))
+  })
+
+  Console.print("100,000 questions\n{report.text()}")
+}
+
 fn main() {
   time_course(40, 30)
   time_course(1000, 30)
   time_course(1000, 1000)
+  time_long_sheets()
 }
