@@ -35,7 +35,8 @@ pub data Skill { name: Text, prerequisites: List<Text> = [] }
 pub data Question { text: Text, needs: List<Text> }
 
 // An answer is :right, :wrong, :unanswered or :skipped. The last two say nothing about the student,
-// and differ only in that a skipped question isn't offered again.
+// and differ only in what's offered next. Skipping a question closes it, as answering it does,
+// until there's a lesson on a skill that it lists.
 pub type Answer = sheets.Answer
 
 // A history is a list of these, oldest first. A lesson has its skill's name, and an answer has its

@@ -58,6 +58,10 @@ pub inline fn Costs.tabulate(self, edit likelihoods: [F64], least: F64, marks: M
     edit eight = likelihoods[first..first + lanes]
     for k in 0..lanes {
       key = F64(first) + F64(k)
+
+      // Multiplying is quicker than dividing, but can fall just short of a whole number, as 49
+      // times 1/49 does. Half a key makes up for that, and is too little to reach the next whole
+      // number.
       slips = ((key + 0.5) * per_key).floor()
       eight[k] = (least - @misfit(slips, key - slips * width)).exp()
     }
@@ -379,20 +383,24 @@ pub simd fn Belief.weigh_again(
   }
 
   least_with_skill = lowest(misfits.map(row => lowest(row)))
+
+  // Each weight takes its misfit's place, which saves making a second list.
+  var weights = take misfits
   for at, number in grid.filled_rows {
     prior = grid.priors[number.count_ones()]
     for k in 0..lanes {
-      misfits[at][k] = prior[k] * (least_with_skill - misfits[at][k]).exp()
+      misfit = weights[at][k]
+      weights[at][k] = prior[k] * (least_with_skill - misfit).exp()
     }
   }
 
   // A lane at a time is the combinations' rising order.
-  var weight = 0.0
+  var total = 0.0
   for lane in 0..lanes {
-    for row in misfits { weight += row[lane] }
+    for row in weights { total += row[lane] }
   }
 
-  (least_with_skill - least) - (weight / @weights[0]).ln()
+  (least_with_skill - least) - (total / @weights[0]).ln()
 }
 
 pub inline fn lowest(misfits: [F64]) -> F64 {

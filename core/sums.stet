@@ -12,6 +12,12 @@ part proofs/sums
 // are at `start..end` among the grid's, and it lacks those in `missing`.
 data Group { start: u8, end: u8, missing: u8 }
 
+// From its lowest bit up, a cell has three bits for its lane, seven for its row among a group's
+// 128, and four for its group.
+fn lane_of(cell: Cell) -> u16 { cell & 7 }
+fn row_in_group(cell: Cell) -> u16 { (cell >> 3) & 127 }
+fn group_of(cell: Cell) -> u16 { cell >> 10 }
+
 // Says which sums of a group to keep: row `row` of each block in the mask `blocks`.
 data Kept { row: u8, blocks: u8 }
 
@@ -50,10 +56,10 @@ pub fn Plan.new(grid: Grid, chosen: [Cell]) -> Plan {
   var wanted = [u16(0); 128]
   for done, cell in chosen {
     invariant every earlier in chosen[..done] {
-      has_bit(wanted[(earlier >> 3) & 127], earlier >> 10)
+      has_bit(wanted[row_in_group(earlier)], group_of(earlier))
     }
 
-    wanted[(cell >> 3) & 127] |= u16(1) << (cell >> 10)
+    wanted[row_in_group(cell)] |= u16(1) << group_of(cell)
   }
 
   (kept_of_group, kept_of_all, first_place) = rows_to_keep(wanted)
@@ -130,15 +136,15 @@ fn rows_to_keep(wanted: [u16; 128]) -> (List<Kept>, List<u16>, [Int; 128]) {
 
 // Returns where a wanted cell is among the `count` rows that are kept in the end, counted in lanes.
 fn place_of(cell: Cell, wanted: [u16; 128], first_place: [Int; 128], count: ProofOnly<Int>) -> u16 {
-  proved require cell < max_rows * lanes, has_bit(wanted[(cell >> 3) & 127], cell >> 10)
-  proved require count <= max_rows, has_room((cell >> 3) & 127, wanted, first_place, count)
+  proved require cell < max_rows * lanes, has_bit(wanted[row_in_group(cell)], group_of(cell))
+  proved require count <= max_rows, has_room(row_in_group(cell), wanted, first_place, count)
 
   claim result >> 3 < count
 
-  in_group = (cell >> 3) & 127
-  earlier = wanted[in_group] & ((u16(1) << (cell >> 10)) - 1)
+  in_group = row_in_group(cell)
+  earlier = wanted[in_group] & ((u16(1) << group_of(cell)) - 1)
   prove earlier.count_ones() < wanted[in_group].count_ones()
-  u16((first_place[in_group] + earlier.count_ones()) * lanes + Int(cell & 7))
+  u16((first_place[in_group] + earlier.count_ones()) * lanes + Int(lane_of(cell)))
 }
 
 // Returns a sum for each chosen set. A combination's weight is its prior times its likelihood, and

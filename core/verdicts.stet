@@ -49,6 +49,9 @@ pub fn judge(skill: SkillIndex, chance: F64, best: BestFits, confidence: F64) ->
   // These are worked out without branches, which couldn't be predicted.
   is_strength = meets(chance, confidence) & has(best.in_all, skill)
   is_gap = meets(1.0 - chance, confidence) & (not has(best.in_any, skill))
+
+  // Both could only be true if there were no best fit at all. The last item is just there so that
+  // the index is in range whatever `best` holds.
   [Verdict.undecided, :strength, :gap, :strength][Int(is_strength) + 2 * Int(is_gap)]
 }
 
