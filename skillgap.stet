@@ -542,8 +542,9 @@ pub fn Course.diagnose_history(self, history: [Event]) -> Report fails BadEvent 
 
   // The stuck skills are listed in the course's order, with no others.
   claim if succeeds {
-    result.stuck
-      == result.findings.filter(finding => is_stuck(finding, history)).map(finding => finding.skill)
+    result.stuck == result.findings
+      .filter(finding => is_stuck_after(finding, history))
+      .map(finding => finding.skill)
   }
 
   // Nobody is sent to a lesson for a fifth time without the teacher being told.
@@ -553,10 +554,10 @@ pub fn Course.diagnose_history(self, history: [Event]) -> Report fails BadEvent 
 
   // Nobody is sent back to a stuck lesson while they're ready for one that isn't stuck, or that
   // they've taken fewer times.
-  claim if succeeds and result.lesson is some(lesson) and is_stuck(lesson, history) {
+  claim if succeeds and result.lesson is some(lesson) and is_stuck_after(lesson, history) {
     every at, other in result.findings {
       if lessons.ready_for(at, result.findings, @prerequisites) {
-        is_stuck(other, history)
+        is_stuck_after(other, history)
           and lessons_on(other.skill, history) >= lessons_on(lesson.skill, history)
       }
     }
@@ -781,7 +782,7 @@ spec fn lessons_on(name: Str, history: [Event]) -> Int {
   history.count(event => event is :lesson(taught) and taught == name)
 }
 
-spec fn is_stuck(finding: Finding, history: [Event]) -> Bool {
+spec fn is_stuck_after(finding: Finding, history: [Event]) -> Bool {
   (finding.verdict == :gap and lessons_on(finding.skill, history) >= 3)
     or (finding.verdict == :undecided and lessons_on(finding.skill, history) >= 4)
 }

@@ -3,6 +3,8 @@ import ./histories { LessonCounts }
 import ./skill_sets { Prerequisites, SkillIndex, SkillSet, has, max_skills }
 import ./verdicts { Finding }
 
+part proofs/lessons
+
 // A chance that exceeds the lowest by no more than one part in a billion is tied with it. That's
 // this difference in their natural logs.
 const tie_margin = 1e-9
@@ -23,7 +25,7 @@ pub fn stuck_names(findings: [Finding], taken: LessonCounts) -> List<Text> {
 
   claim result
     == range_list(0, findings.size)
-      .filter(skill => failed_lessons(findings[skill], taken[skill]) > 0)
+      .filter(skill => lessons_if_stuck(findings[skill], taken[skill]) > 0)
       .map(skill => findings[skill].skill)
 
   var names = List<Text>()
@@ -80,17 +82,17 @@ pub fn choose(
   due = if (ready & ~stuck) != 0 { ready & ~stuck } else { least_taken(ready, taken) }
   choices = prefer(prefer(due, gaps), below_gaps)
 
-  prove every skill in 0..14 {
+  prove every skill in 0..max_skills {
     has(ready, skill) == ready_for(skill, findings, prerequisites)
   }
 
   prove due < 1 << max_skills
   prove every skill in 0..findings.size {
-    has(stuck, skill) == (failed_lessons(findings[skill], taken[skill]) > 0)
+    has(stuck, skill) == (lessons_if_stuck(findings[skill], taken[skill]) > 0)
   }
 
   prove ((ready & ~stuck) != 0)
-    == any skill in 0..14 { has(ready, skill) and not has(stuck, skill) }
+    == any skill in 0..max_skills { has(ready, skill) and not has(stuck, skill) }
 
   // The lessons that are due are those that needn't wait, and some are if any is ready.
   prove every skill in 0..findings.size {
@@ -98,8 +100,8 @@ pub fn choose(
       == (has(ready, skill) and not has_to_wait(skill, findings, taken, prerequisites))
   }
 
-  prove if any skill in 0..14 { has(ready, skill) } {
-    any skill in 0..14 { has(due, skill) }
+  prove if any skill in 0..max_skills { has(ready, skill) } {
+    any skill in 0..max_skills { has(due, skill) }
   }
 
   prove every skill in 0..findings.size {
@@ -110,8 +112,8 @@ pub fn choose(
   prove every skill in 0..findings.size {
     every other in 0..findings.size {
       if has(due, skill) and has(due, other) {
-        failed_lessons(findings[skill], taken[skill])
-          == failed_lessons(findings[other], taken[other])
+        lessons_if_stuck(findings[skill], taken[skill])
+          == lessons_if_stuck(findings[other], taken[other])
       }
     }
   }
@@ -129,7 +131,7 @@ fn is_ready(skill: SkillIndex, unshown: SkillSet, needed: SkillSet) -> Bool {
   claim if unshown < 1 << max_skills {
     result
       == (has(unshown, skill)
-        and every other in 0..14 { not (has(needed, other) and has(unshown, other)) })
+        and every other in 0..max_skills { not (has(needed, other) and has(unshown, other)) })
   }
 
   has(unshown, skill) & ((needed & unshown) == 0)
@@ -138,14 +140,15 @@ fn is_ready(skill: SkillIndex, unshown: SkillSet, needed: SkillSet) -> Bool {
 // Narrows the choices to those that have had the fewest lessons.
 fn least_taken(choices: SkillSet, taken: LessonCounts) -> SkillSet {
   claim result < 1 << max_skills
-  claim every skill in 0..14 {
+  claim every skill in 0..max_skills {
     has(result, skill)
-      == (has(choices, skill)
-        and every other in 0..14 { not (has(choices, other) and taken[other] < taken[skill]) })
+      == (has(choices, skill) and every other in 0..max_skills {
+        not (has(choices, other) and taken[other] < taken[skill])
+      })
   }
 
-  claim if any skill in 0..14 { has(choices, skill) } {
-    any skill in 0..14 { has(result, skill) }
+  claim if any skill in 0..max_skills { has(choices, skill) } {
+    any skill in 0..max_skills { has(result, skill) }
   }
 
   var fewest = Int.max_value()
@@ -191,28 +194,11 @@ inline fn weakest(choices: SkillSet, weaknesses: [F64]) -> SkillIndex? {
   none
 }
 
-spec fn is_outdone(skill: SkillIndex, choices: SkillSet, weaknesses: [F64]) -> Bool {
-  any other, weakness in weaknesses {
-    has(choices, other) and weaknesses[skill] < weakness - tie_margin
-  }
-}
-
-// Taking the margin off never raises a number, or lifts it past a higher one, however it rounds.
-proof fn margin_keeps_order(highest: F64) {
-  require not highest.is_nan()
-
-  claim not (highest < highest - tie_margin)
-  claim highest - tie_margin <= highest
-  claim every lower: F64 {
-    if not (lower > highest) { not (lower - tie_margin > highest - tie_margin) }
-  }
-}
-
 inline fn skills_where(count: Size, is_in: pure fn(SkillIndex) -> Bool) -> SkillSet {
   require count <= max_skills
 
   claim result < 1 << count
-  claim every skill in 0..14 { has(result, skill) == (skill < count and is_in(skill)) }
+  claim every skill in 0..max_skills { has(result, skill) == (skill < count and is_in(skill)) }
 
   var skills: SkillSet = 0
   for skill in 0..count { skills |= u16(Int(is_in(skill))) << skill }
@@ -221,7 +207,7 @@ inline fn skills_where(count: Size, is_in: pure fn(SkillIndex) -> Bool) -> Skill
 }
 
 inline fn skills_below(gaps: SkillSet, earlier: Prerequisites) -> SkillSet {
-  claim every skill in 0..14 {
+  claim every skill in 0..max_skills {
     has(result, skill) == any gap in 0..earlier.size { has(gaps, gap) and has(earlier[gap], skill) }
   }
 
@@ -235,11 +221,13 @@ inline fn skills_below(gaps: SkillSet, earlier: Prerequisites) -> SkillSet {
 
 // Narrows the choices to the preferred ones, if there are any.
 fn prefer(choices: SkillSet, preferred: SkillSet) -> SkillSet {
-  spec is_any_preferred = any skill in 0..14 { has(choices, skill) and has(preferred, skill) }
+  spec is_any_preferred = any skill in 0..max_skills {
+    has(choices, skill) and has(preferred, skill)
+  }
 
   claim result <= choices
   claim if choices < 1 << max_skills {
-    every skill in 0..14 {
+    every skill in 0..max_skills {
       has(result, skill)
         == (has(choices, skill) and (has(preferred, skill) or not is_any_preferred))
     }
@@ -248,9 +236,7 @@ fn prefer(choices: SkillSet, preferred: SkillSet) -> SkillSet {
   if (choices & preferred) != 0 { choices & preferred } else { choices }
 }
 
-spec fn is_below_gap(skill: SkillIndex, findings: [Finding], earlier: Prerequisites) -> Bool {
-  any later, finding in findings { finding.verdict == :gap and has(earlier[later], skill) }
-}
+// The rest of this file says what the claims' words mean. None of it is built.
 
 // Whether the student has shown all of a skill's prerequisites, but not the skill itself.
 pub spec fn ready_for(skill: Int, findings: [Finding], prerequisites: Prerequisites) -> Bool {
@@ -262,8 +248,13 @@ pub spec fn ready_for(skill: Int, findings: [Finding], prerequisites: Prerequisi
     }
 }
 
-// How many lessons a skill has had if it's stuck, and otherwise 0.
-pub spec fn failed_lessons(finding: Finding, taken: Int) -> Int {
+spec fn is_below_gap(skill: SkillIndex, findings: [Finding], earlier: Prerequisites) -> Bool {
+  any later, finding in findings { finding.verdict == :gap and has(earlier[later], skill) }
+}
+
+// How many lessons a skill has had if it's stuck, and otherwise 0. This checks `is_stuck`, so it
+// mustn't call it.
+pub spec fn lessons_if_stuck(finding: Finding, taken: Int) -> Int {
   if (finding.verdict == :gap and taken >= 3) or (finding.verdict == :undecided and taken >= 4) {
     taken
   } else {
@@ -280,7 +271,7 @@ pub spec fn has_to_wait(
 ) -> Bool {
   any other, finding in findings {
     ready_for(other, findings, prerequisites)
-      and failed_lessons(finding, taken[other]) < failed_lessons(findings[skill], taken[skill])
+      and lessons_if_stuck(finding, taken[other]) < lessons_if_stuck(findings[skill], taken[skill])
   }
 }
 
@@ -293,7 +284,7 @@ spec fn priority(
   earlier: Prerequisites,
 ) -> (Int, Bool, Bool) {
   (
-    failed_lessons(findings[skill], taken[skill]),
+    lessons_if_stuck(findings[skill], taken[skill]),
     findings[skill].verdict != :gap,
     not is_below_gap(skill, findings, earlier),
   )
@@ -314,5 +305,11 @@ spec fn is_beaten(
     theirs = priority(other, findings, taken, earlier)
     is_weaker = weaknesses[skill] < weaknesses[other] - tie_margin
     ready_for(other, findings, prerequisites) and (theirs < own or (theirs == own and is_weaker))
+  }
+}
+
+spec fn is_outdone(skill: SkillIndex, choices: SkillSet, weaknesses: [F64]) -> Bool {
+  any other, weakness in weaknesses {
+    has(choices, other) and weaknesses[skill] < weakness - tie_margin
   }
 }

@@ -12,7 +12,7 @@ pub type SkillSet = u16
 pub type Prerequisites = List<SkillSet> where it.size <= max_skills
 
 pub fn only(skill: SkillIndex) -> SkillSet {
-  claim every other in 0..14 { has(result, other) == (other == skill) }
+  claim every other in 0..max_skills { has(result, other) == (other == skill) }
 
   u16(1) << skill
 }
@@ -21,7 +21,7 @@ pub fn has(skills: SkillSet, skill: SkillIndex) -> Bool { ((skills >> skill) & 1
 
 pub fn has_all(skills: SkillSet, needed: SkillSet) -> Bool {
   claim if result {
-    every skill in 0..14 {
+    every skill in 0..max_skills {
       if has(needed, skill) { has(skills, skill) }
     }
   }

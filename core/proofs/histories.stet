@@ -77,9 +77,11 @@ proof fn same_stuck(
   require 0 <= end <= findings.size <= max_skills
   require every at, finding in findings { taken[at] == lessons_on(finding.skill, history) }
 
-  claim findings[..end].filter(finding => is_stuck(finding, history)).map(finding => finding.skill)
+  claim findings[..end]
+      .filter(finding => is_stuck_after(finding, history))
+      .map(finding => finding.skill)
     == range_list(0, end)
-      .filter(skill => lessons.failed_lessons(findings[skill], taken[skill]) > 0)
+      .filter(skill => lessons.lessons_if_stuck(findings[skill], taken[skill]) > 0)
       .map(skill => findings[skill].skill)
 
   if end > 0 { same_stuck(findings, taken, history, end - 1) }
