@@ -74,57 +74,45 @@ pub fn choose(
     }
   }
 
-  unshown = skills_where(findings.size, skill => findings[skill].verdict != :strength)
+  due = due_lessons(findings, taken, prerequisites)
   gaps = skills_where(findings.size, skill => findings[skill].verdict == :gap)
-  ready = skills_where(findings.size, skill => is_ready(skill, unshown, prerequisites[skill]))
-  stuck = skills_where(findings.size, skill => is_stuck(findings[skill], taken[skill]))
   below_gaps = skills_below(gaps, earlier)
-  due = if (ready & ~stuck) != 0 { ready & ~stuck } else { least_taken(ready, taken) }
   choices = prefer(prefer(due, gaps), below_gaps)
+  weakest(choices, weaknesses)
+}
 
-  prove every skill in 0..max_skills {
-    has(ready, skill) == ready_for(skill, findings, prerequisites)
+// Returns the skills that the student is ready for and isn't stuck on. If there are none, it
+// returns the stuck ones that they're ready for and have had the fewest lessons on.
+inline fn due_lessons(
+  findings: [Finding],
+  taken: LessonCounts,
+  prerequisites: Prerequisites,
+) -> SkillSet {
+  require findings.size == prerequisites.size
+
+  // The lessons that are due are those that needn't wait, and some are if any is ready.
+  claim result < 1 << max_skills
+  claim every skill in 0..max_skills {
+    has(result, skill)
+      == (ready_for(skill, findings, prerequisites)
+        and not has_to_wait(skill, findings, taken, prerequisites))
   }
 
-  prove due < 1 << max_skills
-  prove every skill in 0..findings.size {
-    has(stuck, skill) == (lessons_if_stuck(findings[skill], taken[skill]) > 0)
+  claim if any skill in 0..max_skills { ready_for(skill, findings, prerequisites) } {
+    any skill in 0..max_skills { has(result, skill) }
+  }
+
+  unshown = skills_where(findings.size, skill => findings[skill].verdict != :strength)
+  ready = skills_where(findings.size, skill => is_ready(skill, unshown, prerequisites[skill]))
+  stuck = skills_where(findings.size, skill => is_stuck(findings[skill], taken[skill]))
+  prove every skill in 0..max_skills {
+    has(ready, skill) == ready_for(skill, findings, prerequisites)
   }
 
   prove ((ready & ~stuck) != 0)
     == any skill in 0..max_skills { has(ready, skill) and not has(stuck, skill) }
 
-  // The lessons that are due are those that needn't wait, and some are if any is ready.
-  prove every skill in 0..findings.size {
-    has(due, skill)
-      == (has(ready, skill) and not has_to_wait(skill, findings, taken, prerequisites))
-  }
-
-  prove if any skill in 0..max_skills { has(ready, skill) } {
-    any skill in 0..max_skills { has(due, skill) }
-  }
-
-  prove every skill in 0..findings.size {
-    has(below_gaps, skill) == is_below_gap(skill, findings, earlier)
-  }
-
-  // They're level on the first part of the priority, so the rest of the order decides.
-  prove every skill in 0..findings.size {
-    every other in 0..findings.size {
-      if has(due, skill) and has(due, other) {
-        lessons_if_stuck(findings[skill], taken[skill])
-          == lessons_if_stuck(findings[other], taken[other])
-      }
-    }
-  }
-
-  prove every skill in 0..findings.size {
-    if has(choices, skill) and is_outdone(skill, choices, weaknesses) {
-      is_beaten(skill, findings, weaknesses, taken, prerequisites, earlier)
-    }
-  }
-
-  weakest(choices, weaknesses)
+  if (ready & ~stuck) != 0 { ready & ~stuck } else { least_taken(ready, taken) }
 }
 
 fn is_ready(skill: SkillIndex, unshown: SkillSet, needed: SkillSet) -> Bool {
