@@ -487,7 +487,7 @@ pub fn Course.diagnose(self, sheet: [Answer]) -> Report fails WrongSheetSize {
     @prerequisites,
     @earlier,
   ).map(at => findings[at])
-  next = @bank.choose(proof_only(sheet), asked, student.weights)
+  next = @bank.choose_for_sheet(proof_only(sheet), asked, student.weights)
   Report { findings, lesson, next_question: next }
 }
 
@@ -624,8 +624,7 @@ pub fn Course.diagnose_history(self, history: [Event]) -> Report fails BadEvent 
     same_checks(self, history, steps, findings, unchecked, index)
   }
 
-  next = @bank.choose_open(standings, student.weights)
-    else @bank.choose_check(unchecked, @needs, standings, student.weights)
+  next = @bank.choose_for_history(unchecked, @needs, standings, student.weights)
   prove if next is some(chosen) { @may_ask(chosen.index, history) } by {
     if next is some(chosen) { open_may_be_asked(self, history, steps, chosen.index) }
   }

@@ -115,7 +115,7 @@ spec fn Bank.is_outdone(self, question: Int, sheet: [Answer], weights: [F64]) ->
 
 // Returns the question to ask next. `asked` has the positions of those that the sheet has answered
 // or skipped.
-pub simd fn Bank.choose(
+pub simd fn Bank.choose_for_sheet(
   self,
   sheet: ProofOnly<List<Answer>>,
   asked: [Size],
@@ -185,8 +185,21 @@ spec fn Bank.is_among_best(self, question: Int, standings: [Standing], weights: 
     }
 }
 
-// Returns the question to ask next in a history, where one may have been asked before.
-pub fn Bank.choose_open(self, standings: [Standing], weights: [F64]) -> NextQuestion? {
+// Returns the question to ask next in a history. `needs` has the skills that each question lists.
+pub fn Bank.choose_for_history(
+  self,
+  unchecked: SkillSet,
+  needs: [SkillSet],
+  standings: [Standing],
+  weights: [F64],
+) -> NextQuestion? {
+  proved require needs.size == standings.size == @sets.size, weights.size == @set_count
+
+  @choose_open(standings, weights) else @choose_check(unchecked, needs, standings, weights)
+}
+
+// Chooses among the open questions that tie for revealing the most, unless that's negligible.
+fn Bank.choose_open(self, standings: [Standing], weights: [F64]) -> NextQuestion? {
   proved require standings.size == @sets.size, weights.size == @set_count
 
   claim @is_least_asked_of_best(result, standings, weights)
@@ -213,34 +226,19 @@ pub fn Bank.choose_open(self, standings: [Standing], weights: [F64]) -> NextQues
       == (standing.is_open and bits >= negligible_bits and bits >= most - tie_margin)
   }
 
-  var chosen: NextQuestion? = none
-  for at, standing in standings {
-    invariant if chosen is some(next) {
-      next.index < at
-        and @is_among_best(next.index, standings, weights)
-        and identical(next.bits, of_sets[@sets[next.index]])
-    }
+  index = try least_asked(standings, at => {
+    standings[at].is_open
+      and of_sets[@sets[at]] >= negligible_bits
+      and of_sets[@sets[at]] >= most - tie_margin
+  })
 
-    invariant every done in 0..at {
-      if @is_among_best(done, standings, weights) {
-        chosen is some(next)
-          and (standings[next.index].times, next.index) <= (standings[done].times, done)
-      }
-    }
-
-    bits = of_sets[@sets[at]]
-    if not (standing.is_open and bits >= negligible_bits and bits >= most - tie_margin) { continue }
-    if chosen is some(earlier) and standings[earlier.index].times <= standing.times { continue }
-    chosen = NextQuestion { index: at, bits }
-  }
-
-  chosen
+  NextQuestion { index, bits: of_sets[@sets[index]] }
 }
 
-// Returns the least asked of the questions that list an unchecked skill, and of those the first. A
+// Chooses among the questions that list an unchecked skill. A
 // lesson can make its skill so likely that no answer would reveal anything, and yet only an answer
 // can show it. These questions are all open, since that lesson opened them.
-pub fn Bank.choose_check(
+fn Bank.choose_check(
   self,
   unchecked: SkillSet,
   needs: [SkillSet],
@@ -260,24 +258,37 @@ pub fn Bank.choose_check(
     }
   }
 
+  index = try least_asked(standings, at => (needs[at] & unchecked) != 0)
+
+  // Rounding can put the bits just below 0.
+  bits = @expected_bits(weights[@sets[index]] / weights[0])
+  NextQuestion { index, bits: if bits > 0.0 { bits } else { 0.0 } }
+}
+
+// Returns the candidate that has been asked the fewest times, and of those the first listed.
+inline fn least_asked(standings: [Standing], is_candidate: pure fn(Size) -> Bool) -> Size? {
+  claim if result is some(index) { index < standings.size and is_candidate(index) }
+  claim every other in 0..standings.size {
+    if is_candidate(other) {
+      result is some(index) and (standings[index].times, index) <= (standings[other].times, other)
+    }
+  }
+
   var chosen: Size? = none
-  for at, listed in needs {
-    invariant if chosen is some(index) { index < at and (needs[index] & unchecked) != 0 }
+  for at, standing in standings {
+    invariant if chosen is some(index) { index < at and is_candidate(index) }
     invariant every done in 0..at {
-      if (needs[done] & unchecked) != 0 {
+      if is_candidate(done) {
         chosen is some(index) and (standings[index].times, index) <= (standings[done].times, done)
       }
     }
 
-    if (listed & unchecked) == 0 { continue }
-    if chosen is some(earlier) and standings[earlier].times <= standings[at].times { continue }
+    if not is_candidate(at) { continue }
+    if chosen is some(earlier) and standings[earlier].times <= standing.times { continue }
     chosen = at
   }
 
-  // Rounding can put the bits just below 0.
-  index = try chosen
-  bits = @expected_bits(weights[@sets[index]] / weights[0])
-  NextQuestion { index, bits: if bits > 0.0 { bits } else { 0.0 } }
+  chosen
 }
 
 // Returns the first unanswered question that needs each set.

@@ -58,7 +58,7 @@ test "the bank chooses the question that scoring each one would, however close t
   share = rng.float()
   sheet = sets.map(_ => if rng.chance(share) { Answer.all[rng.below(4)] } else { :unanswered })
   bank = Bank.new(sets, chances.size, rates)
-  expect bank.choose(proof_only(sheet), sheets.asked_in(sheet), chances)
+  expect bank.choose_for_sheet(proof_only(sheet), sheets.asked_in(sheet), chances)
     == plain_choice(bank, sheet, chances)
 
   // In a history it's the same, but with the questions sorted by how often they've been asked.
