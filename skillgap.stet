@@ -14,13 +14,13 @@ must not panic
 import ./core/belief { Belief, Costs, Rates }
 import ./core/counting
 import ./core/grid as grids { Cell, Grid }
-import ./core/histories { Step, no_lessons }
+import ./core/histories { LessonCounts, Step, no_lessons }
 import ./core/lessons
 import ./core/next_question { Bank }
 import ./core/paths { Paths, Rules }
 import ./core/sheets { Marks }
 import ./core/short_sheets
-import ./core/skill_sets { Prerequisites, are_rising, are_within }
+import ./core/skill_sets { Prerequisites, SkillIndex, are_rising, are_within }
 import ./core/sums { Plan }
 import ./core/verdicts { BestFits }
 
@@ -33,17 +33,9 @@ pub fn Course.blank_sheet(self) -> List<Answer> { List.filled(@questions.size, A
 // Works out what a sheet says about each skill, and what the student should do next.
 pub fn Course.diagnose(self, sheet: [Answer]) -> Report fails WrongSheetSize {
   claim fails == (sheet.size != @questions.size)
-  claim if succeeds { result.findings.size == @skills.size }
 
   // A verdict is as likely as the settings ask, and holds in every combination that fits best.
-  claim if succeeds {
-    every at, finding in result.findings {
-      finding.skill == @skills[at].name
-        and (finding.verdict != :strength or @is_likely_enough(finding.chance))
-        and (finding.verdict != :gap or @is_likely_enough(1.0 - finding.chance))
-    }
-  }
-
+  claim if succeeds { @are_confident(result.findings) }
   claim if succeeds {
     every best in @combinations {
       if @fits_best(best, sheet) { agrees_with(best, result.findings) }
@@ -84,17 +76,7 @@ pub fn Course.diagnose(self, sheet: [Answer]) -> Report fails WrongSheetSize {
     }
   }
 
-  // The student is ready for the lesson, and gets one if they're ready for any.
-  claim if succeeds {
-    if result.lesson is some(lesson) {
-      any at, finding in result.findings {
-        identical(finding, lesson) and lessons.ready_for(at, result.findings, @prerequisites)
-      }
-    } else {
-      every at in 0..@skills.size { not lessons.ready_for(at, result.findings, @prerequisites) }
-    }
-  }
-
+  claim if succeeds { @has_ready_lesson(result) }
   claim if succeeds { result.stuck.is_empty() }
 
   // The next question is the first of the best among all that are unanswered, with its own bits.
@@ -116,38 +98,10 @@ pub fn Course.diagnose(self, sheet: [Answer]) -> Report fails WrongSheetSize {
   marks = Marks.of(sheet, asked, @cells)
   proof an_expert_never_guesses(self, sheet, marks)
   student = @weigh(marks)
-  var (chances, weaknesses) = student.of_skills(@skills.size)
-  findings = @findings_of(chances, student.best_fits)
-
-  prove every best in @combinations {
-    if @fits_best(best, sheet) { verdicts.is_within(best, student.best_fits) }
-  } by {
-    best_in_grid(self, sheet, marks, best)
-  }
-
-  prove every best in @combinations {
-    every other in @combinations {
-      if @fits_best(best, sheet) and answer_alike(best, other, sheet, @needs) {
-        @fits_best(other, sheet)
-      }
-    }
-  } by {
-    same_counts(sheet, best, @needs, other, @needs)
-  }
-
-  for at in 0..@skills.size {
-    if chances[at] < belief.smallest_precise_chance {
-      weaknesses[at] = student.weigh_again(at, @grid, @costs, marks)
-    }
-  }
-
-  lesson = lessons.choose(
-    findings,
-    weaknesses[..@skills.size],
-    no_lessons,
-    @prerequisites,
-    @earlier,
-  ).map(at => findings[at])
+  (findings, lesson) =
+    @assess(student, no_lessons, skill => student.weigh_again(skill, @grid, @costs, marks))
+  proof best_fits_are_found(self, sheet, marks, student.best_fits)
+  proof same_answers_fit_alike(self, sheet)
   next = @bank.choose_for_sheet(proof_only(sheet), asked, student.weights)
   Report { findings, lesson, next_question: next }
 }
@@ -159,7 +113,8 @@ pub fn Course.diagnose_history(self, history: [Event]) -> Report fails BadEvent 
   claim fails == any event in history { not @knows(event) }
   claim if fails BadEvent(bad) { @is_first_bad(bad, history) }
 
-  // A verdict holds at the end of every path that fits best, and is as likely as the settings ask.
+  // A verdict is as likely as the settings ask, and holds at the end of every path that fits best.
+  claim if succeeds { @are_confident(result.findings) }
   claim if succeeds {
     (steps, rules) = (@steps_of(history), @rules())
     every end in @combinations {
@@ -167,25 +122,7 @@ pub fn Course.diagnose_history(self, history: [Event]) -> Report fails BadEvent 
     }
   }
 
-  claim if succeeds { result.findings.size == @skills.size }
-  claim if succeeds {
-    every at, finding in result.findings {
-      finding.skill == @skills[at].name
-        and (finding.verdict != :strength or @is_likely_enough(finding.chance))
-        and (finding.verdict != :gap or @is_likely_enough(1.0 - finding.chance))
-    }
-  }
-
-  // The student is ready for the lesson, and gets one if they're ready for any.
-  claim if succeeds {
-    if result.lesson is some(lesson) {
-      any at, finding in result.findings {
-        identical(finding, lesson) and lessons.ready_for(at, result.findings, @prerequisites)
-      }
-    } else {
-      every at in 0..@skills.size { not lessons.ready_for(at, result.findings, @prerequisites) }
-    }
-  }
+  claim if succeeds { @has_ready_lesson(result) }
 
   // The stuck skills are listed in the course's order, with no others.
   claim if succeeds {
@@ -250,19 +187,10 @@ pub fn Course.diagnose_history(self, history: [Event]) -> Report fails BadEvent 
 
   followed = Paths.through(steps, rules, @grid)
   student = followed.belief(rules, @grid, @plan)
-  var (chances, weaknesses) = student.of_skills(@skills.size)
-  findings = @findings_of(chances, student.best_fits)
-  for at in 0..@skills.size {
-    if chances[at] < belief.smallest_precise_chance {
-      weaknesses[at] = followed.weakness(at, rules)
-    }
-  }
-
   taken = histories.count_lessons(steps)
+  (findings, lesson) = @assess(student, taken, skill => followed.weakness(skill, rules))
   stuck = lessons.stuck_names(findings, taken)
   proof same_stuck(findings, taken, history, findings.size)
-  lesson = lessons.choose(findings, weaknesses[..@skills.size], taken, @prerequisites, @earlier)
-    .map(at => findings[at])
   standings = histories.standings(steps, @needs)
   unchecked = histories.unchecked(findings, steps, @needs)
   prove every index, listed in @needs {

@@ -1,7 +1,34 @@
 // The steps of `diagnose` and `diagnose_history`.
 part of skillgap
 
+// Returns the findings and the lesson that follow from a belief. `precise_weakness` gives minus the
+// natural log of a skill's chance. It's slow, so it's only asked about a chance that's too small to
+// have kept its digits.
+inline fn Course.assess(
+  self,
+  student: Belief,
+  taken: LessonCounts,
+  precise_weakness: pure fn(SkillIndex) -> F64,
+) -> (List<Finding>, Finding?) {
+  proved require student.weights.size == @plan.places.size
+
+  var (chances, weaknesses) = student.of_skills(@skills.size)
+  findings = @findings_of(chances, student.best_fits)
+  for at in 0..@skills.size {
+    if chances[at] < belief.smallest_precise_chance { weaknesses[at] = precise_weakness(at) }
+  }
+
+  lesson = lessons.choose(findings, weaknesses[..@skills.size], taken, @prerequisites, @earlier)
+    .map(at => findings[at])
+  (findings, lesson)
+}
+
 inline fn Course.findings_of(self, chances: [F64; 16], best_fits: BestFits) -> List<Finding> {
+  claim @are_confident(result)
+  claim every best: Combination {
+    if verdicts.is_within(best, best_fits) { agrees_with(best, result) }
+  }
+
   List.filled_by(@skills.size, at => {
     verdict = verdicts.judge(at, chances[at], best_fits, @settings.confidence)
     Finding { skill: @skills[at].name, verdict, chance: chances[at] }

@@ -63,6 +63,15 @@ spec fn answer_alike(
   }
 }
 
+// Whether each skill has a finding, in the course's order, and each verdict is likely enough.
+spec fn Course.are_confident(self, findings: [Finding]) -> Bool {
+  findings.size == @skills.size and every at, finding in findings {
+    finding.skill == @skills[at].name
+      and (finding.verdict != :strength or @is_likely_enough(finding.chance))
+      and (finding.verdict != :gap or @is_likely_enough(1.0 - finding.chance))
+  }
+}
+
 // Whether a chance is at least the confidence, or short by no more than a billionth of it.
 spec fn Course.is_likely_enough(self, chance: F64) -> Bool {
   chance >= @settings.confidence or @settings.confidence - chance <= @settings.confidence * 1e-9
@@ -72,6 +81,17 @@ spec fn Course.is_likely_enough(self, chance: F64) -> Bool {
 spec fn agrees_with(combination: Combination, findings: [Finding]) -> Bool {
   findings.size <= max_skills and every at, finding in findings {
     finding.verdict != if skill_sets.has(combination, at) { Verdict.gap } else { Verdict.strength }
+  }
+}
+
+// Whether the student is ready for the report's lesson, and has one if they're ready for any.
+spec fn Course.has_ready_lesson(self, report: Report) -> Bool {
+  if report.lesson is some(lesson) {
+    any at, finding in report.findings {
+      identical(finding, lesson) and lessons.ready_for(at, report.findings, @prerequisites)
+    }
+  } else {
+    every at in 0..@skills.size { not lessons.ready_for(at, report.findings, @prerequisites) }
   }
 }
 

@@ -68,12 +68,7 @@ proof fn same_lessons(course: Course, history: [Event], steps: [Step], at: Int) 
 }
 
 // Going by the counts finds the same stuck skills as going by the history, among the first `end`.
-proof fn same_stuck(
-  findings: [Finding],
-  taken: histories.LessonCounts,
-  history: [Event],
-  end: Int,
-) {
+proof fn same_stuck(findings: [Finding], taken: LessonCounts, history: [Event], end: Int) {
   require 0 <= end <= findings.size <= max_skills
   require every at, finding in findings { taken[at] == lessons_on(finding.skill, history) }
 

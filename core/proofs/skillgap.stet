@@ -109,6 +109,33 @@ proof fn best_in_grid(course: Course, sheet: [Answer], marks: Marks, best: Combi
   }
 }
 
+// So best fits that have all of the grid's have all of the course's.
+proof fn best_fits_are_found(course: Course, sheet: [Answer], marks: Marks, found: BestFits) {
+  require course.has_marks(sheet, marks)
+  require belief.has_every_best(found, course.grid, course.costs, marks)
+
+  claim every best in course.combinations {
+    if course.fits_best(best, sheet) { verdicts.is_within(best, found) }
+  } by {
+    best_in_grid(course, sheet, marks, best)
+  }
+}
+
+// A combination that expects the same answers as a best fit is one too.
+proof fn same_answers_fit_alike(course: Course, sheet: [Answer]) {
+  require sheet.size == course.questions.size
+
+  claim every best in course.combinations {
+    every other in course.combinations {
+      if course.fits_best(best, sheet) and answer_alike(best, other, sheet, course.needs) {
+        course.fits_best(other, sheet)
+      }
+    }
+  } by {
+    same_counts(sheet, best, course.needs, other, course.needs)
+  }
+}
+
 // Whether each cell has its own position as its number.
 spec fn are_numbered(numbers: Map<Cell, u16>) -> Bool {
   every at, entry in numbers.entry_list() { entry.value == at and entry.key < 1 << max_skills }
