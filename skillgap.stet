@@ -172,16 +172,11 @@ pub fn Course.diagnose_history(self, history: [Event]) -> Report fails BadEvent 
 
   steps = @steps_of(history)
   rules = @rules()
-  prove every at, skill in @skills {
-    lessons_on(skill.name, history) == steps.count(step => histories.teaches(step, at))
-  } by {
-    same_lessons(self, history, steps, at)
-  }
 
   // Paths round differently, and a history that's just a sheet has to get its report exactly.
   if histories.as_sheet(steps, @questions.size) is some(sheet) {
     proof best_ends_fit_best(self, steps, sheet, rules)
-    prove every name: Text { lessons_on(name, history) == 0 }
+    proof a_sheet_has_no_lessons(self, history, steps, sheet)
     return @diagnose(sheet) catch _ { panic("the sheet has an answer for each question") }
   }
 
@@ -190,48 +185,9 @@ pub fn Course.diagnose_history(self, history: [Event]) -> Report fails BadEvent 
   taken = histories.count_lessons(steps)
   (findings, lesson) = @assess(student, taken, skill => followed.weakness(skill, rules))
   stuck = lessons.stuck_names(findings, taken)
-  proof same_stuck(findings, taken, history, findings.size)
-  standings = histories.standings(steps, @needs)
-  unchecked = histories.unchecked(findings, steps, @needs)
-  prove every index, listed in @needs {
-    ((listed & unchecked) != 0) == @would_check(index, findings, history)
-  } by {
-    same_checks(self, history, steps, findings, unchecked, index)
-  }
-
-  next = @bank.choose_for_history(unchecked, @needs, standings, student.weights)
-  prove if next is some(chosen) { @may_ask(chosen.index, history) } by {
-    if next is some(chosen) { open_may_be_asked(self, history, steps, chosen.index) }
-  }
-
+  proof counts_match_history(self, history, steps, taken, findings)
+  next = @question_after(steps, findings, student, proof_only(history))
   Report { findings, lesson, next_question: next, stuck }
-}
-
-// Lessons alone never turn a gap into a strength. That the rates give such costs is only tested.
-pub proof fn lessons_alone_show_nothing(course: Course, before: [Event], after: [Event]) {
-  require has_sane_costs(course), before.size <= after.size, after[..before.size] == before
-  require every event in after[before.size..] { event is :lesson(_) }
-
-  claim if course.diagnose_history(before) returns earlier
-      and course.diagnose_history(after) returns later {
-    every at in 0..course.skills.size {
-      earlier.findings[at].verdict != :gap or later.findings[at].verdict != :strength
-    }
-  }
-
-  if course.steps_of(before) returns first
-      and course.steps_of(after) returns steps
-      and course.rules() returns rules {
-    prove every at, step in steps {
-      if at < first.size { step == first[at] } else { step is :lesson(_) }
-    }
-
-    prove steps[..first.size] == first
-
-    // Some best fit ends without any of the gaps, and it's still a best fit after the lessons.
-    best = paths.best_end_among(rules.combinations.size, first, rules)
-    paths.lessons_keep_best_ends(best, first.size, steps, rules)
-  }
 }
 
 // Returns the names of the skills that have this verdict.
@@ -283,4 +239,31 @@ pub fn Course.names_in(self, combination: Combination) -> List<Text> {
   }
 
   names
+}
+
+// Lessons alone never turn a gap into a strength. That the rates give such costs is only tested.
+pub proof fn lessons_alone_show_nothing(course: Course, before: [Event], after: [Event]) {
+  require has_sane_costs(course), before.size <= after.size, after[..before.size] == before
+  require every event in after[before.size..] { event is :lesson(_) }
+
+  claim if course.diagnose_history(before) returns earlier
+      and course.diagnose_history(after) returns later {
+    every at in 0..course.skills.size {
+      earlier.findings[at].verdict != :gap or later.findings[at].verdict != :strength
+    }
+  }
+
+  if course.steps_of(before) returns first
+      and course.steps_of(after) returns steps
+      and course.rules() returns rules {
+    prove every at, step in steps {
+      if at < first.size { step == first[at] } else { step is :lesson(_) }
+    }
+
+    prove steps[..first.size] == first
+
+    // Some best fit ends without any of the gaps, and it's still a best fit after the lessons.
+    best = paths.best_end_among(rules.combinations.size, first, rules)
+    paths.lessons_keep_best_ends(best, first.size, steps, rules)
+  }
 }

@@ -89,3 +89,29 @@ fn Course.rules(self) -> Rules {
     learning_rate: @settings.learning_rate,
   }
 }
+
+// Returns the question to ask after a history, given its steps and what they show.
+fn Course.question_after(
+  self,
+  steps: [Step],
+  findings: [Finding],
+  student: Belief,
+  history: ProofOnly<List<Event>>,
+) -> NextQuestion? {
+  proved require @are_steps_of(history, steps), @are_confident(findings)
+  proved require histories.are_in_course(steps, @skills.size, @questions.size)
+  proved require student.weights.size == @plan.places.size
+
+  claim if result is some(next) { @may_ask(next.index, history) }
+  claim if result is some(next) {
+    next.bits >= 1e-12 or (next.bits >= 0.0 and @would_check(next.index, findings, history))
+  } else {
+    every index in 0..@questions.size { not @would_check(index, findings, history) }
+  }
+
+  standings = histories.standings(steps, @needs)
+  unchecked = histories.unchecked(findings, steps, @needs)
+  proof same_checks(self, history, steps, findings, unchecked)
+  proof open_may_be_asked(self, history, steps)
+  @bank.choose_for_history(unchecked, @needs, standings, student.weights)
+}

@@ -1,3 +1,5 @@
+// Why a history's steps stand for its events, and why one that's just a sheet has the sheet's
+// counts.
 part of skillgap
 
 spec fn Course.are_steps_of(self, history: [Event], steps: [Step]) -> Bool {
@@ -11,11 +13,12 @@ spec fn Course.is_step_of(self, event: Event, step: Step) -> Bool {
   }
 }
 
-proof fn open_may_be_asked(course: Course, history: [Event], steps: [Step], index: Int) {
-  require course.are_steps_of(history, steps), 0 <= index < course.questions.size
-  require not histories.is_closed_from(0, index, course.needs[index], steps)
+proof fn open_may_be_asked(course: Course, history: [Event], steps: [Step]) {
+  require course.are_steps_of(history, steps)
 
-  claim course.may_ask(index, history)
+  claim every index, listed in course.needs {
+    histories.is_closed_from(0, index, listed, steps) or course.may_ask(index, history)
+  }
 }
 
 // Going by the steps finds the same questions to check a lesson with as going by the history.
@@ -25,9 +28,8 @@ proof fn same_checks(
   steps: [Step],
   findings: [Finding],
   unchecked: Combination,
-  index: Int,
 ) {
-  require course.are_steps_of(history, steps), 0 <= index < course.questions.size
+  require course.are_steps_of(history, steps)
   require findings.size == course.skills.size, unchecked < 1 << findings.size
   require every at, finding in findings {
     finding.skill == course.skills[at].name
@@ -35,7 +37,9 @@ proof fn same_checks(
         == (finding.verdict == :undecided and histories.awaits_check(at, steps, course.needs))
   }
 
-  claim ((course.needs[index] & unchecked) != 0) == course.would_check(index, findings, history)
+  claim every index, listed in course.needs {
+    ((listed & unchecked) != 0) == course.would_check(index, findings, history)
+  }
 
   prove every at, finding in findings {
     course.awaits_check(finding.skill, history) == histories.awaits_check(at, steps, course.needs)
@@ -80,6 +84,38 @@ proof fn same_stuck(findings: [Finding], taken: LessonCounts, history: [Event], 
       .map(skill => findings[skill].skill)
 
   if end > 0 { same_stuck(findings, taken, history, end - 1) }
+}
+
+// The steps' counts of lessons are the history's, and so they give the history's stuck skills.
+proof fn counts_match_history(
+  course: Course,
+  history: [Event],
+  steps: [Step],
+  taken: LessonCounts,
+  findings: [Finding],
+) {
+  require course.are_steps_of(history, steps), course.are_confident(findings)
+  require every skill, count in taken {
+    count == steps.count(step => histories.teaches(step, skill))
+  }
+
+  claim every at, finding in findings { taken[at] == lessons_on(finding.skill, history) }
+  claim findings.filter(finding => is_stuck_after(finding, history)).map(finding => finding.skill)
+    == range_list(0, findings.size)
+      .filter(skill => lessons.lessons_if_stuck(findings[skill], taken[skill]) > 0)
+      .map(skill => findings[skill].skill)
+
+  prove every at, finding in findings { taken[at] == lessons_on(finding.skill, history) } by {
+    same_lessons(course, history, steps, at)
+  }
+
+  same_stuck(findings, taken, history, findings.size)
+}
+
+proof fn a_sheet_has_no_lessons(course: Course, history: [Event], steps: [Step], sheet: [Answer]) {
+  require course.are_steps_of(history, steps), histories.is_sheet_of(steps, sheet)
+
+  claim every name: Text { lessons_on(name, history) == 0 }
 }
 
 // Where a history is just a sheet, its best fits are the sheet's.
