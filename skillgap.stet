@@ -256,10 +256,6 @@ pub proof fn lessons_alone_show_nothing(course: Course, before: [Event], after: 
   if course.steps_of(before) returns first
       and course.steps_of(after) returns steps
       and course.rules() returns rules {
-    prove every at, step in steps {
-      if at < first.size { step == first[at] } else { step is :lesson(_) }
-    }
-
     prove steps[..first.size] == first
 
     // Some best fit ends without any of the gaps, and it's still a best fit after the lessons.

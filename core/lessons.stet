@@ -109,9 +109,6 @@ inline fn due_lessons(
     has(ready, skill) == ready_for(skill, findings, prerequisites)
   }
 
-  prove ((ready & ~stuck) != 0)
-    == any skill in 0..max_skills { has(ready, skill) and not has(stuck, skill) }
-
   if (ready & ~stuck) != 0 { ready & ~stuck } else { least_taken(ready, taken) }
 }
 

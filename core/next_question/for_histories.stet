@@ -94,6 +94,8 @@ inline fn least_asked(standings: [Standing], is_candidate: pure fn(Size) -> Bool
   var chosen: Size? = none
   for at, standing in standings {
     invariant if chosen is some(index) { index < at and is_candidate(index) }
+
+    // Only a candidate that was asked fewer times replaces the choice, so the first keeps a tie.
     invariant every done in 0..at {
       if is_candidate(done) {
         chosen is some(index) and (standings[index].times, index) <= (standings[done].times, done)

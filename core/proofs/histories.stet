@@ -43,19 +43,6 @@ proof fn same_checks(
 
   prove every at, finding in findings {
     course.awaits_check(finding.skill, history) == histories.awaits_check(at, steps, course.needs)
-  } by {
-    same_wait(course, history, steps, at)
-  }
-}
-
-proof fn same_wait(course: Course, history: [Event], steps: [Step], skill: Int) {
-  require course.are_steps_of(history, steps), 0 <= skill < course.skills.size
-
-  spec name = course.skills[skill].name
-  claim course.awaits_check(name, history) == histories.awaits_check(skill, steps, course.needs)
-
-  prove every at, event in history {
-    (event is :lesson(taught) and taught == name) == histories.teaches(steps[at], skill)
   }
 }
 
