@@ -53,7 +53,7 @@ Try 7 x 8
 
 A sheet holds old wrong answers against a student for ever. Once they start taking lessons, keep a **history** instead. That's a list of events, oldest first. Each is `:lesson(name)` or `:answer(index, answer)`, and may come any number of times.
 
-Ask questions after each lesson, as `check_lesson` does here, or the student will keep being sent back to a gap. You can end a quiz once the next question's `bits` get small, but don't end this check that way. A few lessons can make a skill so likely that its questions reveal almost nothing, though it still takes an answer to show it.
+Ask questions after each lesson, as `check_lesson` does here, since lessons alone can't close a gap, and the student would keep being sent back to it. You can end a quiz once the next question's `bits` get small, but don't end this check that way. A few lessons can make a skill so likely that its questions reveal almost nothing, though it still takes an answer to show it.
 
 ```stet
 import school/skillgap { Answer, Course, Event, Question, Report, Skill }
@@ -175,9 +175,9 @@ The settings start as `Settings { slip: 0.1, guess: 0.2, confidence: 0.9, learni
 
 - **A course can have up to 14 skills and 4,294,967,295 questions.** The same rates apply to all its questions and lessons.
 - **A skill with no questions of its own can block a student.** Say that b builds on a, and every question needs b. Wrong answers can't say whether the student has a, and lessons on a can't show it. So a stays the lesson and b isn't offered, even to a student who had a all along. Only right answers on b would show both, and otherwise it's up to the teacher once a is stuck. Such a course is accepted, so give every skill questions that need nothing else but its prerequisites.
-- **Some skills can never be decided.** If two only appear together and those answers are wrong, both stay undecided, unless the prerequisites settle it. The next question is chosen from the whole course, so a check that waited for a verdict could run to hundreds of questions on other skills. That's why `check_lesson` stops at ten.
+- **A student's answers may never decide a skill.** If two skills only appear together and those answers are wrong, both stay undecided, unless the prerequisites settle it. The next question is chosen from the whole course, so a check that waited for a verdict could run to hundreds of questions on other skills. That's why `check_lesson` stops at ten.
 - **A student who keeps retaking a lesson can pass it by luck,** since failed lessons don't raise the bar. Take a lone skill with two questions, both wrong at first and after each of eleven lessons. Two right answers after the twelfth make it a strength (0.9693), and it's no longer stuck.
-- **A failing lesson can send a student back to a prerequisite that they had shown.** Say that b builds on a. Three right answers on a and two wrong on b make a a strength (0.9893). After three lessons on b, each followed by two wrong answers, a is undecided (0.8566) and is the lesson.
+- **A failing lesson can send a student back to a prerequisite that they had shown.** Say that b builds on a. After three right answers on a and two wrong on b, a is a strength (0.9893). After three lessons on b, each followed by two wrong answers, a is undecided (0.8566) and is the lesson.
 - **One right answer and a lesson can make a strength, with no check after it.** One right answer leaves a lone skill undecided (0.8182), and its lesson then makes it a strength (0.9273). `check_lesson` asks nothing in that case, though the answer may have been a guess.
 - **A skill can be listed as stuck just before the student passes.** A lesson usually leaves its skill undecided until it's checked, so from its fourth lesson on, the skill is listed before that check too.
 - **Rounding can break a tie, and no length of sheet or history is known to be safe.** The margins are fixed, and the error grows with the number of slips and guesses, and as their rates get smaller. A later question or lesson may then be offered though an earlier one is exactly as good, and so may one that's worse by no more than the margin and the rounding. Between questions, it has happened at 12,826 answers with both rates at 0.01, and at 99 answers with both at 10^-300. Between lessons, it has happened at about 105,000 answers with both at 10^-300.

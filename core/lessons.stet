@@ -90,8 +90,9 @@ inline fn due_lessons(
 ) -> SkillSet {
   require findings.size == prerequisites.size
 
-  // The lessons that are due are those that needn't wait, and some are if any is ready.
   claim result < 1 << max_skills
+
+  // The lessons that are due are those that needn't wait, and some are if any is ready.
   claim every skill in 0..max_skills {
     has(result, skill)
       == (ready_for(skill, findings, prerequisites)

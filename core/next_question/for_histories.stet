@@ -52,9 +52,9 @@ fn Bank.choose_open(self, standings: [Standing], weights: [F64]) -> NextQuestion
   NextQuestion { index, bits: of_sets[@sets[index]] }
 }
 
-// Chooses among the questions that list an unchecked skill. A
-// lesson can make its skill so likely that no answer would reveal anything, and yet only an answer
-// can show it. These questions are all open, since that lesson opened them.
+// Chooses among the questions that list an unchecked skill. A lesson can make its skill so likely
+// that no answer would reveal anything, and yet only an answer can show it. These questions are all
+// open, since that lesson opened them.
 fn Bank.choose_check(
   self,
   unchecked: SkillSet,
